@@ -1,0 +1,26 @@
+// What one cell of the frame can hold.
+import ./grid { Place, Point, cell_count, column_of, row_of }
+
+// The square of cells that a crystal will fill, if it gets enough salt and nothing is in its way.
+pub data Crystal { left: Int, top: Int, size: Int }
+
+pub fn Crystal.covers(self, place: Place) -> Bool {
+  0 <= column_of(place) - @left < @size and 0 <= row_of(place) - @top < @size
+}
+
+// A thread keeps the exact point that it passes through, so that it can be drawn as a smooth line.
+pub type Cell = empty | hanger | thread(Point) | waxed(Point) | salt(Crystal)
+
+pub type Cells = List<Cell> where it.size == cell_count
+
+pub fn Cell.is_solid(self) -> Bool { self is not :empty }
+
+pub fn Cell.is_salt(self) -> Bool { self is :salt(_) }
+
+pub fn Cell.is_waxed(self) -> Bool { self is :waxed(_) }
+
+// Whether this is thread of either kind, bare or waxed.
+pub fn Cell.is_thread(self) -> Bool { self is :thread(_) | :waxed(_) }
+
+// Whether a speck could take hold of this.
+pub fn Cell.is_rough(self) -> Bool { self is :thread(_) | :salt(_) }

@@ -1,0 +1,73 @@
+// A dress is its hanger, its threads and the salt on them. Only this file can change one.
+import ./cell { Cell, Cells, Crystal }
+import ./grid { Place, Point, cell_count, neighbors, touches }
+import ./hanger
+
+pub type Dress { pub readonly cells: Cells, pub readonly salt: Int }
+  claim @salt == @cells.count(cell => cell.is_salt())
+  // Wax stays bare, whichever came first.
+  claim every a: Place {
+    every b: Place {
+      not (touches(a, b) and @cells[a].is_waxed() and @cells[b].is_salt())
+    }
+  }
+
+// A bare hanger.
+pub fn Dress.new() -> Dress {
+  claim result.salt == 0
+
+  cells = List.filled_by(cell_count, at => if hanger.covers(at) { Cell.hanger } else { Cell.empty })
+  Dress { cells, salt: 0 }
+}
+
+// Thread passes behind anything that's already there.
+pub fn Dress.sew(edit self, point: Point) {
+  claim @salt == old @salt
+
+  place = point.place() else return
+  if @cells[place] is :empty { @cells[place] = :thread(point) }
+}
+
+// Wax only takes on thread that no salt is touching.
+pub fn Dress.wax(edit self, place: Place) {
+  claim @salt == old @salt
+
+  :thread(point) = @cells[place] else return
+  if neighbors(place).any(other => @cells[other].is_salt()) { return }
+  @cells[place] = :waxed(point)
+}
+
+// Only thread can be cut.
+pub fn Dress.cut(edit self, place: Place) {
+  claim @salt == old @salt
+  claim every at: Place {
+    @cells[at] == if at == place and old @cells[at].is_thread() { :empty } else { old @cells[at] }
+  }
+
+  if @cells[place].is_thread() { @cells[place] = :empty }
+}
+
+pub fn Dress.can_grow(self, place: Place) -> Bool {
+  around = neighbors(place)
+  @cells[place] is :empty
+    and around.any(other => @cells[other].is_rough())
+    and not around.any(other => @cells[other].is_waxed())
+}
+
+// Adds one speck of salt, and returns false if it can't stick there.
+pub fn Dress.grow(edit self, place: Place, crystal: Crystal) -> Bool {
+  claim result == old @can_grow(place)
+  claim @salt == old @salt + if result { 1 } else { 0 }
+  claim if result {
+    any other: Place { touches(place, other) and old @cells[other].is_rough() }
+  }
+
+  claim every at: Place {
+    @cells[at] == if result and at == place { :salt(crystal) } else { old @cells[at] }
+  }
+
+  if not @can_grow(place) { return false }
+  @cells[place] = :salt(crystal)
+  @salt += 1
+  true
+}

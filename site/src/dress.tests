@@ -1,0 +1,37 @@
+import ./samples { at, grain, plumb_line }
+
+test "salt grows on thread and on salt, but not in open water or on the hanger" {
+  var dress = plumb_line(100)
+  expect not dress.grow(at(82, 50), grain)
+  expect dress.grow(at(81, 50), grain)
+  expect dress.grow(at(82, 50), grain)
+  expect not dress.grow(at(82, 50), grain)
+  expect dress.cells[at(80, 10)] is :hanger and not dress.grow(at(80, 9), grain)
+  expect dress.salt == 2
+}
+
+test "salt can't creep along onto a waxed stretch" {
+  var dress = plumb_line(100)
+  dress.wax(at(80, 51))
+  expect dress.grow(at(81, 50), grain)
+  expect not dress.grow(at(81, 51), grain)
+}
+
+test "wax doesn't take on salted thread, or on nothing" {
+  var dress = plumb_line(100)
+  expect dress.grow(at(81, 50), grain)
+  for row in 49..=51 {
+    for column in 79..=81 { dress.wax(at(column, row)) }
+  }
+
+  expect dress.cells.count(cell => cell.is_waxed()) == 2
+  expect dress.cells[at(80, 50)] is :thread(_)
+}
+
+test "cutting leaves salt and the hanger alone" {
+  var dress = plumb_line(100)
+  expect dress.grow(at(81, 50), grain)
+  for place in [at(80, 50), at(81, 50), at(80, 10)] { dress.cut(place) }
+  expect dress.cells[at(80, 50)] is :empty
+  expect dress.cells[at(81, 50)].is_salt() and dress.cells[at(80, 10)] is :hanger
+}

@@ -1,0 +1,27 @@
+// Small dresses for tests, which are laid out by column and row.
+import ./cell { Crystal }
+import ./dress { Dress }
+import ./grid { Place, Point, cell_size, place_at }
+
+pub const grain = Crystal { left: 0, top: 0, size: 1 }
+
+pub fn at(column: Int, row: Int) -> Place { place_at(column, row) else panic("outside the frame") }
+
+pub fn sew_down(edit dress: Dress, column: Int, top: Int, bottom: Int) {
+  for row in top..=bottom {
+    dress.sew(Point { x: column * cell_size, y: row * cell_size })
+  }
+}
+
+pub fn sew_across(edit dress: Dress, row: Int, left: Int, right: Int) {
+  for column in left..=right {
+    dress.sew(Point { x: column * cell_size, y: row * cell_size })
+  }
+}
+
+// One thread, from the middle of the hanger down to this row.
+pub fn plumb_line(bottom: Int) -> Dress {
+  var dress = Dress()
+  sew_down(edit dress, 80, 12, bottom)
+  dress
+}
