@@ -1,5 +1,6 @@
 // A dress is its hanger, its threads and the salt on them. Only this file can change one.
 import ./cell { Cell, Cells, Crystal }
+import ./chains { find_held, hangs }
 import ./grid { Place, Point, cell_count, neighbors, touches }
 import ./hanger
 
@@ -70,4 +71,45 @@ pub fn Dress.grow(edit self, place: Place, crystal: Crystal) -> Bool {
   @cells[place] = :salt(crystal)
   @salt += 1
   true
+}
+
+// A cell that has fallen, and where it fell from.
+pub data Scrap { place: Place, cell: Cell }
+
+// Lets go of whatever isn't connected to the hanger, and returns it. Salt leaves in no other way.
+pub fn Dress.shed(edit self) -> List<Scrap> {
+  claim every at: Place {
+    @cells[at] == if hangs(old @cells, at) { old @cells[at] } else { :empty }
+  }
+
+  claim @salt + result.count(scrap => scrap.cell.is_salt()) == old @salt
+
+  // The hanger never falls, and nothing is ever torn from something that stays.
+  claim every at: Place {
+    if old @cells[at] is :hanger { @cells[at] is :hanger }
+  }
+
+  claim every a: Place {
+    every b: Place {
+      if touches(a, b) and @cells[a].is_solid() { @cells[b] == old @cells[b] }
+    }
+  }
+
+  held = find_held(@cells)
+  var scraps = List<Scrap>()
+  for place in 0..cell_count {
+    invariant every at: Place {
+      @cells[at] == if at >= place or held[at] { old @cells[at] } else { :empty }
+    }
+
+    invariant @salt == @cells.count(cell => cell.is_salt())
+    invariant @salt + scraps.count(scrap => scrap.cell.is_salt()) == old @salt
+
+    if held[place] or not @cells[place].is_solid() { continue }
+    if @cells[place].is_salt() { @salt -= 1 }
+    scraps.push(Scrap { place, cell: @cells[place] })
+    @cells[place] = :empty
+  }
+
+  scraps
 }

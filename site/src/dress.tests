@@ -1,4 +1,4 @@
-import ./samples { at, grain, plumb_line }
+import ./samples { at, grain, plumb_line, sew_down }
 
 test "salt grows on thread and on salt, but not in open water or on the hanger" {
   var dress = plumb_line(100)
@@ -34,4 +34,21 @@ test "cutting leaves salt and the hanger alone" {
   for place in [at(80, 50), at(81, 50), at(80, 10)] { dress.cut(place) }
   expect dress.cells[at(80, 50)] is :empty
   expect dress.cells[at(81, 50)].is_salt() and dress.cells[at(80, 10)] is :hanger
+}
+
+test "what's below a cut falls, with its salt" {
+  var dress = plumb_line(100)
+  expect dress.grow(at(81, 30), grain) and dress.grow(at(81, 70), grain)
+  expect dress.shed().is_empty()
+  dress.cut(at(80, 50))
+  expect dress.shed().size == 51
+  expect dress.salt == 1
+}
+
+test "a crystal bridge holds a thread that isn't tied on, but a corner doesn't" {
+  var dress = plumb_line(100)
+  sew_down(edit dress, 82, 60, 69)
+  sew_down(edit dress, 81, 101, 103)
+  expect dress.grow(at(81, 60), grain)
+  expect dress.shed().map(scrap => scrap.place) == [at(81, 101), at(81, 102), at(81, 103)]
 }
