@@ -51,6 +51,31 @@ pub fn neighbors(place: Place) -> [Place; 4] {
   ]
 }
 
+// Sorts the chosen cells into groups that touch.
+pub fn pieces(is_chosen: fn(Place) -> Bool) -> List<List<Place>> {
+  var is_left = List.filled_by(cell_count, place => is_chosen(place))
+  var found = List<List<Place>>()
+  for start in 0..cell_count {
+    if is_left[start] { found.push(take_piece(edit is_left, start)) }
+  }
+
+  found
+}
+
+fn take_piece(edit is_left: List<Bool>, start: Place) -> List<Place> {
+  var piece = List<Place>()
+  var waiting: List<Place> = [start]
+  while waiting.pop() is some(place) {
+    if not is_left[place] { continue }
+    is_left[place] = false
+    piece.push(place)
+    waiting.extend(neighbors(place))
+  }
+
+  piece
+}
+
+expect pieces(place => place is 158 | 159 | 160 | 319) == [[158, 159, 319], [160]]
 expect Point { x: 17, y: 8 }.place() == 162
 expect Point { x: -1, y: 8 }.place() is none
 expect neighbors(160) == [0, 160, 161, 320]

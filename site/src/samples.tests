@@ -25,3 +25,8 @@ pub fn plumb_line(bottom: Int) -> Dress {
   sew_down(edit dress, 80, 12, bottom)
   dress
 }
+
+// Grows a slab of this many specks, ten wide, whose top left corner must touch a bare thread.
+pub fn grow_slab(edit dress: Dress, left: Int, top: Int, specks: Int) {
+  for i in 0..specks { expect dress.grow(at(left + i % 10, top + i / 10), grain) }
+}
