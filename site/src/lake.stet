@@ -1,0 +1,134 @@
+// The lake, the dress that hangs over it, and the count of every speck in both.
+import random { Rng }
+import ./chains { hangs }
+import ./dress { Dress, Scrap }
+import ./grid { Place, Point, cell_size, row_of, rows }
+import ./growth
+import ./speck { Speck, lake_left }
+import ./strain { strained }
+
+pub const total_specks = 10_000
+
+// How many of the frame's rows are under water. At the deepest, the hanger is just under too.
+pub const max_depth = rows - 8
+pub type Depth = Int where 0 <= it <= max_depth
+
+// Each speck changes its course once in this many ticks.
+const ticks_per_swerve = 8
+
+pub type Lake {
+  pub readonly dress: Dress,
+  pub readonly dissolved: List<Speck>,
+  pub readonly fallen: Int,
+  pub readonly depth: Depth,
+  ticks: Int,
+}
+  claim @dissolved.size + @dress.salt + @fallen == total_specks
+  claim @fallen >= 0
+
+pub fn Lake.new(take dress: Dress, edit rng: Rng) -> Lake {
+  proved require dress.salt == 0
+
+  var dissolved = List<Speck>()
+  for _ in 0..total_specks { dissolved.push(Speck.anywhere(edit rng)) }
+
+  Lake { dress, dissolved, fallen: 0, depth: 0, ticks: 0 }
+}
+
+// The first of the frame's rows that's under water.
+pub fn waterline(depth: Depth) -> Int { rows - depth }
+
+pub fn Lake.set_depth(edit self, depth: Depth) { @depth = depth }
+
+pub fn Lake.sew(edit self, point: Point) { @dress.sew(point) }
+
+pub fn Lake.wax(edit self, place: Place) { @dress.wax(place) }
+
+pub fn Lake.cut(edit self, place: Place) { @dress.cut(place) }
+
+// Every cell is as it was, or is under water and has gone from empty to salt.
+spec fn only_salts_below(before: Dress, after: Dress, depth: Depth) -> Bool {
+  every at: Place {
+    after.cells[at] == before.cells[at]
+      or (row_of(at) >= rows - depth and before.cells[at] is :empty and after.cells[at].is_salt())
+  }
+}
+
+// Moves every dissolved speck by one step, in which it may stick.
+pub fn Lake.tick(edit self, edit rng: Rng) {
+  claim only_salts_below(old @dress, @dress, @depth)
+  claim @depth == old @depth and @fallen == old @fallen
+
+  @ticks += 1
+  var index: Size = 0
+  while index < @dissolved.size {
+    invariant only_salts_below(old @dress, @dress, @depth)
+    invariant @dissolved.size + @dress.salt + @fallen == total_specks
+
+    edit speck = @dissolved[index]
+    if (index + @ticks) % ticks_per_swerve == 0 {
+      change_course(edit speck, @dress, @depth, edit rng)
+    }
+
+    speck.drift()
+    if speck.is_near and meet(edit speck, edit @dress, @depth, edit rng) {
+      _ = @dissolved.swap_remove(index)
+    } else {
+      index += 1
+    }
+  }
+}
+
+// The cell of the frame that a speck is in.
+fn place_of(speck: Speck, depth: Depth) -> Place? {
+  claim if result is some(place) { row_of(place) >= rows - depth }
+
+  Point { x: lake_left + speck.x, y: waterline(depth) * cell_size + speck.y }.place()
+}
+
+fn is_in_salt(speck: Speck, dress: Dress, depth: Depth) -> Bool {
+  place_of(speck, depth) is some(place) and dress.cells[place].is_salt()
+}
+
+fn change_course(edit speck: Speck, dress: Dress, depth: Depth, edit rng: Rng) {
+  speck.swerve(edit rng)
+  if rng.below(12) == 0 {
+    speck.is_near = not speck.is_near and not is_in_salt(speck, dress, depth)
+  }
+}
+
+// A speck slips past thread, but bounces off salt. Returns true if it has stuck.
+fn meet(edit speck: Speck, edit dress: Dress, depth: Depth, edit rng: Rng) -> Bool {
+  claim dress.salt == old dress.salt + if result { 1 } else { 0 }
+  claim only_salts_below(old dress, dress, depth)
+
+  place = place_of(speck, depth) else return false
+  if dress.cells[place].is_salt() { speck.bounce() }
+  if dress.cells[place].is_solid() { return false }
+  growth.propose(dress.cells, place, edit rng) is some(crystal) and dress.grow(place, crystal)
+}
+
+// Drops whatever isn't connected to the hanger, and returns it.
+pub fn Lake.shed(edit self) -> List<Scrap> {
+  claim keeps_what_hangs(old @dress, @dress)
+  claim identical(@dissolved, old @dissolved) and @fallen >= old @fallen
+
+  scraps = @dress.shed()
+  @fallen += scraps.count(scrap => scrap.cell.is_salt())
+  scraps
+}
+
+// Out of the water, a dress has to bear its own weight. Returns what falls.
+pub fn Lake.drain(edit self) -> List<Scrap> {
+  claim keeps_what_hangs(strained(old @dress), @dress)
+  claim identical(@dissolved, old @dissolved) and @fallen >= old @fallen
+
+  @dress = strained(@dress)
+  @shed()
+}
+
+pub spec fn keeps_what_hangs(before: Dress, after: Dress) -> Bool {
+  every at: Place {
+    after.cells[at] == if hangs(before.cells, at) { before.cells[at] } else { :empty }
+  }
+}

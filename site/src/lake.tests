@@ -1,0 +1,73 @@
+import ./grid { column_of }
+import ./samples { at, plumb_line, sew_down }
+
+fn soaked(dress: Dress, depth: Depth, ticks: Int, seed: Int = 1) -> Lake {
+  var rng = random.new(seed)
+  var lake = Lake(dress, edit rng)
+  lake.set_depth(depth)
+  for _ in 0..ticks { lake.tick(edit rng) }
+
+  lake
+}
+
+fn salt_where(lake: Lake, is_inside: fn(Int, Int) -> Bool) -> Int {
+  var count = 0
+  for place, cell in lake.dress.cells {
+    if cell.is_salt() and is_inside(column_of(place), row_of(place)) { count += 1 }
+  }
+
+  count
+}
+
+test "salt grows up to the waterline and no higher" {
+  lake = soaked(plumb_line(180), 100, 900)
+  expect salt_where(lake, (_, row) => row < 100) == 0
+  expect salt_where(lake, (_, row) => row < 103) > 0
+  expect lake.dissolved.size + salt_where(lake, (_, _) => true) == 10_000
+}
+
+test "a waxed thread and a bare hanger gather nothing" {
+  var dress = plumb_line(180)
+  for row in 0..=180 { dress.wax(at(80, row)) }
+  expect soaked(dress, max_depth, 300).dissolved.size == 10_000
+}
+
+test "each speck lies in its crystal's square, and most crystals are several specks" {
+  lake = soaked(plumb_line(180), max_depth, 900)
+  var corners = Set<(Int, Int)>()
+  for place, cell in lake.dress.cells {
+    :salt(crystal) = cell else continue
+    expect crystal.covers(place)
+    corners.add((crystal.left, crystal.top))
+  }
+
+  expect lake.dress.salt > corners.size * 5
+}
+
+test "a fold starves, while its outer sides thicken" {
+  var dress = Dress()
+  sew_down(edit dress, 70, 12, 160)
+  sew_down(edit dress, 90, 12, 160)
+  lake = soaked(dress, max_depth, 900, seed: each(1, 2))
+  inside = salt_where(lake, (column, row) => 70 < column < 90 and 30 <= row < 150)
+  outside = salt_where(lake, (column, row) => not (70 < column < 90) and 30 <= row < 150)
+  expect outside * 2 > inside * 3
+}
+
+test "the tips of a fringe gather more than its middle" {
+  var dress = Dress()
+  for column in 52..110 by 14 { sew_down(edit dress, column, 12, 140) }
+  lake = soaked(dress, max_depth, 900, seed: each(1, 2))
+  tips = salt_where(lake, (column, row) => 59 <= column <= 101 and row > 130)
+  middle = salt_where(lake, (column, row) => 59 <= column <= 101 and 70 < row <= 80)
+  expect tips > middle * 2
+}
+
+test "a lone thread that's left too long loses its salt when it's drained" {
+  var lake = soaked(plumb_line(180), 120, 900)
+  grown = lake.dress.salt
+  expect grown > 250
+  expect lake.drain().count(scrap => scrap.cell.is_salt()) == grown
+  expect (lake.dissolved.size, lake.dress.salt, lake.fallen) == (10_000 - grown, 0, grown)
+  expect lake.dress.cells[at(80, 60)].is_thread()
+}
