@@ -24,3 +24,10 @@ pub fn Cell.is_thread(self) -> Bool { self is :thread(_) | :waxed(_) }
 
 // Whether a speck could take hold of this.
 pub fn Cell.is_rough(self) -> Bool { self is :thread(_) | :salt(_) }
+
+pub fn Cell.thread_point(self) -> Point? {
+  match self {
+    :thread(point) | :waxed(point) => point
+    :empty | :hanger | :salt(_) => none
+  }
+}

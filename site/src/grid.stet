@@ -51,6 +51,15 @@ pub fn neighbors(place: Place) -> [Place; 4] {
   ]
 }
 
+pub fn places_where(is_chosen: fn(Place) -> Bool) -> List<Place> {
+  var chosen = List<Place>()
+  for place in 0..cell_count {
+    if is_chosen(place) { chosen.push(place) }
+  }
+
+  chosen
+}
+
 // Sorts the chosen cells into groups that touch.
 pub fn pieces(is_chosen: fn(Place) -> Bool) -> List<List<Place>> {
   var is_left = List.filled_by(cell_count, place => is_chosen(place))
