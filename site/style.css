@@ -2,6 +2,57 @@
 
 @palette { color: #7fe3d4; gray: cool }
 
-main { height: 100dvh }
+:root {
+  --radius: 10px;
+  --font-heading: "Iowan Old Style", "Palatino Linotype", Palatino, Georgia, serif;
+  --night: #0c1029;
+  --line: rgb(255 255 255 / 0.13);
+}
 
+body { background: var(--night) }
+
+/* The panels float over the scene, on either side of the dress. */
+main { position: relative; height: 100dvh }
 canvas { display: block; width: 100%; height: 100% }
+
+.panel {
+  position: absolute;
+  top: 1rem;
+  width: 18rem;
+  max-height: calc(100% - 2rem);
+  overflow-y: auto;
+  display: grid;
+  gap: 1.25rem;
+  padding: 1.15rem;
+  border: 1px solid var(--line);
+  border-radius: 16px;
+  background: rgb(12 16 41 / 0.84);
+}
+
+.panel.lake { right: 1rem }
+.panel section { display: grid; gap: 0.7rem }
+
+h2 {
+  margin: 0;
+  color: var(--muted-foreground);
+  font: 600 0.72rem var(--font-sans);
+  letter-spacing: 0.14em;
+  text-transform: uppercase;
+}
+
+.spread { display: flex; justify-content: space-between }
+button.primary { min-height: 2.9rem; font-size: 1rem }
+
+/* The count of specks */
+.dissolved { --swatch: #35b3b8 }
+.attached { --swatch: #f4f9ff }
+.fallen { --swatch: #ff9257 }
+
+.shares { display: flex; height: 0.6rem; overflow: hidden; border-radius: 3px }
+.shares span { background: var(--swatch) }
+
+.ledger { display: grid; grid-template-columns: 1fr; gap: 0.3rem; margin: 0 }
+.ledger div { display: flex; align-items: center; gap: 0.55rem }
+.ledger div:not(.total)::before { content: ""; width: 0.6rem; height: 0.6rem; background: var(--swatch) }
+.ledger dd { margin: 0 0 0 auto; font-variant-numeric: tabular-nums }
+.ledger .total { padding-top: 0.4rem; border-top: 1px solid var(--line); font-weight: 600 }

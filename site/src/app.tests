@@ -1,5 +1,5 @@
-import test_tabs
-import ./visitor { color, is_thread, is_water, is_wood, open_page }
+import test_tabs { wait }
+import ./visitor { Counts, color, counts, salt_across, is_thread, is_water, is_wood, open_page }
 
 with test_tabs
 
@@ -8,4 +8,46 @@ test "the page opens with a gown on its hanger, above the water" {
   expect is_wood(color(tab, 80, 11)) and is_wood(color(tab, 108, 20))
   expect is_thread(color(tab, 146, 172)) and not is_thread(color(tab, 80, 100))
   expect is_water(color(tab, 20, 202)) and not is_water(color(tab, 20, 185))
+}
+
+test "no salt sticks until the dress is lowered, or after it's lifted" {
+  tab = open_page()
+  wait(2s)
+  expect counts(tab) == Counts { dissolved: 10_000, attached: 0, fallen: 0 }
+  tab.click("Lower it in")
+  wait(4s)
+  tab.click("Lift it out")
+  wait(4s)
+  lifted = counts(tab)
+  expect lifted.attached > 0
+  wait(2s)
+  expect counts(tab) == lifted
+}
+
+test "a shallow dip salts the skirt and leaves the bodice, and can be deepened" {
+  tab = open_page()
+  tab.type("Depth", "50")
+  tab.click("Lower it in")
+  wait(6s)
+  expect is_water(color(tab, 5, 107)) and not is_water(color(tab, 5, 96))
+  expect salt_across(tab, 140, 135, 155) > 0 and salt_across(tab, 55, 92, 110) == 0
+  tab.type("Depth", "100")
+  wait(6s)
+  expect salt_across(tab, 55, 92, 110) > 0
+}
+
+test "a hurried second grows as much as four ordinary ones" {
+  var grown = List<Int>()
+  for is_hurried in [false, true] {
+    tab = open_page()
+    tab.click("Lower it in")
+    wait(2s)
+    before = counts(tab).attached
+    if is_hurried { tab.click("Hurry the salt") }
+    wait(if is_hurried { 1s } else { 4s })
+    grown.push(counts(tab).attached - before)
+    tab.close()
+  }
+
+  expect (grown[1] - grown[0]).abs() * 5 < grown[0]
 }

@@ -1,5 +1,5 @@
 // What one cell of the frame can hold.
-import ./grid { Place, Point, cell_count, column_of, row_of }
+import ./grid { Place, Point, cell_count, column_of, neighbors, row_of }
 
 // The square of cells that a crystal will fill, if it gets enough salt and nothing is in its way.
 pub data Crystal { left: Int, top: Int, size: Int }
@@ -30,4 +30,8 @@ pub fn Cell.thread_point(self) -> Point? {
     :thread(point) | :waxed(point) => point
     :empty | :hanger | :salt(_) => none
   }
+}
+
+pub fn touches_salt(cells: Cells, place: Place) -> Bool {
+  neighbors(place).any(other => cells[other].is_salt())
 }

@@ -1,5 +1,5 @@
 // A dress is its hanger, its threads and the salt on them. Only this file can change one.
-import ./cell { Cell, Cells, Crystal }
+import ./cell { Cell, Cells, Crystal, touches_salt }
 import ./chains { find_held, hangs }
 import ./grid { Place, Point, cell_count, neighbors, touches }
 import ./hanger
@@ -34,7 +34,7 @@ pub fn Dress.wax(edit self, place: Place) {
   claim @salt == old @salt
 
   :thread(point) = @cells[place] else return
-  if neighbors(place).any(other => @cells[other].is_salt()) { return }
+  if touches_salt(@cells, place) { return }
   @cells[place] = :waxed(point)
 }
 
@@ -49,9 +49,9 @@ pub fn Dress.cut(edit self, place: Place) {
 }
 
 pub fn Dress.can_grow(self, place: Place) -> Bool {
+  if @cells[place].is_solid() { return false }
   around = neighbors(place)
-  @cells[place] is :empty
-    and around.any(other => @cells[other].is_rough())
+  around.any(other => @cells[other].is_rough())
     and not around.any(other => @cells[other].is_waxed())
 }
 

@@ -1,37 +1,87 @@
-// How salt chooses to crystallize. This only makes proposals, which the dress may refuse.
-//
-// Nothing here knows a tip from a fold. Tips grow faster because specks meet them first, and folds
-// starve because the crystals around them catch or turn back the specks on their way in.
+// How salt chooses to crystallize. This only makes proposals, which the lake may refuse.
 import random { Rng }
-import ./cell { Cells, Crystal }
-import ./grid { Place, column_of, neighbors, row_of }
+import ./cell { Cells, Crystal, touches_salt }
+import ./dress { Dress }
+import ./grid { Place, column_of, neighbors, place_at, row_of }
 
-// Starting a crystal is much harder than adding to one, so that each fills out into a square
-// before others bury it. These are the odds against it.
-const odds_on_thread = 45
-const odds_on_salt = 110
+// Bare thread catches the first speck that touches it, and so is soon frosted. Larger crystals
+// start only rarely, so that each fills out its square before others bury it. These are the odds
+// against.
+const odds_on_thread = 18
+const odds_on_salt = 130
 
-const sizes = [2, 2, 3, 3, 3, 3, 4, 4, 4, 5, 5, 6]
+pub const largest_crystal = 6
+const sizes_on_thread = [2, 2, 2, 3]
+const sizes_on_salt = [2, 2, 2, 3, 3, 3, 3, 3, 3, 4, 4, 4, 5, largest_crystal]
 
-// The crystal that a speck in this empty cell would join or start, if any.
-pub fn propose(cells: Cells, place: Place, edit rng: Rng) -> Crystal? {
+// How many cells away salt can be and still shelter a spot.
+const shelter_reach = 24
+const directions = [(1, 0), (1, 1), (0, 1), (-1, 1), (-1, 0), (-1, -1), (0, -1), (1, -1)]
+
+// A cell for a speck to fill, as part of this crystal.
+pub data Site { place: Place, crystal: Crystal }
+
+// Where a speck in this empty cell would settle, if anywhere.
+pub fn propose(dress: Dress, place: Place, waterline: Int, edit rng: Rng) -> Site? {
+  for other in neighbors(place) {
+    :salt(crystal) = dress.cells[other] else continue
+    if snuggest_gap(dress, crystal, waterline) is some(gap) { return Site { place: gap, crystal } }
+  }
+
+  size = try size_to_start(dress.cells, place, edit rng)
+  Site { place, crystal: start_crystal(dress.cells, place, size, edit rng) }
+}
+
+fn size_to_start(cells: Cells, place: Place, edit rng: Rng) -> Int? {
   var odds: Int? = none
   for other in neighbors(place) {
-    match cells[other] {
-      :salt(crystal) if crystal.covers(place) => return crystal
-      :salt(_) => odds = odds else odds_on_salt
-      :thread(_) => odds = odds_on_thread
-      :empty | :hanger | :waxed(_) => {}
+    if cells[other].is_salt() and odds is none { odds = odds_on_salt }
+    if cells[other] is not :thread(_) { continue }
+    if not touches_salt(cells, other) { return 1 }
+    odds = odds_on_thread
+  }
+
+  if rng.below(try odds) > 0 or not is_fed(cells, place, edit rng) { return none }
+  if odds == odds_on_thread { rng.choice(sizes_on_thread) } else { rng.choice(sizes_on_salt) }
+}
+
+// A large crystal needs fresh brine. A tip that's open in five directions always has enough, and a
+// fold that's open in none seldom does.
+fn is_fed(cells: Cells, place: Place, edit rng: Rng) -> Bool {
+  open = directions.count(((across, down)) => is_open(cells, place, across, down))
+  rng.below(5 * 5) <= open * open
+}
+
+// The frame's edge shelters too, so that growth thins out before it's cut off there.
+fn is_open(cells: Cells, place: Place, across: Int, down: Int) -> Bool {
+  for distance in 1..=shelter_reach {
+    other = place_at(column_of(place) + across * distance, row_of(place) + down * distance)
+      else return false
+    if cells[other].is_salt() { return false }
+  }
+
+  true
+}
+
+// A speck that lands on an unfinished crystal slides to where it's held on the most sides. That's
+// what keeps crystals square, with no holes.
+fn snuggest_gap(dress: Dress, crystal: Crystal, waterline: Int) -> Place? {
+  var best: Place? = none
+  var most_sides = 0
+  for row in max(crystal.top, waterline)..crystal.top + crystal.size {
+    for column in crystal.left..crystal.left + crystal.size {
+      place = place_at(column, row) else continue
+      if not dress.can_grow(place) { continue }
+      sides = neighbors(place).count(other => dress.cells[other].is_solid())
+      if sides > most_sides { (best, most_sides) = (place, sides) }
     }
   }
 
-  if rng.below(try odds) > 0 { return none }
-  start_crystal(cells, place, edit rng)
+  best
 }
 
 // A new crystal stands out from whatever it starts on.
-fn start_crystal(cells: Cells, place: Place, edit rng: Rng) -> Crystal {
-  size = sizes[rng.below(sizes.size)]
+fn start_crystal(cells: Cells, place: Place, size: Int, edit rng: Rng) -> Crystal {
   [above, left, right, below] = neighbors(place)
   inset_left = inset(size, cells[left].is_solid(), cells[right].is_solid(), edit rng)
   inset_top = inset(size, cells[above].is_solid(), cells[below].is_solid(), edit rng)

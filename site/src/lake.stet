@@ -81,8 +81,6 @@ pub fn Lake.tick(edit self, edit rng: Rng) {
 
 // The cell of the frame that a speck is in.
 fn place_of(speck: Speck, depth: Depth) -> Place? {
-  claim if result is some(place) { row_of(place) >= rows - depth }
-
   Point { x: lake_left + speck.x, y: waterline(depth) * cell_size + speck.y }.place()
 }
 
@@ -105,7 +103,8 @@ fn meet(edit speck: Speck, edit dress: Dress, depth: Depth, edit rng: Rng) -> Bo
   place = place_of(speck, depth) else return false
   if dress.cells[place].is_salt() { speck.bounce() }
   if dress.cells[place].is_solid() { return false }
-  growth.propose(dress.cells, place, edit rng) is some(crystal) and dress.grow(place, crystal)
+  site = growth.propose(dress, place, waterline(depth), edit rng) else return false
+  row_of(site.place) >= waterline(depth) and dress.grow(site.place, site.crystal)
 }
 
 // Drops whatever isn't connected to the hanger, and returns it.

@@ -1,3 +1,4 @@
+import ./cell { Crystal }
 import ./grid { column_of }
 import ./samples { at, plumb_line, sew_down }
 
@@ -32,16 +33,17 @@ test "a waxed thread and a bare hanger gather nothing" {
   expect soaked(dress, max_depth, 300).dissolved.size == 10_000
 }
 
-test "each speck lies in its crystal's square, and most crystals are several specks" {
+test "each speck lies in its crystal's square, and large crystals mostly fill theirs" {
   lake = soaked(plumb_line(180), max_depth, 900)
-  var corners = Set<(Int, Int)>()
+  var large = Map<Crystal, Int>()
   for place, cell in lake.dress.cells {
     :salt(crystal) = cell else continue
     expect crystal.covers(place)
-    corners.add((crystal.left, crystal.top))
+    if crystal.size >= 3 { large.get_or_insert(crystal, 0) += 1 }
   }
 
-  expect lake.dress.salt > corners.size * 5
+  room = large.keys().sum(crystal => crystal.size * crystal.size)
+  expect large.size > 30 and large.values().sum() * 3 > room * 2
 }
 
 test "a fold starves, while its outer sides thicken" {
@@ -66,7 +68,7 @@ test "the tips of a fringe gather more than its middle" {
 test "a lone thread that's left too long loses its salt when it's drained" {
   var lake = soaked(plumb_line(180), 120, 900)
   grown = lake.dress.salt
-  expect grown > 250
+  expect grown > 400
   expect lake.drain().count(scrap => scrap.cell.is_salt()) == grown
   expect (lake.dissolved.size, lake.dress.salt, lake.fallen) == (10_000 - grown, 0, grown)
   expect lake.dress.cells[at(80, 60)].is_thread()

@@ -27,7 +27,9 @@ type Curve = (Spot, Spot, Spot)
 
 fn gown() -> Sketch {
   bodice = both_sides([
-    ((20, 17), (18, 30), (21, 42)),
+    ((25, 19), (20, 30), (21, 42)),
+    ((13, 15), (13, 28), (15, 40)),
+    ((15, 40), (16, 60), (9, 77)),
     ((21, 42), (8, 34), (0, 48)),
     ((21, 42), (24, 54), (13, 76)),
     ((13, 76), (6, 79), (0, 83)),
@@ -51,13 +53,14 @@ fn gown() -> Sketch {
     ((0, 48), (4, 52), (7, 56)), ((7, 56), (0, 64), (-6, 72)), ((6, 72), (3, 77), (0, 82)),
   ])
 
-  // The garland hangs by two waxed threads, so a long soak makes it too heavy. The drops are small
+  // The crescent hangs by one waxed thread, so a good soak makes it too heavy. The drops are small
   // enough to stay.
-  garland = both_sides([((40, 176), (24, 190), (0, 190))])
+  crescent = both_sides([((42, 180), (20, 185), (0, 185)), ((42, 180), (24, 192), (0, 192))])
   drops = both_sides([((66, 170), (66, 172), (66, 174))])
-  cords = both_sides([((40, 158), (40, 168), (40, 176)), ((66, 152), (66, 162), (66, 170))])
+  cords =
+    both_sides([((66, 152), (66, 162), (66, 170))]) + right_side([((0, 166), (0, 175), (0, 184))])
 
-  Sketch { bare: bodice + skirt + hem + swags + garland + drops, waxed: lacing + cords }
+  Sketch { bare: bodice + skirt + hem + swags + crescent + drops, waxed: lacing + cords }
 }
 
 fn flapper() -> Sketch {
@@ -102,8 +105,12 @@ fn kimono() -> Sketch {
   Sketch { bare: robe + sleeves, waxed: bands }
 }
 
+fn right_side(curves: [Curve]) -> List<Point> {
+  curves.flat_map(((from, pull, to)) => stroke.curve(dot(from), dot(pull), dot(to)))
+}
+
 fn both_sides(curves: [Curve]) -> List<Point> {
-  right = curves.flat_map(((from, pull, to)) => stroke.curve(dot(from), dot(pull), dot(to)))
+  right = right_side(curves)
   right + right.map(stroke.mirrored)
 }
 

@@ -1,10 +1,10 @@
 // The canvas, and the loop that paints it.
 import browser
 import ./camera { Camera }
-import ./grid { cell_size }
-import ./lake { waterline }
+import ./grid { cell_size, frame_height }
 import ./paint/garment { Garment }
 import ./paint/scenery
+import ./paint/specks
 import ./paint/threads { paint_hanger }
 import ./paint/tools { Pen }
 import ./studio
@@ -44,8 +44,9 @@ fn aim(pen: Pen, camera: Camera) -> Int {
 fn whole_pixels(length: F64) -> Int { length.round().to_int_clamped(1, 16_384) }
 
 fn paint(pen: Pen, camera: Camera, garment: Garment, time: F64) {
-  surface = F64(waterline(studio.lake.depth) * cell_size)
+  surface = F64(frame_height) - studio.winch.level * F64(cell_size)
   scenery.paint_backdrop(pen, camera, surface, time)
+  specks.paint_dissolved(pen, camera, surface, studio.lake.dissolved)
   garment.paint(pen)
   paint_hanger(pen, camera.top)
   scenery.paint_near_water(pen, camera, surface, time)

@@ -1,17 +1,17 @@
 // Works out which threads snap when a dress has to bear its own weight.
-import ./cell { Cells }
+import ./cell { Cells, touches_salt }
 import ./dress { Dress }
 import ./grid { Place, neighbors, pieces }
 import ./network { Network, anchor }
 
-// How many specks one thread can carry. Thread itself weighs nothing.
-pub const thread_strength = 250
+// How many specks one bare thread can carry. Thread itself weighs nothing.
+pub const thread_strength = 400
 
 // Crystal and wood never give way.
 const unbreakable = 1_000_000_000
 
-// The nodes by which weight enters and leaves a cell. They differ only for a thread, whose strength
-// is that of the link between them.
+// The nodes by which weight enters and leaves a cell. They differ only for bare thread, whose
+// strength is that of the link between them.
 data Joint { entry: Int, exit: Int }
 
 // The same dress without the threads that would snap. Nothing has fallen from it yet.
@@ -47,19 +47,24 @@ fn add_joints(edit web: Network, cells: Cells) -> List<Joint?> {
   var joints: List<Joint?> = List.filled(cells.size, none)
   for place, cell in cells {
     if cell is :hanger { joints[place] = Joint { entry: anchor, exit: anchor } }
-    if cell.is_thread() {
+    if cell.is_thread() and not is_stiff(cells, place) {
       joint = Joint { entry: web.add_node(0), exit: web.add_node(0) }
       web.link(joint.entry, joint.exit, thread_strength)
       joints[place] = joint
     }
   }
 
-  for lump in pieces(place => cells[place].is_salt()) {
-    node = web.add_node(lump.size)
+  for lump in pieces(place => is_stiff(cells, place)) {
+    node = web.add_node(lump.count(place => cells[place].is_salt()))
     for place in lump { joints[place] = Joint { entry: node, exit: node } }
   }
 
   joints
+}
+
+// Thread that salt has set against is part of the same lump, and can't snap.
+fn is_stiff(cells: Cells, place: Place) -> Bool {
+  cells[place].is_salt() or (cells[place].is_thread() and touches_salt(cells, place))
 }
 
 fn link_neighbors(edit web: Network, joints: [Joint?]) {

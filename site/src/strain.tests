@@ -6,45 +6,45 @@ fn salt_kept(dress: Dress) -> Int {
   lifted.salt
 }
 
-test "one thread carries 250 specks, and snaps beside its load at 251" {
+test "one thread carries 400 specks, and snaps just above its load at 401" {
   var light = plumb_line(60), heavy = plumb_line(60)
-  grow_slab(edit light, 80, 61, 250)
-  grow_slab(edit heavy, 80, 61, 251)
-  expect snapping_threads(light.cells).is_empty() and salt_kept(light) == 250
-  expect snapping_threads(heavy.cells) == [at(80, 60)] and salt_kept(heavy) == 0
+  grow_slab(edit light, 80, 61, 400)
+  grow_slab(edit heavy, 80, 61, 401)
+  expect snapping_threads(light.cells).is_empty() and salt_kept(light) == 400
+  expect snapping_threads(heavy.cells) == [at(80, 59)] and salt_kept(heavy) == 0
 }
 
 test "two threads share a load, even if one goes the long way round" {
-  specks = each(500, 501)
+  specks = each(800, 801)
   var dress = plumb_line(60)
   sew_down(edit dress, 100, 17, 70)
   sew_across(edit dress, 70, 90, 100)
   grow_slab(edit dress, 80, 61, specks)
-  expect salt_kept(dress) == if specks == 500 { 500 } else { 0 }
+  expect salt_kept(dress) == if specks == 800 { 800 } else { 0 }
 }
 
 test "a thread carries everything that hangs below it" {
   lower = each(100, 101)
   var dress = plumb_line(150)
-  grow_slab(edit dress, 81, 40, 150)
+  grow_slab(edit dress, 81, 40, 300)
   grow_slab(edit dress, 81, 100, lower)
-  expect salt_kept(dress) == if lower == 100 { 250 } else { 0 }
+  expect salt_kept(dress) == if lower == 100 { 400 } else { 0 }
 }
 
 test "a heavy piece falls alone, and leaves its light neighbor hanging" {
   var dress = plumb_line(60)
   sew_down(edit dress, 60, 17, 60)
-  grow_slab(edit dress, 80, 61, 300)
+  grow_slab(edit dress, 80, 61, 600)
   grow_slab(edit dress, 60, 61, 40)
   expect salt_kept(dress) == 40
 }
 
 test "waxed thread is no stronger or weaker" {
-  specks = each(250, 251)
+  specks = each(400, 401)
   var dress = plumb_line(100)
   for row in 13..60 { dress.wax(at(80, row)) }
   grow_slab(edit dress, 81, 61, specks)
-  expect salt_kept(dress) == if specks == 250 { 250 } else { 0 }
+  expect salt_kept(dress) == if specks == 400 { 400 } else { 0 }
 }
 
 test "crystal that has grown against the hanger needs no thread" {

@@ -25,3 +25,29 @@ pub fn is_thread(color: TestColor) -> Bool {
 pub fn is_wood(color: TestColor) -> Bool { color.r > color.g > color.b }
 
 pub fn is_water(color: TestColor) -> Bool { color.g > color.r + 30 }
+
+pub fn is_salt(color: TestColor) -> Bool { color.r > 150 and color.g > 190 and color.b > 190 }
+
+// How many of these cells, in one row, show salt.
+pub fn salt_across(tab: BrowserTab, row: Int, left: Int, right: Int) -> Int {
+  List.filled_by(right - left + 1, i => color(tab, left + i, row)).count(is_salt)
+}
+
+pub data Counts { dissolved: Int, attached: Int, fallen: Int }
+
+// Reads the count of specks, and checks that it adds up.
+pub fn counts(tab: BrowserTab) -> Counts {
+  read = Counts {
+    dissolved: figure(tab, "Dissolved"),
+    attached: figure(tab, "Attached"),
+    fallen: figure(tab, "Fallen"),
+  }
+
+  expect read.dissolved + read.attached + read.fallen == 10_000 and figure(tab, "Total") == 10_000
+  read
+}
+
+fn figure(tab: BrowserTab, name: Str) -> Int {
+  line = tab.texts(css(".ledger div", showing: name))[0]
+  line.replace("{name} ", "").replace(",", "").to_int() else panic("not a number")
+}

@@ -15,7 +15,7 @@ pub fn paint_backdrop(pen: Pen, camera: Camera, surface: F64, time: F64) {
   paint_ridge(pen, camera, horizon, 85.0, "#4d3563")
   paint_far_water(pen, camera, horizon, time)
   paint_depths(pen, camera, surface, time)
-  paint_ridge(pen, camera, surface + F64(lake_depth) + 40.0, 110.0, "#0b3145")
+  paint_ridge(pen, camera, surface + F64(lake_depth) + 40.0, 60.0, "#0b3145")
   pen.fill_rect(camera.left, surface + F64(lake_depth) + 38.0, camera.width, camera.height)
 }
 

@@ -7,6 +7,8 @@ import ../hanger
 import ./tools { Pen }
 
 pub fn paint_threads(pen: Pen, cells: Cells, places: [Place]) {
+  // A dark edge keeps them clear against the sunset.
+  stroke_threads(pen, cells, places, "rgb(30 14 50 / 0.45)", 11.0)
   stroke_threads(pen, cells, places.filter(place => cells[place] is :thread(_)), "#ff8fa8", 5.0)
   stroke_threads(pen, cells, places.filter(place => cells[place].is_waxed()), "#ffc445", 9.0)
 }

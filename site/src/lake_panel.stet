@@ -1,0 +1,66 @@
+// The controls for dipping, and the count of specks.
+import icons { Icon }
+import ./studio
+
+pub view LakePanel() {
+  <div class="panel lake">
+    <Dipping/>
+    <Ledger/>
+  </div>
+}
+
+view Dipping() {
+  <section>
+    <h2>"Dip"</h2>
+    <button class="primary" on.click={studio.lower_or_lift()}>
+      if studio.winch.phase == :lowered {
+        <Icon name={icons.arrow_up_from_line}/>"Lift it out"
+      } else {
+        <Icon name={icons.arrow_down_to_line}/>"Lower it in"
+      }
+    </button>
+    <label>
+      <span class="spread">"Depth" <span class="muted">"{studio.dip_percent}%"</span></span>
+      <input
+        type="range"
+        aria-label="Depth"
+        min="10"
+        max="100"
+        value={studio.dip_percent}
+        on.input={studio.set_dip(value)}
+      />
+    </label>
+    <label>
+      <input
+        type="checkbox"
+        role="switch"
+        checked={studio.is_hurried}
+        on.change={studio.toggle_hurry()}
+      />
+      "Hurry the salt"
+    </label>
+  </section>
+}
+
+view Ledger() {
+  live dissolved = studio.lake.dissolved.size
+  live attached = studio.lake.dress.salt
+  live fallen = studio.lake.fallen
+
+  <section>
+    <h2>"Every speck"</h2>
+    <div class="shares" aria-hidden="true">
+      <span class="dissolved" style.flex-grow="{@dissolved}"></span>
+      <span class="attached" style.flex-grow="{@attached}"></span>
+      <span class="fallen" style.flex-grow="{@fallen}"></span>
+    </div>
+    <dl class="ledger">
+      <div class="dissolved"><dt>"Dissolved"</dt><dd>{@dissolved.with_commas()}</dd></div>
+      <div class="attached"><dt>"Attached"</dt><dd>{@attached.with_commas()}</dd></div>
+      <div class="fallen"><dt>"Fallen"</dt><dd>{@fallen.with_commas()}</dd></div>
+      <div class="total">
+        <dt>"Total"</dt><dd>{(@dissolved + @attached + @fallen).with_commas()}</dd>
+      </div>
+    </dl>
+  </section>
+}
