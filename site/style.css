@@ -13,7 +13,8 @@ body { background: var(--night) }
 
 /* The panels float over the scene, on either side of the dress. */
 main { position: relative; height: 100dvh }
-canvas { display: block; width: 100%; height: 100% }
+canvas { display: block; width: 100%; height: 100%; cursor: crosshair; touch-action: none }
+canvas.wet { cursor: default; touch-action: auto }
 
 .panel {
   position: absolute;
@@ -29,8 +30,14 @@ canvas { display: block; width: 100%; height: 100% }
   background: rgb(12 16 41 / 0.84);
 }
 
+.panel.sewing { left: 1rem }
 .panel.lake { right: 1rem }
 .panel section { display: grid; gap: 0.7rem }
+
+h1 { font-size: 1.5rem; font-style: italic; font-weight: 500; line-height: 1.15 }
+hgroup p, .hint { margin: 0; color: var(--muted-foreground); font-size: 0.85rem; line-height: 1.4 }
+hgroup p { margin-top: 0.4rem }
+.hint { min-height: 2lh }
 
 h2 {
   margin: 0;
@@ -40,8 +47,20 @@ h2 {
   text-transform: uppercase;
 }
 
-.spread { display: flex; justify-content: space-between }
+.spread { display: flex; align-items: center; justify-content: space-between }
 button.primary { min-height: 2.9rem; font-size: 1rem }
+
+.pairs { display: grid; grid-template-columns: 1fr 1fr; gap: 0.4rem }
+.history { display: flex; margin-block: -0.5rem }
+
+.tools { display: grid; grid-template-columns: repeat(4, 1fr); gap: 0.4rem }
+.tools button { flex-direction: column; gap: 0.25rem; height: auto; padding: 0.6rem 0; font-size: 0.8rem }
+.tools svg { width: 1.3rem; height: 1.3rem; color: var(--tool) }
+.tools [aria-pressed="true"] { border-color: var(--tool); background: color-mix(in srgb, var(--tool) 20%, transparent) }
+.tool-thread, .tool-drape { --tool: #ff8fa8 }
+.tool-drape svg { rotate: -135deg }
+.tool-wax { --tool: #ffc445 }
+.tool-snip { --tool: #c9d4ee }
 
 /* The count of specks */
 .dissolved { --swatch: #35b3b8 }

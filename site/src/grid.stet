@@ -29,6 +29,11 @@ pub fn place_at(column: Int, row: Int) -> Place? {
 
 pub fn Point.place(self) -> Place? { place_at(@x.floor_div(cell_size), @y.floor_div(cell_size)) }
 
+pub fn center_of(place: Place) -> Point {
+  half = cell_size / 2
+  Point { x: column_of(place) * cell_size + half, y: row_of(place) * cell_size + half }
+}
+
 // Two cells touch if they share a side. A corner isn't enough.
 pub spec fn touches(a: Place, b: Place) -> Bool {
   opaque

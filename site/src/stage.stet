@@ -1,21 +1,50 @@
 // The canvas, and the loop that paints it.
 import browser
 import ./camera { Camera }
-import ./grid { cell_size, frame_height }
+import ./grid { Point, cell_size, frame_height }
 import ./paint/garment { Garment }
 import ./paint/scenery
 import ./paint/specks
 import ./paint/threads { paint_hanger }
 import ./paint/tools { Pen }
+import ./handwork { brush_radius }
+import ./lake { waterline }
+import ./paint/guides
+import ./stroke
 import ./studio
+
+// The pointer that's drawing. Any other finger is ignored until it lifts.
+var drawing_pointer = 0
+var hover: Point? = none
 
 pub view Stage() {
   <canvas
     id="scene"
     role="img"
     aria-label="A dress over a salt lake"
+    class.wet={not studio.is_dry}
+    on.pointerdown={press(event)}
+    on.pointermove={move(event)}
+    on.pointerup={if event.id == @drawing_pointer { studio.release() }}
+    on.pointercancel={if event.id == @drawing_pointer { studio.abandon_gesture() }}
+    on.pointerleave={@hover = none}
     on.mount={await animate(element)}
   ></canvas>
+}
+
+fn point_of(event: PointerEvent) -> Point {
+  Camera.fitting(event.width, event.height).point_at(event.x, event.y)
+}
+
+fn press(event: PointerEvent) {
+  if event.button != 0 or (studio.gesture is not none and event.id != @drawing_pointer) { return }
+  @drawing_pointer = event.id
+  studio.press(point_of(event))
+}
+
+fn move(event: PointerEvent) {
+  @hover = point_of(event)
+  if event.id == @drawing_pointer { studio.drag(point_of(event)) }
 }
 
 fn animate(canvas: HTMLCanvasElement) {
@@ -50,4 +79,18 @@ fn paint(pen: Pen, camera: Camera, garment: Garment, time: F64) {
   garment.paint(pen)
   paint_hanger(pen, camera.top)
   scenery.paint_near_water(pen, camera, surface, time)
+  if studio.is_dry { paint_guides(pen) }
+}
+
+fn paint_guides(pen: Pen) {
+  if studio.dip_percent < 100 {
+    guides.paint_dip_mark(pen, waterline(studio.dip_depth) * cell_size)
+  }
+
+  if studio.gesture is some(gesture) { guides.paint_preview(pen, gesture.slack_threads()) }
+  point = @hover else return
+  radius = if studio.tool is :wax | :snip { brush_radius } else { 8 }
+  guides.paint_frame(pen)
+  guides.paint_ring(pen, point, radius)
+  if studio.is_mirrored { guides.paint_ring(pen, stroke.mirrored(point), radius) }
 }

@@ -1,5 +1,5 @@
 // The shapes that a pen or a brush makes.
-import ./grid { Point, frame_width }
+import ./grid { Place, Point, cell_size, center_of, frame_width, place_at }
 
 // Every dot from one point to the other. No step is diagonal, so a thread that's sewn along them
 // has no gaps.
@@ -31,6 +31,27 @@ pub fn curve(from: Point, pull: Point, to: Point) -> List<Point> {
 
   dots
 }
+
+// A slack thread, which hangs lower the farther apart its ends are.
+pub fn sag(from: Point, to: Point) -> List<Point> {
+  pull = Point { x: (from.x + to.x) / 2, y: max(from.y, to.y) + (from.x - to.x).abs() / 2 }
+  curve(from, pull, to)
+}
+
+// The cells under a round brush.
+pub fn disc(center: Point, radius: Int) -> List<Place> {
+  var places = List<Place>()
+  for row in (center.y - radius) / cell_size..=(center.y + radius) / cell_size {
+    for column in (center.x - radius) / cell_size..=(center.x + radius) / cell_size {
+      place = place_at(column, row) else continue
+      if squared_distance(center_of(place), center) <= radius * radius { places.push(place) }
+    }
+  }
+
+  places
+}
+
+pub fn squared_distance(a: Point, b: Point) -> Int { (a.x - b.x).pow(2) + (a.y - b.y).pow(2) }
 
 // The same point on the other side of the dress.
 pub fn mirrored(point: Point) -> Point { Point { x: frame_width - 1 - point.x, y: point.y } }

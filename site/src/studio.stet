@@ -1,5 +1,9 @@
 // The page's state, and everything that a person can do to it.
 import random { Rng }
+import extra/undo { History }
+import ./grid { Point }
+import ./handwork { Gesture, Tool }
+import ./sketch { Sketch }
 import ./lake { Depth, Lake, max_depth }
 import ./patterns { Pattern }
 import ./winch { Winch }
@@ -9,25 +13,88 @@ const hurried_ticks_per_second = 240.0
 
 pub type Percent = Int where 10 <= it <= 100
 
-pub var lake = fresh_lake(Pattern.gown)
+pub var lake = fresh_lake(Pattern.gown.sketch())
 pub var winch = Winch()
 pub var dip_percent: Percent = 100
 pub var is_hurried = false
+pub var tool = Tool.thread
+pub var is_mirrored = true
+pub var gesture: Gesture? = none
 
+// Each step is a whole lake, so going back can't gain or lose a speck.
+var history = History<Lake>.new(max_steps: 40)
+
+pub live is_dry = @winch.phase == :hanging
+pub live can_undo = @is_dry and @history.can_undo()
+pub live can_redo = @is_dry and @history.can_redo()
 pub live dip_depth = Depth(max_depth * @dip_percent / 100)
 
 fn new_rng() -> Rng { random.new(Random.below(1 << 30)) }
 
-fn fresh_lake(pattern: Pattern) -> Lake {
+fn fresh_lake(sketch: Sketch) -> Lake {
   var rng = new_rng()
-  Lake(pattern.sketch().to_dress(), edit rng)
+  Lake(sketch.to_dress(), edit rng)
 }
 
 pub fn set_dip(percent: Percent) { @dip_percent = percent }
 
 pub fn toggle_hurry() { @is_hurried = not @is_hurried }
 
-pub fn lower_or_lift() { @winch.reverse() }
+pub fn pick(choice: Tool) { @tool = choice }
+
+pub fn toggle_mirror() { @is_mirrored = not @is_mirrored }
+
+pub fn press(point: Point) {
+  release()
+  if not @is_dry { return }
+  @gesture = Gesture {
+    tool: @tool,
+    is_mirrored: @is_mirrored,
+    before: @lake,
+    start: point,
+    tip: point,
+  }
+
+  drag(point)
+}
+
+pub fn drag(point: Point) {
+  if edit @gesture is some(gesture) { gesture.move_to(edit @lake, point) }
+}
+
+// Whatever else changes the dress calls this first, in case the pointer is still down.
+pub fn release() {
+  finished = @gesture.take() else return
+  _ = finished.finish(edit @lake)
+  if @lake.dress != finished.before.dress { @history.record(finished.before) }
+}
+
+pub fn abandon_gesture() {
+  if @gesture.take() is some(abandoned) { @lake = abandoned.before }
+}
+
+pub fn undo() {
+  release()
+  if @can_undo { @history.undo(edit @lake) }
+}
+
+pub fn redo() {
+  release()
+  if @can_redo { @history.redo(edit @lake) }
+}
+
+// Hangs up another dress, and dissolves all the salt again.
+pub fn start_from(sketch: Sketch) {
+  release()
+  if @is_dry { @history.record(replace(edit @lake, fresh_lake(sketch))) }
+}
+
+// A whole dip is one step to undo.
+pub fn lower_or_lift() {
+  release()
+  if @is_dry { @history.record(@lake) }
+  @winch.reverse()
+}
 
 task pass_time {
   var rng = new_rng()

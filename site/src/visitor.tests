@@ -11,7 +11,7 @@ pub fn open_page() -> BrowserTab {
 }
 
 // In that window a cell is four pixels wide, and the frame's corner is at (400, 25).
-fn pixel(column: Int, row: Int) -> (F64, F64) { (F64(402 + column * 4), F64(27 + row * 4)) }
+pub fn pixel(column: Int, row: Int) -> (F64, F64) { (F64(402 + column * 4), F64(27 + row * 4)) }
 
 pub fn color(tab: BrowserTab, column: Int, row: Int) -> TestColor {
   (x, y) = pixel(column, row)
@@ -50,4 +50,32 @@ pub fn counts(tab: BrowserTab) -> Counts {
 fn figure(tab: BrowserTab, name: Str) -> Int {
   line = tab.texts(css(".ledger div", showing: name))[0]
   line.replace("{name} ", "").replace(",", "").to_int() else panic("not a number")
+}
+
+pub fn is_wax(color: TestColor) -> Bool { color.r > 190 and color.g > color.b + 70 }
+
+pub fn point(tab: BrowserTab, column: Int, row: Int) {
+  (x, y) = pixel(column, row)
+  tab.point_at(css("canvas"), x, y)
+}
+
+// Presses at one spot and drags to another, without letting go.
+pub fn start_stroke(tab: BrowserTab, from: (Int, Int), to: (Int, Int)) {
+  point(tab, from.0, from.1)
+  tab.pointer_down()
+  point(tab, to.0, to.1)
+}
+
+pub fn draw(tab: BrowserTab, from: (Int, Int), to: (Int, Int)) {
+  start_stroke(tab, from, to)
+  tab.pointer_up()
+  wait_for_paint()
+}
+
+pub fn wait_for_paint() { wait(300ms) }
+
+pub fn open_bare_hanger() -> BrowserTab {
+  tab = open_page()
+  tab.click("Bare hanger")
+  tab
 }

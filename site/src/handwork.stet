@@ -1,0 +1,73 @@
+// What each tool does to a dress, from the press of the pointer to its release.
+import ./dress { Scrap }
+import ./grid { Point, center_of }
+import ./lake { Lake }
+import ./stroke
+
+pub table Tool | label: Str | hint: Str {
+  thread       | "Thread"   | "Draw freely. Start or end on the hanger or the dress, to tie the thread on."
+  drape        | "Drape"    | "Drag from one spot to another, and a slack thread hangs between them."
+  wax          | "Wax"      | "Brush along a thread, and that stretch stays bare in the brine."
+  snip         | "Snip"     | "Drag across a thread to cut it. Whatever isn't tied on then falls."
+}
+
+// These are in dots. A thread's end is tied to anything within reach, so that a near miss holds.
+pub const brush_radius = 22
+const tying_reach = 36
+
+// `before` is the lake as it was at the press.
+pub data Gesture { tool: Tool, is_mirrored: Bool, before: Lake, start: Point, tip: Point }
+
+pub fn Gesture.move_to(edit self, edit lake: Lake, point: Point) {
+  for (from, to) in @sides(@tip, point) {
+    for dot in stroke.line(from, to) { touch(edit lake, @tool, dot) }
+  }
+
+  @tip = point
+}
+
+fn touch(edit lake: Lake, tool: Tool, dot: Point) {
+  match tool {
+    :thread => lake.sew(dot)
+    :wax => for place in stroke.disc(dot, brush_radius) { lake.wax(place) }
+    :snip => for place in stroke.disc(dot, brush_radius) { lake.cut(place) }
+    :drape => {}
+  }
+}
+
+// Returns what falls.
+pub fn Gesture.finish(self, edit lake: Lake) -> List<Scrap> {
+  match @tool {
+    :thread | :drape => {
+      for dot in @slack_threads() { lake.sew(dot) }
+      for (from, to) in @sides(@start, @tip) {
+        @tie(edit lake, from)
+        @tie(edit lake, to)
+      }
+    }
+    :snip => if lake.dress != @before.dress { return lake.shed() }
+    :wax => {}
+  }
+
+  []
+}
+
+// The dots that a drape would sew if it were let go now.
+pub fn Gesture.slack_threads(self) -> List<Point> {
+  if @tool != :drape { return [] }
+  @sides(@start, @tip).flat_map(((from, to)) => stroke.sag(from, to))
+}
+
+fn Gesture.sides(self, from: Point, to: Point) -> List<(Point, Point)> {
+  if @is_mirrored {
+    [(from, to), (stroke.mirrored(from), stroke.mirrored(to))]
+  } else {
+    [(from, to)]
+  }
+}
+
+fn Gesture.tie(self, edit lake: Lake, end: Point) {
+  in_reach = stroke.disc(end, tying_reach).filter(place => @before.dress.cells[place].is_solid())
+  nearest = in_reach.min_by(place => stroke.squared_distance(center_of(place), end)) else return
+  for dot in stroke.line(end, center_of(nearest)) { lake.sew(dot) }
+}

@@ -1,0 +1,89 @@
+// The tools for making a dress.
+import icons { Icon }
+import ./handwork { Tool }
+import ./patterns { Pattern }
+import ./studio
+
+pub view SewingPanel() {
+  <div class="panel sewing">
+    <hgroup>
+      <h1>"Dress in the Salt Lake"</h1>
+      <p>"Draw a garment in thread, lower it into the brine, and let the salt finish it."</p>
+    </hgroup>
+    <Tools/>
+    <Patterns/>
+  </div>
+}
+
+view Tools() {
+  <section>
+    <div class="spread">
+      <h2>"Draw"</h2>
+      <div class="history">
+        <button
+          class="ghost icon"
+          aria-label="Undo"
+          disabled={not studio.can_undo}
+          on.click={studio.undo()}
+        >
+          <Icon name={icons.undo_2}/>
+        </button>
+        <button
+          class="ghost icon"
+          aria-label="Redo"
+          disabled={not studio.can_redo}
+          on.click={studio.redo()}
+        >
+          <Icon name={icons.redo_2}/>
+        </button>
+      </div>
+    </div>
+    <div class="tools" role="group" aria-label="Tool">
+      for tool in Tool.all {
+        <button
+          class="tool-{tool.name}"
+          aria-pressed={studio.tool == tool}
+          disabled={not studio.is_dry}
+          on.click={studio.pick(tool)}
+        >
+          <ToolIcon tool={tool}/>
+          {tool.label}
+        </button>
+      }
+    </div>
+    <p class="hint">
+      if studio.is_dry { {studio.tool.hint} } else { "Lift the dress out to work on it." }
+    </p>
+    <label>
+      <input
+        type="checkbox"
+        role="switch"
+        checked={studio.is_mirrored}
+        on.change={studio.toggle_mirror()}
+      />
+      "Mirror left and right"
+    </label>
+  </section>
+}
+
+view ToolIcon(tool: Tool) {
+  match tool {
+    :thread => <Icon name={icons.line_squiggle}/>
+    :drape => <Icon name={icons.spline}/>
+    :wax => <Icon name={icons.brush}/>
+    :snip => <Icon name={icons.scissors}/>
+  }
+}
+
+view Patterns() {
+  <section>
+    <h2>"Start afresh"</h2>
+    <div class="pairs">
+      for pattern in Pattern.all {
+        <button disabled={not studio.is_dry} on.click={studio.start_from(pattern.sketch())}>
+          {pattern.label}
+        </button>
+      }
+    </div>
+  </section>
+}

@@ -1,0 +1,89 @@
+import test_tabs { css, wait }
+import ./visitor {
+  color, draw, is_thread, is_wax, open_bare_hanger, open_page, pixel, point, start_stroke,
+  wait_for_paint,
+}
+
+with test_tabs
+
+test "thread appears under the pointer, and on the other side while that's mirrored" {
+  tab = open_bare_hanger()
+  draw(tab, (90, 14), (90, 80))
+  tab.click("Mirror left and right")
+  draw(tab, (100, 17), (100, 80))
+  expect is_thread(color(tab, 90, 50)) and is_thread(color(tab, 69, 50))
+  expect is_thread(color(tab, 100, 50)) and not is_thread(color(tab, 59, 50))
+  expect not is_thread(color(tab, 90, 85))
+}
+
+test "a drape sags by a quarter of its width" {
+  tab = open_bare_hanger()
+  tab.click("Drape")
+  draw(tab, (100, 60), (140, 60))
+  expect is_thread(color(tab, 120, 70)) and not is_thread(color(tab, 120, 60))
+}
+
+test "wax coats only the stretch that's brushed" {
+  tab = open_bare_hanger()
+  draw(tab, (90, 14), (90, 100))
+  tab.click("Wax")
+  draw(tab, (91, 40), (91, 60))
+  expect is_wax(color(tab, 90, 50)) and is_wax(color(tab, 69, 50))
+  expect is_thread(color(tab, 90, 35)) and is_thread(color(tab, 90, 65))
+}
+
+test "undo and redo go a stroke at a time, and skip one that did nothing" {
+  tab = open_page()
+  expect tab.is_disabled("Undo")
+  draw(tab, (130, 40), (130, 60))
+  tab.click("Snip")
+  draw(tab, (150, 40), (150, 60))
+  expect is_thread(color(tab, 146, 172)) and color(tab, 130, 50) != color(tab, 135, 50)
+  tab.click("Undo")
+  wait_for_paint()
+  expect tab.is_disabled("Undo") and color(tab, 130, 50).r < 60
+  tab.click("Redo")
+  wait_for_paint()
+  expect tab.is_disabled("Redo") and color(tab, 130, 50).r > 100
+}
+
+test "a dress that's replaced by mistake can be brought back" {
+  tab = open_bare_hanger()
+  wait_for_paint()
+  expect not is_wax(color(tab, 146, 162))
+  tab.click("Undo")
+  wait_for_paint()
+  expect is_wax(color(tab, 146, 162))
+}
+
+test "lowering the dress ends a stroke, and nothing can be drawn until it's out" {
+  tab = open_bare_hanger()
+  tab.type("Depth", "10")
+  start_stroke(tab, (90, 14), (90, 40))
+  tab.press_in("Lower it in", "enter")
+  point(tab, 90, 80)
+  tab.pointer_up()
+  draw(tab, (100, 17), (100, 80))
+  expect is_thread(color(tab, 90, 30))
+  expect not is_thread(color(tab, 90, 60)) and not is_thread(color(tab, 100, 60))
+  expect tab.is_disabled("Undo") and tab.is_disabled("Kimono")
+  expect tab.is_visible("Lift the dress out to work on it.")
+  tab.click("Lift it out")
+  wait(2s)
+  expect tab.is_enabled("Undo") and tab.is_enabled("Kimono")
+}
+
+test "a second finger doesn't draw, and an interrupted touch leaves nothing" {
+  tab = open_bare_hanger()
+  canvas = css("canvas")
+  tab.finger_down(canvas, pixel(90, 14).0, pixel(90, 14).1)
+  tab.finger_down(canvas, pixel(100, 17).0, pixel(100, 17).1, finger: 2)
+  tab.finger_move(canvas, pixel(100, 80).0, pixel(100, 80).1, finger: 2)
+  tab.finger_up(finger: 2)
+  tab.finger_move(canvas, pixel(90, 80).0, pixel(90, 80).1)
+  wait_for_paint()
+  expect is_thread(color(tab, 90, 50)) and not is_thread(color(tab, 100, 50))
+  tab.cancel_touch()
+  wait_for_paint()
+  expect not is_thread(color(tab, 90, 50))
+}
