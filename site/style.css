@@ -62,6 +62,9 @@ button.primary { min-height: 2.9rem; font-size: 1rem }
 .tool-wax { --tool: #ffc445 }
 .tool-snip { --tool: #c9d4ee }
 
+.outlook { min-height: 3lh; margin: 0; font-size: 0.9rem; line-height: 1.4; align-content: center }
+.outlook.at-risk { color: #ffb088 }
+
 /* The count of specks */
 .dissolved { --swatch: #35b3b8 }
 .attached { --swatch: #f4f9ff }

@@ -19,6 +19,9 @@ view Dipping() {
         <Icon name={icons.arrow_down_to_line}/>"Lower it in"
       }
     </button>
+    <p class="outlook" class.at-risk={studio.outlook.doomed_specks > 0} role="status">
+      {studio.status}
+    </p>
     <label>
       <span class="spread">"Depth" <span class="muted">"{studio.dip_percent}%"</span></span>
       <input

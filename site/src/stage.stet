@@ -55,7 +55,7 @@ fn animate(canvas: HTMLCanvasElement) {
     camera = Camera.fitting(F64(max(canvas.client_width, 1)), F64(max(canvas.client_height, 1)))
     detail = aim(pen, camera)
     if detail != garment.detail { garment = Garment(detail) }
-    garment.update(studio.lake.dress.cells)
+    garment.update(studio.lake.dress.cells, studio.outlook.doomed)
     paint(pen, camera, garment, now / 1000.0)
   }
 }

@@ -1,6 +1,6 @@
 import test_tabs { css, wait }
 import ./visitor {
-  color, draw, is_thread, is_wax, open_bare_hanger, open_page, pixel, point, start_stroke,
+  color, draw, is_loose, is_thread, is_wax, open_bare_hanger, open_page, pixel, point, start_stroke,
   wait_for_paint,
 }
 
@@ -20,7 +20,7 @@ test "a drape sags by a quarter of its width" {
   tab = open_bare_hanger()
   tab.click("Drape")
   draw(tab, (100, 60), (140, 60))
-  expect is_thread(color(tab, 120, 70)) and not is_thread(color(tab, 120, 60))
+  expect is_loose(color(tab, 120, 70)) and not is_loose(color(tab, 120, 60))
 }
 
 test "wax coats only the stretch that's brushed" {
@@ -38,13 +38,13 @@ test "undo and redo go a stroke at a time, and skip one that did nothing" {
   draw(tab, (130, 40), (130, 60))
   tab.click("Snip")
   draw(tab, (150, 40), (150, 60))
-  expect is_thread(color(tab, 146, 172)) and color(tab, 130, 50) != color(tab, 135, 50)
+  expect is_loose(color(tab, 130, 50))
   tab.click("Undo")
   wait_for_paint()
-  expect tab.is_disabled("Undo") and color(tab, 130, 50).r < 60
+  expect tab.is_disabled("Undo") and not is_loose(color(tab, 130, 50))
   tab.click("Redo")
   wait_for_paint()
-  expect tab.is_disabled("Redo") and color(tab, 130, 50).r > 100
+  expect tab.is_disabled("Redo") and is_loose(color(tab, 130, 50))
 }
 
 test "a dress that's replaced by mistake can be brought back" {

@@ -1,10 +1,12 @@
 // The page's state, and everything that a person can do to it.
 import random { Rng }
 import extra/undo { History }
+import ./dress { Scrap }
 import ./grid { Point }
 import ./handwork { Gesture, Tool }
 import ./sketch { Sketch }
 import ./lake { Depth, Lake, max_depth }
+import ./outlook { Outlook }
 import ./patterns { Pattern }
 import ./winch { Winch }
 
@@ -21,12 +23,18 @@ pub var tool = Tool.thread
 pub var is_mirrored = true
 pub var gesture: Gesture? = none
 
+// This takes too long to work out in every frame, so it's renewed after each change that a person
+// makes, and a few times a second in the water.
+pub var outlook = Outlook.of(@lake, max_depth)
+var just_fell = 0
+
 // Each step is a whole lake, so going back can't gain or lose a speck.
 var history = History<Lake>.new(max_steps: 40)
 
 pub live is_dry = @winch.phase == :hanging
 pub live can_undo = @is_dry and @history.can_undo()
 pub live can_redo = @is_dry and @history.can_redo()
+pub live status = @outlook.describe(@winch.phase, @lake.dress.salt, @just_fell)
 pub live dip_depth = Depth(max_depth * @dip_percent / 100)
 
 fn new_rng() -> Rng { random.new(Random.below(1 << 30)) }
@@ -65,8 +73,10 @@ pub fn drag(point: Point) {
 // Whatever else changes the dress calls this first, in case the pointer is still down.
 pub fn release() {
   finished = @gesture.take() else return
-  _ = finished.finish(edit @lake)
-  if @lake.dress != finished.before.dress { @history.record(finished.before) }
+  scraps = finished.finish(edit @lake)
+  if @lake.dress == finished.before.dress { return }
+  @history.record(finished.before)
+  note_change(scraps)
 }
 
 pub fn abandon_gesture() {
@@ -75,18 +85,20 @@ pub fn abandon_gesture() {
 
 pub fn undo() {
   release()
-  if @can_undo { @history.undo(edit @lake) }
+  if @is_dry and @history.undo(edit @lake) { note_change() }
 }
 
 pub fn redo() {
   release()
-  if @can_redo { @history.redo(edit @lake) }
+  if @is_dry and @history.redo(edit @lake) { note_change() }
 }
 
 // Hangs up another dress, and dissolves all the salt again.
 pub fn start_from(sketch: Sketch) {
   release()
-  if @is_dry { @history.record(replace(edit @lake, fresh_lake(sketch))) }
+  if not @is_dry { return }
+  @history.record(replace(edit @lake, fresh_lake(sketch)))
+  note_change()
 }
 
 // A whole dip is one step to undo.
@@ -94,6 +106,20 @@ pub fn lower_or_lift() {
   release()
   if @is_dry { @history.record(@lake) }
   @winch.reverse()
+}
+
+fn note_change(take fallen: List<Scrap> = []) {
+  @just_fell = fallen.count(scrap => scrap.cell.is_salt())
+  @outlook = Outlook.of(@lake, @dip_depth)
+}
+
+task watch_the_strain {
+  run while not @is_dry
+
+  loop {
+    @outlook = Outlook.of(@lake, @dip_depth)
+    await sleep(400ms)
+  }
 }
 
 task pass_time {
@@ -120,5 +146,5 @@ task pass_time {
 fn turn_winch(seconds: F64) {
   has_come_out = @winch.turn(seconds, @dip_depth)
   @lake.set_depth(@winch.depth())
-  if has_come_out { _ = @lake.drain() }
+  if has_come_out { note_change(@lake.drain()) }
 }

@@ -79,3 +79,9 @@ pub fn open_bare_hanger() -> BrowserTab {
   tab.click("Bare hanger")
   tab
 }
+
+pub fn is_loose(color: TestColor) -> Bool { 100 < color.r < color.g < color.b < 180 }
+
+pub fn is_doomed_salt(color: TestColor) -> Bool { color.r > 180 and color.r > color.g > color.b }
+
+pub fn advice(tab: BrowserTab) -> Text { tab.texts(css(".outlook"))[0] }

@@ -2,53 +2,66 @@
 import browser
 import ../cell { Cell, Cells }
 import ../grid {
-  Place, cell_count, cell_size, column_of, row_of, columns, frame_height, frame_width, neighbors,
-  places_where, rows,
+  Place, cell_count, cell_size, column_of, columns, frame_height, frame_width, neighbors,
+  places_where, row_of, rows,
 }
 import ./crystals { Stamps }
-import ./threads { paint_threads }
+import ./threads { paint_loose_threads, paint_threads }
 import ./tools { Pen, new_layer }
 
-pub type Garment { pub readonly detail: Int, stamps: Stamps, threads: Pen, salt: Pen, shown: Cells }
+pub type Garment {
+  pub readonly detail: Int,
+  pub readonly stamps: Stamps,
+  threads: Pen,
+  salt: Pen,
+  // What those two layers show.
+  cells: Cells,
+  doomed: List<Bool>,
+}
 
 pub fn Garment.new(detail: Int) -> Garment {
   Garment {
     detail,
     stamps: Stamps(detail),
-    salt: new_layer(columns, rows, detail),
     threads: new_layer(columns, rows, detail),
-    shown: List.filled(cell_count, Cell.empty),
+    salt: new_layer(columns, rows, detail),
+    cells: List.filled(cell_count, Cell.empty),
+    doomed: List.filled(cell_count, false),
   }
 }
 
-pub fn Garment.update(edit self, cells: Cells) {
-  var changed = List<Place>()
-  var threads_changed = false
-  for place, cell in cells {
-    if cell == @shown[place] { continue }
-    if cell.is_thread() or @shown[place].is_thread() { threads_changed = true }
-    @shown[place] = cell
-    changed.push(place)
-  }
-
+pub fn Garment.update(edit self, cells: Cells, doomed: [Bool]) {
+  changed = places_where(at => cells[at] != @cells[at] or doomed[at] != @doomed[at])
+  threads_changed = changed.any(at => cells[at].is_thread() or @cells[at].is_thread())
   for place in changed {
-    @repaint_salt(place)
-    for other in neighbors(place) {
-      if @shown[other].is_thread() { @repaint_salt(other) }
-    }
+    @cells[place] = cells[place]
+    @doomed[place] = doomed[place]
   }
 
   if threads_changed { @repaint_threads() }
+  for place in changed {
+    @repaint_salt(place)
+    for other in neighbors(place) {
+      if @cells[other].is_thread() { @repaint_salt(other) }
+    }
+  }
 }
 
 fn Garment.repaint_salt(self, place: Place) {
-  @salt.clear_rect(column_of(place) * cell_size, row_of(place) * cell_size, cell_size, cell_size)
-  @stamps.paint(@salt, @shown, place)
+  (x, y) = (column_of(place) * cell_size, row_of(place) * cell_size)
+  @salt.clear_rect(x, y, cell_size, cell_size)
+  @stamps.paint(@salt, @cells, place)
+  if @doomed[place] and @cells[place].is_salt() {
+    @salt.fill_style = "rgb(255 110 40 / 0.62)"
+    @salt.fill_rect(x, y, cell_size, cell_size)
+  }
 }
 
 fn Garment.repaint_threads(self) {
+  threads = places_where(place => @cells[place].is_thread())
   @threads.clear_rect(0, 0, frame_width, frame_height)
-  paint_threads(@threads, @shown, places_where(place => @shown[place].is_thread()))
+  paint_loose_threads(@threads, @cells, threads.filter(place => @doomed[place]))
+  paint_threads(@threads, @cells, threads.filter(place => not @doomed[place]))
 }
 
 pub fn Garment.paint(self, pen: Pen) {

@@ -13,6 +13,11 @@ pub fn paint_threads(pen: Pen, cells: Cells, places: [Place]) {
   stroke_threads(pen, cells, places.filter(place => cells[place].is_waxed()), "#ffc445", 9.0)
 }
 
+pub fn paint_loose_threads(pen: Pen, cells: Cells, places: [Place]) {
+  stroke_threads(pen, cells, places.filter(place => cells[place] is :thread(_)), "#9297ab", 5.0)
+  stroke_threads(pen, cells, places.filter(place => cells[place].is_waxed()), "#aaa48f", 9.0)
+}
+
 // Each cell draws its half of the way to every thread that it touches, so that what looks joined is
 // joined.
 fn stroke_threads(pen: Pen, cells: Cells, places: [Place], color: Str, width: F64) {

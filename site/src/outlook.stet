@@ -1,0 +1,91 @@
+// What would happen if the dress were lifted now, and how to put that in words.
+import ./dress { Dress }
+import ./grid { cell_count, row_of }
+import ./lake { Depth, Lake, waterline }
+import ./strain { strained }
+import ./winch { Phase }
+
+pub data Outlook {
+  // For each cell, whether it would fall.
+  doomed: List<Bool>,
+  doomed_specks: Int,
+  has_loose_thread: Bool,
+  has_thread: Bool,
+  // Whether the dip reaches anything that salt can stick to.
+  can_gather: Bool,
+  is_brine_spent: Bool,
+}
+
+pub fn Outlook.of(lake: Lake, dip: Depth) -> Outlook {
+  var lifted = strained(lake.dress)
+  scraps = lifted.shed()
+  var doomed = List.filled(cell_count, false)
+  for scrap in scraps { doomed[scrap.place] = true }
+
+  Outlook {
+    doomed,
+    doomed_specks: lake.dress.salt - lifted.salt,
+    has_loose_thread: scraps.any(scrap => scrap.cell.is_thread()),
+    has_thread: lake.dress.cells.any(cell => cell.is_thread()),
+    can_gather: is_rough_below(lake.dress, waterline(dip)),
+    is_brine_spent: lake.dissolved.is_empty(),
+  }
+}
+
+fn is_rough_below(dress: Dress, row: Int) -> Bool {
+  dress.cells.find_last_where(cell => cell.is_rough()) is some(lowest) and row_of(lowest) >= row
+}
+
+// `just_fell` is how many specks were lost by the latest lift or snip.
+pub fn Outlook.describe(self, phase: Phase, attached: Int, just_fell: Int) -> Text {
+  match phase {
+    :hanging => @describe_dry(attached, just_fell)
+    :lowered => @describe_wet()
+    :rising => "The water is draining off…"
+  }
+}
+
+fn Outlook.describe_wet(self) -> Text {
+  if @doomed_specks > 0 {
+    return "The orange part isn't held firmly enough, and would fall if you lifted it now."
+  }
+
+  if not @can_gather {
+    return "No bare thread reaches the water. Dip deeper, or lift it out and draw."
+  }
+
+  if @has_loose_thread {
+    return "The gray threads will fall, unless crystals bridge the gap to them."
+  }
+
+  if @is_brine_spent {
+    return "The lake has no salt left to give. Lift the dress out."
+  }
+
+  "Salt is settling. It would all hold if you lifted it now."
+}
+
+fn Outlook.describe_dry(self, attached: Int, just_fell: Int) -> Text {
+  if just_fell > 0 and attached == 0 {
+    return "All the salt fell. Undo, and try more threads or a deeper dip."
+  }
+
+  if just_fell > 0 {
+    return "The dress lost {specks(just_fell)}, and kept {attached.with_commas()}."
+  }
+
+  if @has_loose_thread {
+    return "The gray threads aren't tied on. Join them up, or they may fall."
+  }
+
+  if attached > 0 {
+    return "The dress is wearing {specks(attached)}. Add to it, or dip it again."
+  }
+
+  if @has_thread { return "Add threads of your own, or lower it in as it is." }
+  "The hanger is bare. Draw a thread down from it."
+}
+
+fn specks(count: Int) -> Text {
+  if count == 1 { "1 speck" } else { "{count.with_commas()} specks" }
+}

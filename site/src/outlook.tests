@@ -1,0 +1,24 @@
+import random
+import ./patterns { Pattern }
+
+test "the outlook is just what a lift then does, and what's left can bear its weight" {
+  depth: Depth = each(60, 130, 192)
+  var rng = random.new(7)
+  var lake = Lake(each(Pattern.gown, Pattern.flapper, Pattern.kimono).sketch().to_dress(), edit rng)
+  lake.set_depth(depth)
+  for _ in 0..1200 { lake.tick(edit rng) }
+
+  outlook = Outlook.of(lake, depth)
+  scraps = lake.drain()
+  expect outlook.doomed_specks == lake.fallen
+  expect outlook.doomed.count(it => it) == scraps.size
+    and scraps.all(it => outlook.doomed[it.place])
+  expect strained(lake.dress) == lake.dress and lake.drain().is_empty()
+}
+
+test "it says when the lake has run out" {
+  var rng = random.new(7)
+  fresh = Outlook.of(Lake(Pattern.gown.sketch().to_dress(), edit rng), 192)
+  expect fresh.describe(:lowered, 0, 0).starts_with("Salt is settling.")
+  expect Outlook { ..fresh, is_brine_spent: true }.describe(:lowered, 0, 0).contains("no salt left")
+}

@@ -1,0 +1,74 @@
+import test_tabs { becomes_true, wait }
+import ./visitor {
+  Counts, advice, color, counts, draw, is_doomed_salt, is_loose, is_thread, is_wax,
+  open_bare_hanger, salt_across, wait_for_paint,
+}
+
+with test_tabs
+
+test "a near miss is tied on, and a thread that's further off is gray until it's joined" {
+  tab = open_bare_hanger()
+  expect advice(tab) == "The hanger is bare. Draw a thread down from it."
+  draw(tab, (90, 18), (90, 40))
+  expect advice(tab) == "Add threads of your own, or lower it in as it is."
+  draw(tab, (90, 60), (90, 90))
+  expect advice(tab).contains("aren't tied on") and is_loose(color(tab, 90, 75))
+  draw(tab, (90, 43), (90, 57))
+  expect advice(tab).starts_with("Add threads") and is_thread(color(tab, 90, 75))
+}
+
+test "a piece that outgrows its waxed thread turns orange, falls when lifted, and can be undone" {
+  set_time_limit(120s)
+  tab = open_bare_hanger()
+  tab.click("Mirror left and right")
+  draw(tab, (90, 14), (90, 180))
+  tab.click("Wax")
+  draw(tab, (90, 14), (90, 70))
+  tab.click("Hurry the salt")
+  tab.click("Lower it in")
+  expect advice(tab).starts_with("Salt is settling.")
+  expect becomes_true(30s, () => advice(tab).starts_with("The orange part"))
+  expect counts(tab).attached > 400 and counts(tab).fallen == 0
+  wait_for_paint()
+  expect [88, 89, 90, 91, 92].any(column => is_doomed_salt(color(tab, column, 120)))
+
+  tab.click("Lift it out")
+  wait(8s)
+  expect counts(tab).attached == 0 and counts(tab).fallen > 400
+  expect advice(tab).starts_with("All the salt fell.")
+  expect is_wax(color(tab, 90, 50)) and salt_across(tab, 120, 88, 92) == 0
+
+  tab.click("Undo")
+  expect counts(tab) == Counts { dissolved: 10_000, attached: 0, fallen: 0 }
+}
+
+test "snipping a salted thread drops its salt, and says how much" {
+  set_time_limit(120s)
+  tab = open_bare_hanger()
+  draw(tab, (100, 17), (100, 140))
+  tab.type("Depth", "50")
+  tab.click("Lower it in")
+  wait(3s)
+  tab.click("Lift it out")
+  wait(3s)
+  worn = counts(tab).attached
+  expect advice(tab) == "The dress is wearing {worn} specks. Add to it, or dip it again."
+
+  tab.click("Mirror left and right")
+  tab.click("Snip")
+  draw(tab, (95, 50), (105, 50))
+  Counts { attached, fallen, .. } = counts(tab)
+  expect attached > 0 and fallen > 0 and attached + fallen == worn
+  expect advice(tab) == "The dress lost {fallen} specks, and kept {attached}."
+}
+
+test "a dip that's too shallow says so" {
+  tab = open_bare_hanger()
+  draw(tab, (90, 14), (90, 60))
+  tab.type("Depth", "30")
+  tab.click("Lower it in")
+  expect advice(tab).starts_with("No bare thread reaches the water.")
+  tab.type("Depth", "80")
+  wait(500ms)
+  expect advice(tab).starts_with("Salt is settling.")
+}
