@@ -45,7 +45,7 @@ pub fn Gesture.finish(self, edit lake: Lake) -> List<Scrap> {
         @tie(edit lake, to)
       }
     }
-    :snip => if lake.dress != @before.dress { return lake.shed() }
+    :snip => if lake.dress != @before.dress { return lake.drain() }
     :wax => {}
   }
 

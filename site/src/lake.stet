@@ -107,26 +107,18 @@ fn meet(edit speck: Speck, edit dress: Dress, depth: Depth, edit rng: Rng) -> Bo
   row_of(site.place) >= waterline(depth) and dress.grow(site.place, site.crystal)
 }
 
-// Drops whatever isn't connected to the hanger, and returns it.
-pub fn Lake.shed(edit self) -> List<Scrap> {
-  claim keeps_what_hangs(old @dress, @dress)
-  claim identical(@dissolved, old @dissolved) and @fallen >= old @fallen
-
-  scraps = @dress.shed()
-  @fallen += scraps.count(scrap => scrap.cell.is_salt())
-  scraps
-}
-
 // Out of the water, a dress has to bear its own weight. Returns what falls.
 pub fn Lake.drain(edit self) -> List<Scrap> {
   claim keeps_what_hangs(strained(old @dress), @dress)
   claim identical(@dissolved, old @dissolved) and @fallen >= old @fallen
 
   @dress = strained(@dress)
-  @shed()
+  scraps = @dress.shed()
+  @fallen += scraps.count(scrap => scrap.cell.is_salt())
+  scraps
 }
 
-pub spec fn keeps_what_hangs(before: Dress, after: Dress) -> Bool {
+spec fn keeps_what_hangs(before: Dress, after: Dress) -> Bool {
   every at: Place {
     after.cells[at] == if hangs(before.cells, at) { before.cells[at] } else { :empty }
   }
