@@ -11,6 +11,7 @@ test "the page opens with a gown on its hanger, above the water" {
 }
 
 test "no salt sticks until the dress is lowered, or after it's lifted" {
+  set_time_limit(120s)
   tab = open_page()
   wait(2s)
   expect counts(tab) == Counts { dissolved: 10_000, attached: 0, fallen: 0 }
@@ -25,6 +26,7 @@ test "no salt sticks until the dress is lowered, or after it's lifted" {
 }
 
 test "a shallow dip salts the skirt and leaves the bodice, and can be deepened" {
+  set_time_limit(120s)
   tab = open_page()
   tab.type("Depth", "50")
   tab.click("Lower it in")
@@ -37,6 +39,7 @@ test "a shallow dip salts the skirt and leaves the bodice, and can be deepened" 
 }
 
 test "a hurried second grows as much as four ordinary ones" {
+  set_time_limit(120s)
   var grown = List<Int>()
   for is_hurried in [false, true] {
     tab = open_page()

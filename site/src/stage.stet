@@ -1,11 +1,8 @@
 // The canvas, and the loop that paints it.
 import browser
 import ./camera { Camera }
-import ./grid { Point, cell_size, frame_height }
-import ./paint/garment { Garment }
-import ./paint/scenery
-import ./paint/specks
-import ./paint/threads { paint_hanger }
+import ./grid { Point, cell_size }
+import ./paint/scene { Scene }
 import ./paint/tools { Pen }
 import ./handwork { brush_radius }
 import ./lake { waterline }
@@ -49,15 +46,26 @@ fn move(event: PointerEvent) {
 
 fn animate(canvas: HTMLCanvasElement) {
   pen = canvas.get_context("2d", alpha: false) else return
-  var garment = Garment(1)
+  var scene = Scene()
+  var last_frame = await Window.next_frame()
   loop {
     now = await Window.next_frame()
-    camera = Camera.fitting(F64(max(canvas.client_width, 1)), F64(max(canvas.client_height, 1)))
-    detail = aim(pen, camera)
-    if detail != garment.detail { garment = Garment(detail) }
-    garment.update(studio.lake.dress.cells, studio.outlook.doomed)
-    paint(pen, camera, garment, now / 1000.0)
+    scene.advance(studio.lake, studio.seconds_between(last_frame, now))
+    last_frame = now
+    is_still = Window.matches_media("(prefers-reduced-motion: reduce)")
+    paint(pen, edit scene, if is_still { 0.0 } else { now / 1000.0 })
   }
+}
+
+fn paint(pen: Pen, edit scene: Scene, time: F64) {
+  (width, height) = (pen.canvas.client_width, pen.canvas.client_height)
+  if width == 0 or height == 0 { return }
+  camera = Camera.fitting(F64(width), F64(height))
+  detail = aim(pen, camera)
+  scene.show_dress(studio.lake, studio.outlook.doomed, detail)
+  scene.let_fall(studio.take_scraps())
+  scene.paint(pen, camera, studio.lake, studio.winch.level, time)
+  if studio.is_dry { paint_guides(pen) }
 }
 
 // Sizes the canvas for the screen, and has its pen draw in dots. Returns the pixels to a cell.
@@ -71,16 +79,6 @@ fn aim(pen: Pen, camera: Camera) -> Int {
 }
 
 fn whole_pixels(length: F64) -> Int { length.round().to_int_clamped(1, 16_384) }
-
-fn paint(pen: Pen, camera: Camera, garment: Garment, time: F64) {
-  surface = F64(frame_height) - studio.winch.level * F64(cell_size)
-  scenery.paint_backdrop(pen, camera, surface, time)
-  specks.paint_dissolved(pen, camera, surface, studio.lake.dissolved)
-  garment.paint(pen)
-  paint_hanger(pen, camera.top)
-  scenery.paint_near_water(pen, camera, surface, time)
-  if studio.is_dry { paint_guides(pen) }
-}
 
 fn paint_guides(pen: Pen) {
   if studio.dip_percent < 100 {

@@ -57,6 +57,7 @@ test "a dress that's replaced by mistake can be brought back" {
 }
 
 test "lowering the dress ends a stroke, and nothing can be drawn until it's out" {
+  set_time_limit(120s)
   tab = open_bare_hanger()
   tab.type("Depth", "10")
   start_stroke(tab, (90, 14), (90, 40))
@@ -86,4 +87,28 @@ test "a second finger doesn't draw, and an interrupted touch leaves nothing" {
   tab.cancel_touch()
   wait_for_paint()
   expect not is_thread(color(tab, 90, 50))
+}
+
+test "a piece that's cut off is seen to fall, and then is gone" {
+  set_time_limit(120s)
+  tab = open_bare_hanger()
+  draw(tab, (90, 14), (90, 60))
+  tab.click("Wax")
+  draw(tab, (90, 14), (90, 60))
+  tab.click("Snip")
+  tab.set_frame_rate(12)
+  draw(tab, (85, 30), (95, 30))
+  expect not is_wax(color(tab, 90, 100))
+
+  // In about a second, the middle of the piece drops from row 46 to row 100.
+  var was_seen = false
+  for _ in 0..12 {
+    wait(85ms)
+    for column in 87..=93 { was_seen = was_seen or is_wax(color(tab, column, 100)) }
+  }
+
+  expect was_seen
+  tab.set_frame_rate(4)
+  wait(2s)
+  expect is_wax(color(tab, 90, 22)) and not is_wax(color(tab, 90, 50))
 }

@@ -27,6 +27,7 @@ pub var gesture: Gesture? = none
 // makes, and a few times a second in the water.
 pub var outlook = Outlook.of(@lake, max_depth)
 var just_fell = 0
+var unshown_scraps: List<Scrap> = []
 
 // Each step is a whole lake, so going back can't gain or lose a speck.
 var history = History<Lake>.new(max_steps: 40)
@@ -110,8 +111,12 @@ pub fn lower_or_lift() {
 
 fn note_change(take fallen: List<Scrap> = []) {
   @just_fell = fallen.count(scrap => scrap.cell.is_salt())
+  @unshown_scraps.append(fallen)
   @outlook = Outlook.of(@lake, @dip_depth)
 }
+
+// Whatever has fallen since the last call.
+pub fn take_scraps() -> List<Scrap> { replace(edit @unshown_scraps, []) }
 
 task watch_the_strain {
   run while not @is_dry
@@ -122,15 +127,18 @@ task watch_the_strain {
   }
 }
 
+// A hidden tab gets no frames, so a long gap counts as a short one.
+pub fn seconds_between(last_frame: F64, now: F64) -> F64 {
+  (now - last_frame).clamp(0.0, 250.0) / 1000.0
+}
+
 task pass_time {
   var rng = new_rng()
   var ticks_due = 0.0
   var last_frame = await Window.next_frame()
   loop {
     now = await Window.next_frame()
-
-    // A hidden tab gets no frames, so a long gap counts as a short one.
-    seconds = (now - last_frame).clamp(0.0, 250.0) / 1000.0
+    seconds = seconds_between(last_frame, now)
     last_frame = now
     turn_winch(seconds)
 

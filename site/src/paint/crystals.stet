@@ -10,7 +10,7 @@ import ./tools { Pen, new_layer }
 const tints = [(195, 55), (215, 60), (180, 35), (335, 35), (250, 50), (200, 20)]
 
 // A sheet with a crystal of each size across it, and of each tint down it.
-pub type Stamps { sheet: Pen, detail: Int }
+pub type Stamps { sheet: Pen, pub readonly detail: Int }
 
 pub fn Stamps.new(detail: Int) -> Stamps {
   sheet = new_layer(largest_crystal * largest_crystal, largest_crystal * tints.size, detail)

@@ -10,7 +10,6 @@ import ./threads { paint_loose_threads, paint_threads }
 import ./tools { Pen, new_layer }
 
 pub type Garment {
-  pub readonly detail: Int,
   pub readonly stamps: Stamps,
   threads: Pen,
   salt: Pen,
@@ -21,7 +20,6 @@ pub type Garment {
 
 pub fn Garment.new(detail: Int) -> Garment {
   Garment {
-    detail,
     stamps: Stamps(detail),
     threads: new_layer(columns, rows, detail),
     salt: new_layer(columns, rows, detail),
