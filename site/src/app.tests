@@ -10,7 +10,7 @@ test "the page opens with a gown on its hanger, above the water" {
   expect is_water(color(tab, 20, 202)) and not is_water(color(tab, 20, 185))
 }
 
-test "no salt sticks until the dress is lowered, or after it's lifted" {
+test "no salt sticks until the dress is lowered, or once the lift has begun" {
   set_time_limit(120s)
   tab = open_page()
   wait(2s)
@@ -18,10 +18,9 @@ test "no salt sticks until the dress is lowered, or after it's lifted" {
   tab.click("Lower it in")
   wait(4s)
   tab.click("Lift it out")
-  wait(4s)
   lifted = counts(tab)
   expect lifted.attached > 0
-  wait(2s)
+  wait(6s)
   expect counts(tab) == lifted
 }
 

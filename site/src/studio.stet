@@ -8,10 +8,15 @@ import ./sketch { Sketch }
 import ./lake { Depth, Lake, max_depth }
 import ./outlook { Outlook }
 import ./patterns { Pattern }
-import ./winch { Winch }
+import ./winch { Phase, Winch }
 
-const ticks_per_second = 60.0
-const hurried_ticks_per_second = 240.0
+// The lake waits while the dress rises, or salt that stuck on the way up could bring down a piece
+// that was safe when the lift began.
+table ticks_per_second(phase: Phase, is_fast: Bool) -> F64 {
+  :rising  | _    => 0.0
+  :lowered | true => 240.0
+  _        | _    => 60.0
+}
 
 pub type Percent = Int where 10 <= it <= 100
 
@@ -142,8 +147,7 @@ task pass_time {
     last_frame = now
     turn_winch(seconds)
 
-    is_fast = @is_hurried and @winch.phase == :lowered
-    ticks_due += seconds * if is_fast { hurried_ticks_per_second } else { ticks_per_second }
+    ticks_due += seconds * ticks_per_second(@winch.phase, @is_hurried)
     while ticks_due >= 1.0 {
       @lake.tick(edit rng)
       ticks_due -= 1.0
