@@ -6,6 +6,11 @@ pub view LakePanel() {
   <div class="panel lake">
     <Dipping/>
     <Ledger/>
+    <div class="pairs">
+      <button disabled={not studio.can_rinse} on.click={studio.rinse()}>
+        <Icon name={icons.droplets}/>"Rinse"
+      </button>
+    </div>
   </div>
 }
 

@@ -125,3 +125,8 @@ test "every thread of a pattern is tied on" {
     expect dress.shed() == []
   }
 }
+
+test "a dress can be made again from its sketch" {
+  dress = gown().to_dress()
+  expect Sketch.of(dress).to_dress() == dress
+}

@@ -1,5 +1,6 @@
 // The page's state, and everything that a person can do to it.
 import random { Rng }
+import storage
 import extra/undo { History }
 import ./dress { Scrap }
 import ./grid { Point }
@@ -20,7 +21,9 @@ table ticks_per_second(phase: Phase, is_fast: Bool) -> F64 {
 
 pub type Percent = Int where 10 <= it <= 100
 
-pub var lake = fresh_lake(Pattern.gown.sketch())
+live saved = storage.slot("sketch", Pattern.gown.sketch())
+
+pub var lake = fresh_lake(@saved.value)
 pub var winch = Winch()
 pub var dip_percent: Percent = 100
 pub var is_hurried = false
@@ -40,6 +43,7 @@ var history = History<Lake>.new(max_steps: 40)
 pub live is_dry = @winch.phase == :hanging
 pub live can_undo = @is_dry and @history.can_undo()
 pub live can_redo = @is_dry and @history.can_redo()
+pub live can_rinse = @is_dry and @lake.dress.salt + @lake.fallen > 0
 pub live status = @outlook.describe(@winch.phase, @lake.dress.salt, @just_fell)
 pub live dip_depth = Depth(max_depth * @dip_percent / 100)
 
@@ -82,7 +86,7 @@ pub fn release() {
   scraps = finished.finish(edit @lake)
   if @lake.dress == finished.before.dress { return }
   @history.record(finished.before)
-  note_change(scraps)
+  note_edit(scraps)
 }
 
 pub fn abandon_gesture() {
@@ -91,12 +95,12 @@ pub fn abandon_gesture() {
 
 pub fn undo() {
   release()
-  if @is_dry and @history.undo(edit @lake) { note_change() }
+  if @is_dry and @history.undo(edit @lake) { note_edit() }
 }
 
 pub fn redo() {
   release()
-  if @is_dry and @history.redo(edit @lake) { note_change() }
+  if @is_dry and @history.redo(edit @lake) { note_edit() }
 }
 
 // Hangs up another dress, and dissolves all the salt again.
@@ -104,8 +108,10 @@ pub fn start_from(sketch: Sketch) {
   release()
   if not @is_dry { return }
   @history.record(replace(edit @lake, fresh_lake(sketch)))
-  note_change()
+  note_edit()
 }
+
+pub fn rinse() { start_from(Sketch.of(@lake.dress)) }
 
 // A whole dip is one step to undo.
 pub fn lower_or_lift() {
@@ -114,7 +120,13 @@ pub fn lower_or_lift() {
   @winch.reverse()
 }
 
-fn note_change(take fallen: List<Scrap> = []) {
+// A lift isn't saved, so that one collapse doesn't cost someone their drawing.
+fn note_edit(take fallen: List<Scrap> = []) {
+  @saved.set(Sketch.of(@lake.dress))
+  note_change(fallen)
+}
+
+fn note_change(take fallen: List<Scrap>) {
   @just_fell = fallen.count(scrap => scrap.cell.is_salt())
   @unshown_scraps.append(fallen)
   @outlook = Outlook.of(@lake, @dip_depth)

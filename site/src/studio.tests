@@ -1,7 +1,7 @@
 import test_tabs { becomes_true, wait }
 import ./visitor {
   Counts, advice, color, counts, draw, is_doomed_salt, is_loose, is_thread, is_wax,
-  open_bare_hanger, salt_across, wait_for_paint,
+  open_bare_hanger, open_page, salt_across, wait_for_paint,
 }
 
 with test_tabs
@@ -71,4 +71,43 @@ test "a dip that's too shallow says so" {
   tab.type("Depth", "80")
   wait(500ms)
   expect advice(tab).starts_with("Salt is settling.")
+}
+
+test "rinsing dissolves all the salt, and keeps the threads and wax" {
+  set_time_limit(120s)
+  tab = open_page()
+  expect tab.is_disabled("Rinse")
+  tab.type("Depth", "30")
+  tab.click("Lower it in")
+  wait(2s)
+  expect tab.is_disabled("Rinse")
+  tab.click("Lift it out")
+  wait(2s)
+  expect counts(tab).attached > 0
+  tab.click("Rinse")
+  wait(4s)
+  expect counts(tab) == Counts { dissolved: 10_000, attached: 0, fallen: 0 }
+  expect is_wax(color(tab, 146, 162)) and is_thread(color(tab, 146, 172))
+}
+
+test "a drawing is still there after a reload" {
+  tab = open_bare_hanger()
+  draw(tab, (90, 14), (90, 100))
+  tab.click("Wax")
+  draw(tab, (90, 40), (90, 60))
+  tab.reload()
+  wait(1s)
+  expect is_wax(color(tab, 90, 50)) and is_thread(color(tab, 90, 80))
+  expect not is_wax(color(tab, 146, 162))
+}
+
+test "a damaged save gives the gown, and saved points outside the frame are left out" {
+  tab = open_page()
+  tab.store(:local, "sketch", "nonsense")
+  tab.reload()
+  wait(1s)
+  expect is_wax(color(tab, 146, 162))
+  tab.store(:local, "sketch", `{"bare":[{"x":-5,"y":9}],"waxed":[{"x":9,"y":9000000000000000000}]}`)
+  tab.reload()
+  expect advice(tab).starts_with("The hanger is bare.")
 }
