@@ -1,3 +1,4 @@
+import widgets/toasts
 import ./lake_panel { LakePanel }
 import ./sewing_panel { SewingPanel }
 import ./stage { Stage }
@@ -7,5 +8,6 @@ view Page() {
     <Stage/>
     <SewingPanel/>
     <LakePanel/>
+    <toasts.ToastList/>
   </main>
 }

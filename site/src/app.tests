@@ -53,3 +53,12 @@ test "a hurried second grows as much as four ordinary ones" {
 
   expect (grown[1] - grown[0]).abs() * 5 < grown[0]
 }
+
+test "the picture is a PNG of 1440 by 1880" {
+  tab = open_page()
+  tab.click("Picture")
+  wait(500ms)
+  [file] = tab.downloads() else panic("there should be one download")
+  expect file.name == "salt-dress.png" and file.body[1..4] == "PNG".bytes
+  expect file.body.be32(16) == 1440 and file.body.be32(20) == 1880
+}

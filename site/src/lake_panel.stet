@@ -1,5 +1,6 @@
 // The controls for dipping, and the count of specks.
 import icons { Icon }
+import ./portrait
 import ./studio
 
 pub view LakePanel() {
@@ -10,6 +11,7 @@ pub view LakePanel() {
       <button disabled={not studio.can_rinse} on.click={studio.rinse()}>
         <Icon name={icons.droplets}/>"Rinse"
       </button>
+      <button on.click={portrait.save()}><Icon name={icons.download}/>"Picture"</button>
     </div>
   </div>
 }
