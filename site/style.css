@@ -7,6 +7,8 @@
   --font-heading: "Iowan Old Style", "Palatino Linotype", Palatino, Georgia, serif;
   --night: #0c1029;
   --line: rgb(255 255 255 / 0.13);
+  --secondary: #262c52;
+  --popover: #161b3a;
 }
 
 body { background: var(--night) }
@@ -78,3 +80,10 @@ button.primary { min-height: 2.9rem; font-size: 1rem }
 .ledger div:not(.total)::before { content: ""; width: 0.6rem; height: 0.6rem; background: var(--swatch) }
 .ledger dd { margin: 0 0 0 auto; font-variant-numeric: tabular-nums }
 .ledger .total { padding-top: 0.4rem; border-top: 1px solid var(--line); font-weight: 600 }
+
+/* The help dialog */
+.help[open] { display: grid; gap: 0.8rem; width: 34rem }
+.help > * { margin: 0 }
+.help p { color: var(--muted-foreground) }
+.help strong { color: var(--foreground) }
+.help .shortcuts { display: grid; grid-template-columns: repeat(auto-fit, minmax(13rem, 1fr)); gap: 0 2rem }

@@ -1,13 +1,22 @@
+import widgets/shortcuts
 import widgets/toasts
+import widgets/tooltips
+import ./commands
 import ./lake_panel { LakePanel }
 import ./sewing_panel { SewingPanel }
 import ./stage { Stage }
 
 view Page() {
-  <main class="dark">
+  var keys = shortcuts.Listener()
+
+  <main
+    class="dark"
+    on.keydown={if @keys.press(event, commands.all) is some(chosen) { commands.run(chosen) }}
+  >
     <Stage/>
     <SewingPanel/>
     <LakePanel/>
     <toasts.ToastList/>
+    <tooltips.Tooltips/>
   </main>
 }

@@ -62,3 +62,23 @@ test "the picture is a PNG of 1440 by 1880" {
   expect file.name == "salt-dress.png" and file.body[1..4] == "PNG".bytes
   expect file.body.be32(16) == 1440 and file.body.be32(20) == 1880
 }
+
+test "the help gives the rules' numbers, and closes" {
+  tab = open_page()
+  tab.click("How it works")
+  expect tab.is_visible("A thread carries 400 specks.")
+  tab.click("Close")
+  expect not tab.is_visible("A thread carries 400 specks.")
+}
+
+test "keys pick the tools, flip the switches and work the winch" {
+  tab = open_page()
+  for (key, tool) in [("d", "Drape"), ("w", "Wax"), ("s", "Snip"), ("t", "Thread")] {
+    tab.press(key)
+    expect tab.attribute(tool, "aria-pressed") == "true"
+  }
+
+  for key in ["m", "h", "l"] { tab.press(key) }
+  expect not tab.is_checked("Mirror left and right") and tab.is_checked("Hurry the salt")
+  expect tab.is_visible("Lift it out")
+}

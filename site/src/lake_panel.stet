@@ -8,10 +8,16 @@ pub view LakePanel() {
     <Dipping/>
     <Ledger/>
     <div class="pairs">
-      <button disabled={not studio.can_rinse} on.click={studio.rinse()}>
+      <button
+        data-tip="Dissolve all the salt, and keep the threads"
+        disabled={not studio.can_rinse}
+        on.click={studio.rinse()}
+      >
         <Icon name={icons.droplets}/>"Rinse"
       </button>
-      <button on.click={portrait.save()}><Icon name={icons.download}/>"Picture"</button>
+      <button data-tip="Save a picture of the dress" on.click={portrait.save()}>
+        <Icon name={icons.download}/>"Picture"
+      </button>
     </div>
   </div>
 }

@@ -1,6 +1,7 @@
 // The tools for making a dress.
 import icons { Icon }
 import ./handwork { Tool }
+import ./help { Help }
 import ./patterns { Pattern }
 import ./studio
 
@@ -12,6 +13,7 @@ pub view SewingPanel() {
     </hgroup>
     <Tools/>
     <Patterns/>
+    <Help/>
   </div>
 }
 
@@ -23,6 +25,7 @@ view Tools() {
         <button
           class="ghost icon"
           aria-label="Undo"
+          data-tip="Undo"
           disabled={not studio.can_undo}
           on.click={studio.undo()}
         >
@@ -31,6 +34,7 @@ view Tools() {
         <button
           class="ghost icon"
           aria-label="Redo"
+          data-tip="Redo"
           disabled={not studio.can_redo}
           on.click={studio.redo()}
         >

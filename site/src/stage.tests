@@ -112,3 +112,15 @@ test "a piece that's cut off is seen to fall, and then is gone" {
   wait(2s)
   expect is_wax(color(tab, 90, 22)) and not is_wax(color(tab, 90, 50))
 }
+
+test "Escape or Undo in the middle of a stroke takes back just that stroke" {
+  tab = open_bare_hanger()
+  draw(tab, (100, 17), (100, 80))
+  start_stroke(tab, (90, 14), (90, 60))
+  tab.press(each("escape", "ctrl+z"))
+  point(tab, 90, 90)
+  tab.pointer_up()
+  wait_for_paint()
+  expect is_thread(color(tab, 100, 50))
+  expect not is_thread(color(tab, 90, 50)) and not is_loose(color(tab, 90, 75))
+}

@@ -1,0 +1,37 @@
+// The button that explains the page, and its dialog.
+import icons { Icon }
+import widgets/dialog
+import widgets/shortcuts
+import ./commands
+import ./lake { total_specks }
+import ./strain { thread_strength }
+
+pub view Help() {
+  var is_open = false
+
+  <button class="ghost" on.click={@is_open = true}><Icon name={icons.info}/>"How it works"</button>
+  if @is_open {
+    <dialog.Dialog class="help" aria-label="How it works" on.close={@is_open = false}>
+      <h2>"How it works"</h2>
+      <p>
+        <strong>"Salt sticks under water, and never to wax. "</strong>
+        "It grows fastest on tips and outer edges, and starves in the folds."
+      </p>
+      <p>
+        <strong>"A thread carries {thread_strength} specks. "</strong>
+        "Threads share a load, and salted thread can't snap. So the weak spots are wax, and "
+        "whatever stayed above the water."
+      </p>
+      <p>
+        <strong>"A piece falls when nothing connects it to the hanger. "</strong>
+        "The brine holds everything up, so that waits until you lift the dress out."
+      </p>
+      <p>
+        <strong>"There are always {total_specks.with_commas()} specks. "</strong>
+        "Rinse dissolves them all again, and keeps your threads."
+      </p>
+      <shortcuts.Sheet commands={commands.all}/>
+      <button on.click={@is_open = false}>"Close"</button>
+    </dialog.Dialog>
+  }
+}
