@@ -7,8 +7,8 @@
   --font-heading: "Iowan Old Style", "Palatino Linotype", Palatino, Georgia, serif;
   --night: #0c1029;
   --line: rgb(255 255 255 / 0.13);
-  --secondary: #262c52;
-  --popover: #161b3a;
+  --secondary: light-dark(#eef0f8, #262c52);
+  --popover: light-dark(white, #161b3a);
 }
 
 body { background: var(--night) }
@@ -64,6 +64,7 @@ button.primary { min-height: 2.9rem; font-size: 1rem }
 .tool-wax { --tool: #ffc445 }
 .tool-snip { --tool: #c9d4ee }
 
+.winch { display: grid; gap: 0.7rem }
 .outlook { min-height: 3lh; margin: 0; font-size: 0.9rem; line-height: 1.4; align-content: center }
 .outlook.at-risk { color: #ffb088 }
 
@@ -87,3 +88,31 @@ button.primary { min-height: 2.9rem; font-size: 1rem }
 .help p { color: var(--muted-foreground) }
 .help strong { color: var(--foreground) }
 .help .shortcuts { display: grid; grid-template-columns: repeat(auto-fit, minmax(13rem, 1fr)); gap: 0 2rem }
+
+/* With no room on both sides of the dress, the panels share one column beside the scene. */
+@media (width < 70rem) or (aspect-ratio < 3 / 2) {
+  main { display: grid; grid-template: auto 1fr / minmax(0, 1fr) 19rem; height: auto }
+  canvas { position: sticky; top: 0; grid-row: span 2; height: 100dvh }
+  .panel { position: static; width: auto; max-height: none; align-content: start; border: 0; border-radius: 0 }
+  .panel.lake { border-top: 1px solid var(--line) }
+}
+
+/* On a phone they go below it, and the main button stays within reach. */
+@media (width < 44rem) and (orientation: portrait) {
+  main { display: block; padding-bottom: 7rem }
+  canvas { position: static; height: min(62svh, 144vw) }
+
+  .winch {
+    position: fixed;
+    z-index: 1;
+    inset: auto 0 0;
+    grid-template-columns: 9rem 1fr;
+    align-items: center;
+    padding: 0.5rem 1rem;
+    border-top: 1px solid var(--line);
+    background: var(--night);
+  }
+
+  .outlook { font-size: 0.8rem }
+  .panel { gap: 1rem }
+}

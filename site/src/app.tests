@@ -1,4 +1,4 @@
-import test_tabs { wait }
+import test_tabs { css, wait }
 import ./visitor { Counts, color, counts, salt_across, is_thread, is_water, is_wood, open_page }
 
 with test_tabs
@@ -81,4 +81,16 @@ test "keys pick the tools, flip the switches and work the winch" {
   for key in ["m", "h", "l"] { tab.press(key) }
   expect not tab.is_checked("Mirror left and right") and tab.is_checked("Hurry the salt")
   expect tab.is_visible("Lift it out")
+}
+
+test "on small screens nothing covers the dress, and the main button is in view" {
+  tab = open_page()
+  for (width, height) in [(360, 700), (820, 1100), (1024, 768)] {
+    tab.resize(width, height)
+    expect not tab.overflows_horizontally(css("html"))
+    scene = tab.bounding_box(css("canvas"))
+    expect not tab.bounding_boxes(css(".panel")).any(panel => panel.overlaps(scene))
+    button = tab.bounding_box("Lower it in")
+    expect button.y + button.height <= F64(height) and not button.overlaps(scene)
+  }
 }

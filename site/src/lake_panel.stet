@@ -25,16 +25,18 @@ pub view LakePanel() {
 view Dipping() {
   <section>
     <h2>"Dip"</h2>
-    <button class="primary" on.click={studio.lower_or_lift()}>
-      if studio.winch.phase == :lowered {
-        <Icon name={icons.arrow_up_from_line}/>"Lift it out"
-      } else {
-        <Icon name={icons.arrow_down_to_line}/>"Lower it in"
-      }
-    </button>
-    <p class="outlook" class.at-risk={studio.outlook.doomed_specks > 0} role="status">
-      {studio.status}
-    </p>
+    <div class="winch">
+      <button class="primary" on.click={studio.lower_or_lift()}>
+        if studio.winch.phase == :lowered {
+          <Icon name={icons.arrow_up_from_line}/>"Lift it out"
+        } else {
+          <Icon name={icons.arrow_down_to_line}/>"Lower it in"
+        }
+      </button>
+      <p class="outlook" class.at-risk={studio.outlook.doomed_specks > 0} role="status">
+        {studio.status}
+      </p>
+    </div>
     <label>
       <span class="spread">"Depth" <span class="muted">"{studio.dip_percent}%"</span></span>
       <input
