@@ -22,3 +22,14 @@ test "it says when the lake has run out" {
   expect fresh.describe(:lowered, 0, 0).starts_with("Salt is settling.")
   expect Outlook { ..fresh, is_brine_spent: true }.describe(:lowered, 0, 0).contains("no salt left")
 }
+
+test "each pattern keeps most of its salt after a full dip, whether short or long" {
+  var rng = random.new(each(1, 2, 3))
+  pattern = each(Pattern.gown, Pattern.flapper, Pattern.kimono)
+  var lake = Lake(pattern.sketch().to_dress(), edit rng)
+  lake.set_depth(192)
+  for ticks in [240, 1500] {
+    for _ in 0..ticks { lake.tick(edit rng) }
+    expect Outlook.of(lake, 192).doomed_specks * 4 < lake.dress.salt
+  }
+}

@@ -85,24 +85,27 @@ fn flapper() -> Sketch {
 fn kimono() -> Sketch {
   robe = both_sides([
     ((11, 14), (10, 44), (-10, 78)),
+    ((27, 19), (27, 32), (26, 46)),
     ((26, 46), (23, 62), (22, 78)),
     ((22, 78), (10, 79), (0, 79)),
     ((22, 78), (22, 86), (22, 96)),
     ((22, 96), (10, 97), (0, 97)),
     ((22, 96), (22, 150), (36, 180)),
     ((36, 180), (18, 186), (0, 186)),
-    ((0, 97), (1, 150), (12, 185)),
+    ((5, 97), (5, 150), (12, 185)),
   ])
   sleeves = both_sides([
     ((28, 20), (50, 26), (70, 40)),
     ((70, 40), (72, 84), (66, 124)),
     ((66, 124), (52, 132), (42, 120)),
     ((42, 120), (44, 70), (26, 46)),
+    ((69, 98), (56, 108), (41, 98)),
+  ])
+  knot = both_sides([
+    ((0, 88), (22, 76), (13, 92)), ((0, 88), (6, 94), (13, 92)), ((0, 80), (0, 84), (0, 88)),
   ])
 
-  bands = both_sides([((70, 56), (54, 66), (36, 62)), ((22, 87), (10, 88), (0, 88))])
-
-  Sketch { bare: robe + sleeves, waxed: bands }
+  Sketch { bare: robe + sleeves, waxed: knot }
 }
 
 fn right_side(curves: [Curve]) -> List<Point> {

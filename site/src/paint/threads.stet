@@ -7,15 +7,18 @@ import ../hanger
 import ./tools { Pen }
 
 pub fn paint_threads(pen: Pen, cells: Cells, places: [Place]) {
-  // A dark edge keeps them clear against the sunset.
-  stroke_threads(pen, cells, places, "rgb(30 14 50 / 0.45)", 11.0)
-  stroke_threads(pen, cells, places.filter(place => cells[place] is :thread(_)), "#ff8fa8", 5.0)
-  stroke_threads(pen, cells, places.filter(place => cells[place].is_waxed()), "#ffc445", 9.0)
+  paint_in(pen, cells, places, "#ff8fa8", "#ffc445")
 }
 
 pub fn paint_loose_threads(pen: Pen, cells: Cells, places: [Place]) {
-  stroke_threads(pen, cells, places.filter(place => cells[place] is :thread(_)), "#9297ab", 5.0)
-  stroke_threads(pen, cells, places.filter(place => cells[place].is_waxed()), "#aaa48f", 9.0)
+  paint_in(pen, cells, places, "#9297ab", "#aaa48f")
+}
+
+fn paint_in(pen: Pen, cells: Cells, places: [Place], bare: Str, waxed: Str) {
+  // A dark edge keeps them clear against the sunset.
+  stroke_threads(pen, cells, places, "rgb(30 14 50 / 0.45)", 11.0)
+  stroke_threads(pen, cells, places.filter(place => cells[place] is :thread(_)), bare, 5.0)
+  stroke_threads(pen, cells, places.filter(place => cells[place].is_waxed()), waxed, 9.0)
 }
 
 // Each cell draws its half of the way to every thread that it touches, so that what looks joined is
