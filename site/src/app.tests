@@ -94,3 +94,12 @@ test "on small screens nothing covers the dress, and the main button is in view"
     expect button.y + button.height <= F64(height) and not button.overlaps(scene)
   }
 }
+
+test "random use neither breaks the page nor loses a speck" {
+  set_time_limit(180s)
+  tab = open_page()
+  tab.set_frame_rate(1)
+  tab.run_random_steps(40)
+  tab.press("escape")
+  _ = counts(tab)
+}

@@ -21,9 +21,16 @@ pub fn Dress.new() -> Dress {
   Dress { cells, salt: 0 }
 }
 
+// Nothing solid has gone, and the salt is just where it was.
+spec fn keeps_everything(before: Cells, after: Cells) -> Bool {
+  every at: Place {
+    after[at].is_salt() == before[at].is_salt() and (after[at].is_solid() or before[at] is :empty)
+  }
+}
+
 // Thread passes behind anything that's already there.
 pub fn Dress.sew(edit self, point: Point) {
-  claim @salt == old @salt
+  claim @salt == old @salt and keeps_everything(old @cells, @cells)
 
   place = point.place() else return
   if @cells[place] is :empty { @cells[place] = :thread(point) }
@@ -31,7 +38,7 @@ pub fn Dress.sew(edit self, point: Point) {
 
 // Wax only takes on thread that no salt is touching.
 pub fn Dress.wax(edit self, place: Place) {
-  claim @salt == old @salt
+  claim @salt == old @salt and keeps_everything(old @cells, @cells)
 
   :thread(point) = @cells[place] else return
   if touches_salt(@cells, place) { return }

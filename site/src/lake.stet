@@ -2,7 +2,7 @@
 import random { Rng }
 import ./chains { hangs }
 import ./dress { Dress, Scrap }
-import ./grid { Place, Point, cell_size, row_of, rows }
+import ./grid { Place, Point, cell_size, row_of, rows, touches }
 import ./growth
 import ./speck { Speck, lake_left }
 import ./strain { strained }
@@ -110,6 +110,16 @@ fn meet(edit speck: Speck, edit dress: Dress, depth: Depth, edit rng: Rng) -> Bo
 // Out of the water, a dress has to bear its own weight. Returns what falls.
 pub fn Lake.drain(edit self) -> List<Scrap> {
   claim keeps_what_hangs(strained(old @dress), @dress)
+
+  // Whichever threads snap, no salt falls while it's touching something that stays.
+  claim every a: Place {
+    every b: Place {
+      if touches(a, b) and @dress.cells[a].is_solid() and old @dress.cells[b].is_salt() {
+        @dress.cells[b].is_salt()
+      }
+    }
+  }
+
   claim identical(@dissolved, old @dissolved) and @fallen >= old @fallen
 
   @dress = strained(@dress)
