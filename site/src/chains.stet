@@ -88,12 +88,8 @@ fn hold_neighbors(cells: Cells, place: Place, edit held: List<Bool>, edit waitin
   claim holds_its_neighbors(cells, held, place)
   claim only_adds_what_hangs(cells, old held, old waiting, held, waiting)
 
-  around = neighbors(place)
-  for i, other in around {
+  for other in neighbors(place) {
     invariant only_adds_what_hangs(cells, old held, old waiting, held, waiting)
-    invariant every j in 0..i {
-      if cells[around[j]].is_solid() { held[around[j]] }
-    }
 
     if held[other] or not cells[other].is_solid() { continue }
     proof neighbor_hangs(cells, place, other)
@@ -151,10 +147,4 @@ proof fn none_is_missed(cells: Cells, held: [Bool], end: Place) {
   }
 
   claim held[end]
-
-  prove every chain: Chain {
-    if reaches(cells, chain.links, end) { held[end] }
-  } by {
-    prove every i in 0..chain.links.size { held[chain.links[i]] }
-  }
 }

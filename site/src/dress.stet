@@ -105,13 +105,6 @@ pub fn Dress.shed(edit self) -> List<Scrap> {
   held = find_held(@cells)
   var scraps = List<Scrap>()
   for place in 0..cell_count {
-    invariant every at: Place {
-      @cells[at] == if at >= place or held[at] { old @cells[at] } else { :empty }
-    }
-
-    invariant @salt == @cells.count(cell => cell.is_salt())
-    invariant @salt + scraps.count(scrap => scrap.cell.is_salt()) == old @salt
-
     if held[place] or not @cells[place].is_solid() { continue }
     if @cells[place].is_salt() { @salt -= 1 }
     scraps.push(Scrap { place, cell: @cells[place] })

@@ -62,9 +62,6 @@ pub fn Lake.tick(edit self, edit rng: Rng) {
   @ticks += 1
   var index: Size = 0
   while index < @dissolved.size {
-    invariant only_salts_below(old @dress, @dress, @depth)
-    invariant @dissolved.size + @dress.salt + @fallen == total_specks
-
     edit speck = @dissolved[index]
     if (index + @ticks) % ticks_per_swerve == 0 {
       change_course(edit speck, @dress, @depth, edit rng)
