@@ -9,10 +9,14 @@ import ./stage { Stage }
 view Page() {
   var keys = shortcuts.Listener()
 
-  <main
-    class="dark"
-    on.keydown={if @keys.press(event, commands.all) is some(chosen) { commands.run(chosen) }}
-  >
+  // Most of the keys flip something, which shouldn't flicker while one is held.
+  fn press(event: KeyEvent) {
+    if @keys.press(event, commands.all) is some(chosen) and not event.repeat {
+      commands.run(chosen)
+    }
+  }
+
+  <main class="dark" on.keydown={press(event)}>
     <Stage/>
     <SewingPanel/>
     <LakePanel/>

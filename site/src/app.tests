@@ -103,3 +103,21 @@ test "random use neither breaks the page nor loses a speck" {
   tab.press("escape")
   _ = counts(tab)
 }
+
+test "a dashed line shows how high the water will come" {
+  tab = open_page()
+  tab.type("Depth", "50")
+  wait(300ms)
+
+  // Half of the 192 rows that can be dipped leaves 104 dry, which end 441 pixels down.
+  expect is_water(tab.color_at(css("canvas"), 404.0, 441.0))
+  expect not is_water(tab.color_at(css("canvas"), 404.0, 437.0))
+}
+
+test "holding the winch's key down doesn't turn it round" {
+  tab = open_page()
+  tab.key_down("l")
+  tab.key_repeat("l")
+  tab.key_up("l")
+  expect tab.is_visible("Lift it out")
+}

@@ -1,4 +1,4 @@
-import test_tabs { becomes_true, wait }
+import test_tabs { becomes_true, css, wait }
 import ./visitor {
   Counts, advice, color, counts, draw, is_doomed_salt, is_loose, is_thread, is_wax,
   open_bare_hanger, open_page, salt_across, wait_for_paint,
@@ -60,6 +60,11 @@ test "snipping a salted thread drops its salt, and says how much" {
   Counts { attached, fallen, .. } = counts(tab)
   expect attached > 0 and fallen > 0 and attached + fallen == worn
   expect advice(tab) == "The dress lost {fallen} specks, and kept {attached}."
+
+  pixels_per_speck = tab.bounding_box(css(".shares")).width / 10_000.0
+  for (part, specks) in [(".shares .attached", attached), (".shares .fallen", fallen)] {
+    expect (tab.bounding_box(css(part)).width - F64(specks) * pixels_per_speck).abs() < 0.05
+  }
 }
 
 test "a dip that's too shallow says so" {
