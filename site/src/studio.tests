@@ -1,6 +1,6 @@
 import test_tabs { becomes_true, css, wait }
 import ./visitor {
-  Counts, advice, color, counts, draw, is_doomed_salt, is_loose, is_thread, is_wax,
+  Counts, advice, color, counts, draw, is_doomed_salt, is_loose, is_salt, is_thread, is_wax,
   open_bare_hanger, open_page, salt_across, wait_for_paint,
 }
 
@@ -115,4 +115,18 @@ test "a damaged save gives the gown, and saved points outside the frame are left
   tab.store(:local, "sketch", `{"bare":[{"x":-5,"y":9}],"waxed":[{"x":9,"y":9000000000000000000}]}`)
   tab.reload()
   expect advice(tab).starts_with("The hanger is bare.")
+}
+
+test "a thread is frosted up to the water that's shown, and is bare just above it" {
+  set_time_limit(120s)
+  tab = open_bare_hanger()
+
+  // This stops the thread from swaying out of its column.
+  tab.set_reduced_motion(true)
+  draw(tab, (90, 14), (90, 130))
+  tab.type("Depth", "50")
+  tab.click("Lower it in")
+  wait(6s)
+  for row in 95..=102 { expect is_thread(color(tab, 90, row)) }
+  for row in 105..=112 { expect is_salt(color(tab, 90, row)) }
 }
