@@ -37,8 +37,14 @@ pub var outlook = Outlook.of(@lake, max_depth)
 var just_fell = 0
 var unshown_scraps: List<Scrap> = []
 
+// The threads as the latest stroke or pattern left them, which is all that's saved. A lift doesn't
+// change this, so that one collapse doesn't cost someone their drawing.
+var drawing = @saved.value
+
 // Each step is a whole lake, so going back can't gain or lose a speck.
-var history = History<Lake>.new(max_steps: 40)
+data Step { lake: Lake, drawing: Sketch }
+
+var history = History<Step>.new(max_steps: 40)
 
 pub live is_dry = @winch.phase == :hanging
 pub live can_undo = @is_dry and @history.can_undo()
@@ -85,7 +91,7 @@ pub fn release() {
   finished = @gesture.take() else return
   scraps = finished.finish(edit @lake)
   if @lake.dress == finished.before.dress { return }
-  @history.record(finished.before)
+  record_step(finished.before)
   note_edit(scraps)
 }
 
@@ -95,38 +101,58 @@ pub fn abandon_gesture() {
 
 pub fn undo() {
   release()
-  if @is_dry and @history.undo(edit @lake) { note_edit() }
+  var step = Step { lake: @lake, drawing: @drawing }
+  if @is_dry and @history.undo(edit step) { go_to(step) }
 }
 
 pub fn redo() {
   release()
-  if @is_dry and @history.redo(edit @lake) { note_edit() }
+  var step = Step { lake: @lake, drawing: @drawing }
+  if @is_dry and @history.redo(edit step) { go_to(step) }
+}
+
+fn record_step(take before: Lake) { @history.record(Step { lake: before, drawing: @drawing }) }
+
+fn go_to(step: Step) {
+  @lake = step.lake
+  save(step.drawing)
+  note_change()
 }
 
 // Hangs up another dress, and dissolves all the salt again.
 pub fn start_from(sketch: Sketch) {
   release()
   if not @is_dry { return }
-  @history.record(replace(edit @lake, fresh_lake(sketch)))
+  record_step(replace(edit @lake, fresh_lake(sketch)))
   note_edit()
 }
 
-pub fn rinse() { start_from(Sketch.of(@lake.dress)) }
+pub fn rinse() {
+  release()
+  if not @is_dry { return }
+  rinsed = fresh_lake(Sketch.of(@lake.dress))
+  record_step(replace(edit @lake, rinsed))
+  note_change()
+}
 
 // A whole dip is one step to undo.
 pub fn lower_or_lift() {
   release()
-  if @is_dry { @history.record(@lake) }
+  if @is_dry { record_step(@lake) }
   @winch.reverse()
 }
 
-// A lift isn't saved, so that one collapse doesn't cost someone their drawing.
+fn save(take sketch: Sketch) {
+  @saved.set(sketch)
+  @drawing = sketch
+}
+
 fn note_edit(take fallen: List<Scrap> = []) {
-  @saved.set(Sketch.of(@lake.dress))
+  save(Sketch.of(@lake.dress))
   note_change(fallen)
 }
 
-fn note_change(take fallen: List<Scrap>) {
+fn note_change(take fallen: List<Scrap> = []) {
   @just_fell = fallen.count(scrap => scrap.cell.is_salt())
   @unshown_scraps.append(fallen)
   @outlook = Outlook.of(@lake, @dip_depth)
@@ -168,6 +194,8 @@ task pass_time {
 }
 
 fn turn_winch(seconds: F64) {
+  claim never uses Storage.set
+
   has_come_out = @winch.turn(seconds, @dip_depth)
   @lake.set_depth(@winch.depth())
   if has_come_out { note_change(@lake.drain()) }

@@ -1,4 +1,4 @@
-import test_tabs { becomes_true, css, wait }
+import test_tabs { BrowserTab, becomes_true, css, wait }
 import ./visitor {
   Counts, advice, color, counts, draw, is_doomed_salt, is_loose, is_salt, is_thread, is_wax,
   open_bare_hanger, open_page, salt_across, wait_for_paint,
@@ -104,6 +104,82 @@ test "a drawing is still there after a reload" {
   wait(1s)
   expect is_wax(color(tab, 90, 50)) and is_thread(color(tab, 90, 80))
   expect not is_wax(color(tab, 146, 162))
+}
+
+test "a stroke or a pattern that's undone is gone after a reload too" {
+  tab = open_bare_hanger()
+  draw(tab, (90, 14), (90, 100))
+  draw(tab, (100, 17), (100, 100))
+  tab.click("Ball gown")
+  tab.click("Undo")
+  tab.click("Undo")
+  tab.reload()
+  wait(1s)
+  expect is_thread(color(tab, 90, 80)) and not is_thread(color(tab, 100, 80))
+  expect not is_wax(color(tab, 146, 162))
+}
+
+// Draws a thread that's tied on and one that isn't, and loses the second in a lift.
+fn open_collapsed_dress() -> BrowserTab {
+  tab = open_bare_hanger()
+  draw(tab, (90, 14), (90, 190))
+  draw(tab, (120, 60), (120, 90))
+  tab.type("Depth", "10")
+  tab.click("Lower it in")
+  wait(2s)
+  tab.click("Lift it out")
+  wait(2s)
+  expect is_thread(color(tab, 90, 30)) and not has_loose_thread(tab)
+  tab
+}
+
+fn has_loose_thread(tab: BrowserTab) -> Bool { is_loose(color(tab, 120, 75)) }
+
+test "a lift isn't saved, so a reload brings back the thread that fell" {
+  set_time_limit(120s)
+  tab = open_collapsed_dress()
+  tab.reload()
+  wait(1s)
+  expect is_thread(color(tab, 90, 30)) and has_loose_thread(tab)
+}
+
+test "a lift isn't saved by redoing it, or by undoing a stroke that came after it" {
+  set_time_limit(120s)
+  tab = open_collapsed_dress()
+  if each(true, false) {
+    tab.click("Undo")
+    tab.click("Redo")
+  } else {
+    draw(tab, (100, 17), (100, 40))
+    tab.click("Undo")
+  }
+
+  tab.reload()
+  wait(1s)
+  expect has_loose_thread(tab) and not is_thread(color(tab, 100, 30))
+}
+
+test "a lift isn't saved by rinsing" {
+  set_time_limit(120s)
+  tab = open_collapsed_dress()
+  tab.click("Rinse")
+  tab.reload()
+  wait(1s)
+  expect has_loose_thread(tab)
+}
+
+test "a stroke after a lift saves the dress as it then is, and so does redoing that stroke" {
+  set_time_limit(120s)
+  tab = open_collapsed_dress()
+  draw(tab, (100, 17), (100, 40))
+  if each(true, false) {
+    tab.click("Undo")
+    tab.click("Redo")
+  }
+
+  tab.reload()
+  wait(1s)
+  expect is_thread(color(tab, 100, 30)) and not has_loose_thread(tab)
 }
 
 test "a damaged save gives the gown, and saved points outside the frame are left out" {
