@@ -1,0 +1,50 @@
+import test_tabs { BrowserTab, TestColor, becomes_true, wait }
+import ./png { Picture }
+import ./visitor {
+  advice, draw, is_doomed_salt, is_salt, is_thread, is_water, is_wax, is_wood, open_bare_hanger,
+  open_page,
+}
+
+with test_tabs
+
+fn download(tab: BrowserTab) -> Picture {
+  tab.click("Picture")
+  wait(500ms)
+  [file] = tab.downloads() else panic("there should be one download")
+  png.decode(file.body)
+}
+
+// In the picture a cell is eight pixels wide, and the frame's corner is at (80, 50).
+fn color(picture: Picture, column: Int, row: Int) -> TestColor {
+  picture.color_at(84 + column * 8, 54 + row * 8)
+}
+
+test "the picture shows the gown in its own colors, on its hanger and above the water" {
+  set_time_limit(120s)
+  picture = download(open_page())
+  expect is_wood(color(picture, 80, 11)) and is_wood(color(picture, 108, 20))
+  for column in [13, 146] {
+    expect is_wax(color(picture, column, 162)) and is_thread(color(picture, column, 172))
+  }
+
+  expect not is_thread(color(picture, 80, 100))
+  expect is_water(color(picture, 20, 202)) and not is_water(color(picture, 20, 185))
+  expect picture.color_at(0, 0).a == 255 and picture.color_at(1439, 1879).a == 255
+}
+
+test "the picture shows the salt and the depth, and no warning of what would fall" {
+  set_time_limit(180s)
+  tab = open_bare_hanger()
+  tab.click("Mirror left and right")
+  draw(tab, (90, 14), (90, 190))
+  tab.type("Depth", "50")
+  tab.click("Hurry the salt")
+  tab.click("Lower it in")
+  expect becomes_true(30s, () => advice(tab).starts_with("The orange part"))
+
+  picture = download(tab)
+  expect is_water(color(picture, 5, 107)) and not is_water(color(picture, 5, 94))
+  expect is_thread(color(picture, 90, 60))
+  beside_the_thread = List.filled_by(80, i => color(picture, 91, 110 + i))
+  expect beside_the_thread.count(is_salt) > 40 and not beside_the_thread.any(is_doomed_salt)
+}
