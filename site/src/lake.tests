@@ -73,3 +73,37 @@ test "a lone thread that's left too long loses its salt when it's drained" {
   expect (lake.dissolved.size, lake.dress.salt, lake.fallen) == (10_000 - grown, 0, grown)
   expect lake.dress.cells[at(80, 60)].is_thread()
 }
+
+// A thread that's tied on, and beside it one of 31 cells that isn't.
+fn with_untied_thread(gap: Int) -> Dress {
+  var dress = plumb_line(100)
+  sew_down(edit dress, 81 + gap, 50, 80)
+  dress
+}
+
+fn threads_lost_by_lifting(take lake: Lake) -> Int {
+  lake.drain().count(scrap => scrap.cell.is_thread())
+}
+
+test "soaking bridges a gap, so that a thread which isn't tied on stays through the lift" {
+  set_time_limit(120s)
+
+  // Frost alone would close a gap of two. A wider one needs salt to grow on salt, which is slow
+  // in such a sheltered spot.
+  (gap, ticks) = each((1, 300), (3, 1200), (5, 4800))
+  dress = with_untied_thread(gap)
+  expect threads_lost_by_lifting(soaked(dress, max_depth, 0)) == 31
+
+  var lake = soaked(dress, max_depth, ticks, seed: each(1, 2, 3))
+  bridged = lake.dress
+  expect lake.drain().is_empty() and lake.dress == bridged
+}
+
+test "no bridge saves a thread that's far off, stays dry or is waxed" {
+  expect threads_lost_by_lifting(soaked(with_untied_thread(60), max_depth, 1200)) == 31
+
+  var near = with_untied_thread(1)
+  expect threads_lost_by_lifting(soaked(near, 105, 400)) == 31
+  for row in 50..=80 { near.wax(at(82, row)) }
+  expect threads_lost_by_lifting(soaked(near, max_depth, 1200)) == 31
+}

@@ -1,6 +1,6 @@
 // Reads the pixels of a PNG that a canvas has made, so that a test can look at a download.
-import cursor/low_bits { Reader }
 import test_tabs { TestColor }
+import cursor/low_bits { Reader }
 
 // Each row of `bytes` begins with the number of its filter.
 pub type Picture { width: Int, channels: Int, bytes: List<u8> }

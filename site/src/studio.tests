@@ -42,6 +42,28 @@ test "a piece that outgrows its waxed thread turns orange, falls when lifted, an
   expect counts(tab) == Counts { dissolved: 10_000, attached: 0, fallen: 0 }
 }
 
+test "crystals bridge a gray thread on, and it's still there after the lift" {
+  set_time_limit(180s)
+  tab = open_bare_hanger()
+  tab.click("Mirror left and right")
+  draw(tab, (90, 14), (90, 120))
+  draw(tab, (96, 50), (96, 100))
+  tab.click("Hurry the salt")
+  tab.click("Lower it in")
+  expect advice(tab) == "The gray threads will fall, unless crystals bridge the gap to them."
+  expect becomes_true(30s, () => advice(tab).starts_with("Salt is settling."))
+
+  tab.click("Lift it out")
+  wait(4s)
+  expect advice(tab).starts_with("The dress is wearing") and counts(tab).fallen == 0
+  expect is_salt(color(tab, 96, 75))
+
+  // Only the salt was holding it.
+  tab.click("Rinse")
+  wait_for_paint()
+  expect advice(tab).contains("aren't tied on") and is_loose(color(tab, 96, 75))
+}
+
 test "snipping a salted thread drops its salt, and says how much" {
   set_time_limit(120s)
   tab = open_bare_hanger()
