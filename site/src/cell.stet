@@ -1,5 +1,5 @@
 // What one cell of the frame can hold.
-import ./grid { Place, Point, cell_count, column_of, neighbors, row_of }
+import ./grid { Place, Point, cell_count, column_of, neighbors, row_of, touches }
 
 // The square of cells that a crystal will fill, if it gets enough salt and nothing is in its way.
 pub data Crystal { left: Int, top: Int, size: Int }
@@ -32,6 +32,13 @@ pub fn Cell.thread_point(self) -> Point? {
   }
 }
 
+// Whether salt has set against this cell.
+pub spec fn is_salted(cells: Cells, place: Place) -> Bool {
+  any other: Place { touches(place, other) and cells[other].is_salt() }
+}
+
 pub fn touches_salt(cells: Cells, place: Place) -> Bool {
+  claim if not cells[place].is_salt() { result == is_salted(cells, place) }
+
   neighbors(place).any(other => cells[other].is_salt())
 }

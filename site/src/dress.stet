@@ -1,11 +1,13 @@
 // A dress is its hanger, its threads and the salt on them. Only this file can change one.
-import ./cell { Cell, Cells, Crystal, touches_salt }
+import ./cell { Cell, Cells, Crystal, is_salted, touches_salt }
 import ./chains { find_held, hangs }
 import ./grid { Place, Point, cell_count, neighbors, touches }
 import ./hanger
 
 pub type Dress { pub readonly cells: Cells, pub readonly salt: Int }
   claim @salt == @cells.count(cell => cell.is_salt())
+  // The hanger is always whole.
+  claim every at: Place { (@cells[at] is :hanger) == hanger.covers(at) }
   // Wax stays bare, whichever came first.
   claim every a: Place {
     every b: Place {
@@ -16,41 +18,72 @@ pub type Dress { pub readonly cells: Cells, pub readonly salt: Int }
 // A bare hanger.
 pub fn Dress.new() -> Dress {
   claim result.salt == 0
+  claim every at: Place { result.cells[at] is :hanger | :empty }
 
   cells = List.filled_by(cell_count, at => if hanger.covers(at) { Cell.hanger } else { Cell.empty })
   Dress { cells, salt: 0 }
 }
 
-// Nothing solid has gone, and the salt is just where it was.
-spec fn keeps_everything(before: Cells, after: Cells) -> Bool {
+pub spec fn only_sews(before: Cells, after: Cells) -> Bool {
   every at: Place {
-    after[at].is_salt() == before[at].is_salt() and (after[at].is_solid() or before[at] is :empty)
+    after[at] == before[at] or (before[at] is :empty and after[at] is :thread(_))
+  }
+}
+
+pub spec fn only_waxes(before: Cells, after: Cells) -> Bool {
+  every at: Place {
+    after[at] == before[at] or (before[at] is :thread(point) and after[at] == :waxed(point))
+  }
+}
+
+pub spec fn only_cuts(before: Cells, after: Cells) -> Bool {
+  every at: Place {
+    after[at] == before[at] or (before[at].is_thread() and after[at] is :empty)
+  }
+}
+
+pub spec fn is_sewn_at(point: Point, before: Cells, after: Cells) -> Bool {
+  every at: Place {
+    after[at]
+      == if point.place() == at and before[at] is :empty { :thread(point) } else { before[at] }
   }
 }
 
 // Thread passes behind anything that's already there.
 pub fn Dress.sew(edit self, point: Point) {
-  claim @salt == old @salt and keeps_everything(old @cells, @cells)
+  claim @salt == old @salt and is_sewn_at(point, old @cells, @cells)
 
   place = point.place() else return
   if @cells[place] is :empty { @cells[place] = :thread(point) }
 }
 
+pub spec fn is_waxed_at(place: Place, before: Cells, after: Cells) -> Bool {
+  every at: Place {
+    after[at] == match before[at] {
+      :thread(point) if at == place and not is_salted(before, at) => :waxed(point)
+      else => before[at]
+    }
+  }
+}
+
 // Wax only takes on thread that no salt is touching.
 pub fn Dress.wax(edit self, place: Place) {
-  claim @salt == old @salt and keeps_everything(old @cells, @cells)
+  claim @salt == old @salt and is_waxed_at(place, old @cells, @cells)
 
   :thread(point) = @cells[place] else return
   if touches_salt(@cells, place) { return }
   @cells[place] = :waxed(point)
 }
 
+pub spec fn is_cut_at(place: Place, before: Cells, after: Cells) -> Bool {
+  every at: Place {
+    after[at] == if at == place and before[at].is_thread() { :empty } else { before[at] }
+  }
+}
+
 // Only thread can be cut.
 pub fn Dress.cut(edit self, place: Place) {
-  claim @salt == old @salt
-  claim every at: Place {
-    @cells[at] == if at == place and old @cells[at].is_thread() { :empty } else { old @cells[at] }
-  }
+  claim @salt == old @salt and is_cut_at(place, old @cells, @cells)
 
   if @cells[place].is_thread() { @cells[place] = :empty }
 }

@@ -1,7 +1,8 @@
 // What each tool does to a dress, from the press of the pointer to its release.
-import ./dress { Scrap }
+import ./dress { Scrap, only_cuts, only_sews, only_waxes }
 import ./grid { Point, center_of }
-import ./lake { Lake }
+import ./lake { Lake, keeps_what_hangs }
+import ./strain { strained }
 import ./stroke
 
 pub table Tool | label: Str | hint: Str {
@@ -18,7 +19,19 @@ const tying_reach = 36
 // `before` is the lake as it was at the press.
 pub data Gesture { tool: Tool, is_mirrored: Bool, before: Lake, start: Point, tip: Point }
 
+// The tool has changed no cell except in its own way, and has moved no speck.
+spec fn does_only_its_job(tool: Tool, before: Lake, after: Lake) -> Bool {
+  after.fallen == before.fallen and identical(after.dissolved, before.dissolved) and match tool {
+    :thread | :drape => only_sews(before.dress.cells, after.dress.cells)
+    :wax => only_waxes(before.dress.cells, after.dress.cells)
+    :snip => only_cuts(before.dress.cells, after.dress.cells)
+  }
+}
+
 pub fn Gesture.move_to(edit self, edit lake: Lake, point: Point) {
+  claim does_only_its_job(@tool, old lake, lake)
+  claim identical(self, Gesture { ..old self, tip: point })
+
   for (from, to) in @sides(@tip, point) {
     for dot in stroke.line(from, to) { touch(edit lake, @tool, dot) }
   }
@@ -27,6 +40,8 @@ pub fn Gesture.move_to(edit self, edit lake: Lake, point: Point) {
 }
 
 fn touch(edit lake: Lake, tool: Tool, dot: Point) {
+  claim does_only_its_job(tool, old lake, lake)
+
   match tool {
     :thread => lake.sew(dot)
     :wax => for place in stroke.disc(dot, brush_radius) { lake.wax(place) }
@@ -37,6 +52,13 @@ fn touch(edit lake: Lake, tool: Tool, dot: Point) {
 
 // Returns what falls.
 pub fn Gesture.finish(self, edit lake: Lake) -> List<Scrap> {
+  // A snip that has cut something weighs the dress, and nothing else drops anything.
+  claim if @tool == :snip and old lake.dress != @before.dress {
+    keeps_what_hangs(strained(old lake.dress), lake.dress)
+  } else {
+    does_only_its_job(@tool, old lake, lake) and result.is_empty()
+  }
+
   match @tool {
     :thread | :drape => {
       for dot in @slack_threads() { lake.sew(dot) }
@@ -67,6 +89,8 @@ fn Gesture.sides(self, from: Point, to: Point) -> List<(Point, Point)> {
 }
 
 fn Gesture.tie(self, edit lake: Lake, end: Point) {
+  claim does_only_its_job(:thread, old lake, lake)
+
   in_reach = stroke.disc(end, tying_reach).filter(place => @before.dress.cells[place].is_solid())
   nearest = in_reach.min_by(place => stroke.squared_distance(center_of(place), end)) else return
   for dot in stroke.line(end, center_of(nearest)) { lake.sew(dot) }

@@ -1,5 +1,7 @@
 import random
-import ./samples { plumb_line, sew_across, sew_down }
+import ./dress { Dress }
+import ./grid { frame_height, frame_width, places_where }
+import ./samples { at, plumb_line, sew_across, sew_down }
 
 test "cutting one of two threads snaps the other, if it can't carry the load alone" {
   var dress = plumb_line(180)
@@ -16,4 +18,50 @@ test "cutting one of two threads snaps the other, if it can't carry the load alo
   snip.move_to(edit lake, spot)
   _ = snip.finish(edit lake)
   expect lake.dress.salt == 0 and lake.fallen >= 600
+}
+
+// Presses at the first point, drags through the others and lets go, with the mirror on.
+fn after_stroke(dress: Dress, tool: Tool, path: [Point]) -> Dress {
+  var rng = random.new(1)
+  var lake = Lake(dress, edit rng)
+  var gesture = Gesture { tool, is_mirrored: true, before: lake, start: path[0], tip: path[0] }
+  for point in path { gesture.move_to(edit lake, point) }
+
+  _ = gesture.finish(edit lake)
+  lake.dress
+}
+
+type Across = Int where 0 <= it < frame_width
+type Down = Int where 0 <= it < frame_height
+
+test "a thread that's drawn from the hanger has no gaps" (spots: List<(Across, Down)>) {
+  path = [center_of(at(90, 14))] + spots.map(((x, y)) => Point { x, y })
+  var dress = after_stroke(Dress(), :thread, path)
+  expect dress.shed().is_empty()
+  for point in path + path.map(stroke.mirrored) {
+    expect point.place() is some(place) and dress.cells[place].is_solid()
+  }
+}
+
+test "either end of a thread or a drape is tied on from four cells away, but not from five" {
+  (tool, distance) = (each(Tool.thread, Tool.drape), each(4, 5))
+  var dress = Dress()
+  for column in [59, 100] { sew_down(edit dress, column, 17, 150) }
+
+  path = [center_of(at(100 + distance, 80)), center_of(at(140, 80))]
+  var sewn = after_stroke(dress, tool, if each(true, false) { path[..] } else { path.reversed() })
+  expect sewn.cells[at(140, 80)].is_thread() and sewn.cells[at(19, 80)].is_thread()
+  expect sewn.shed().is_empty() == (distance == 4)
+}
+
+test "a dab of wax or a snip takes in five cells of a thread, on both sides" {
+  var dress = Dress()
+  for column in [59, 69, 90, 100] { sew_down(edit dress, column, 14, 150) }
+  sew_across(edit dress, 150, 59, 100)
+  under_the_brush = [78, 79, 80, 81, 82].flat_map(row => [at(59, row), at(100, row)])
+
+  waxed = after_stroke(dress, :wax, [center_of(at(100, 80))])
+  expect places_where(place => waxed.cells[place].is_waxed()) == under_the_brush
+  snipped = after_stroke(dress, :snip, [center_of(at(100, 80))])
+  expect places_where(place => snipped.cells[place] != dress.cells[place]) == under_the_brush
 }

@@ -1,7 +1,7 @@
 // The lake, the dress that hangs over it, and the count of every speck in both.
 import random { Rng }
 import ./chains { hangs }
-import ./dress { Dress, Scrap }
+import ./dress { Dress, Scrap, is_cut_at, is_sewn_at, is_waxed_at }
 import ./grid { Place, Point, cell_size, row_of, rows, touches }
 import ./growth
 import ./speck { Speck, lake_left }
@@ -25,9 +25,17 @@ pub type Lake {
 }
   claim @dissolved.size + @dress.salt + @fallen == total_specks
   claim @fallen >= 0
+  // Only soaking adds salt, and only draining takes any off.
+  claim every method except [tick, drain] {
+    @fallen == old @fallen
+      and identical(@dissolved, old @dissolved)
+      and every at: Place { @dress.cells[at].is_salt() == old @dress.cells[at].is_salt() }
+  }
+  claim every method except [set_depth] { @depth == old @depth }
 
 pub fn Lake.new(take dress: Dress, edit rng: Rng) -> Lake {
   proved require dress.salt == 0
+  claim result.dress == dress and result.dissolved.size == total_specks and result.depth == 0
 
   var dissolved = List<Speck>()
   for _ in 0..total_specks { dissolved.push(Speck.anywhere(edit rng)) }
@@ -38,13 +46,29 @@ pub fn Lake.new(take dress: Dress, edit rng: Rng) -> Lake {
 // The first of the frame's rows that's under water.
 pub fn waterline(depth: Depth) -> Int { rows - depth }
 
-pub fn Lake.set_depth(edit self, depth: Depth) { @depth = depth }
+pub fn Lake.set_depth(edit self, depth: Depth) {
+  claim @depth == depth and @dress == old @dress
 
-pub fn Lake.sew(edit self, point: Point) { @dress.sew(point) }
+  @depth = depth
+}
 
-pub fn Lake.wax(edit self, place: Place) { @dress.wax(place) }
+pub fn Lake.sew(edit self, point: Point) {
+  claim is_sewn_at(point, old @dress.cells, @dress.cells)
 
-pub fn Lake.cut(edit self, place: Place) { @dress.cut(place) }
+  @dress.sew(point)
+}
+
+pub fn Lake.wax(edit self, place: Place) {
+  claim is_waxed_at(place, old @dress.cells, @dress.cells)
+
+  @dress.wax(place)
+}
+
+pub fn Lake.cut(edit self, place: Place) {
+  claim is_cut_at(place, old @dress.cells, @dress.cells)
+
+  @dress.cut(place)
+}
 
 // Every cell is as it was, or is under water and has gone from empty to salt.
 spec fn only_salts_below(before: Dress, after: Dress, depth: Depth) -> Bool {
@@ -125,7 +149,7 @@ pub fn Lake.drain(edit self) -> List<Scrap> {
   scraps
 }
 
-spec fn keeps_what_hangs(before: Dress, after: Dress) -> Bool {
+pub spec fn keeps_what_hangs(before: Dress, after: Dress) -> Bool {
   every at: Place {
     after.cells[at] == if hangs(before.cells, at) { before.cells[at] } else { :empty }
   }
