@@ -78,9 +78,34 @@ spec fn only_salts_below(before: Dress, after: Dress, depth: Depth) -> Bool {
   }
 }
 
+// No patch of new salt floats free. Each touches bare thread or salt that isn't part of it, so two
+// specks that stick in the same tick can't just hold on to each other.
+spec fn only_salts_what_is_rough(before: Dress, after: Dress) -> Bool {
+  every patch: Patch {
+    if any at: Place { is_new_in(patch, before, after, at) } { has_footing(patch, before, after) }
+  }
+}
+
+spec data Patch { places: [Place] }
+
+spec fn is_new_in(patch: Patch, before: Dress, after: Dress, at: Place) -> Bool {
+  patch.places.has(at) and after.cells[at] != before.cells[at]
+}
+
+spec fn has_footing(patch: Patch, before: Dress, after: Dress) -> Bool {
+  any at: Place {
+    is_new_in(patch, before, after, at) and any other: Place {
+      touches(at, other)
+        and after.cells[other].is_rough()
+        and not is_new_in(patch, before, after, other)
+    }
+  }
+}
+
 // Moves every dissolved speck by one step, in which it may stick.
 pub fn Lake.tick(edit self, edit rng: Rng) {
   claim only_salts_below(old @dress, @dress, @depth)
+  claim only_salts_what_is_rough(old @dress, @dress)
   claim @depth == old @depth and @fallen == old @fallen
 
   @ticks += 1
