@@ -65,21 +65,86 @@ pub fn places_where(is_chosen: fn(Place) -> Bool) -> List<Place> {
   chosen
 }
 
+// Any choice of cells.
+pub spec data Region { places: [Int] }
+
+// The region's edge never runs between two chosen cells.
+pub spec fn Region.splits_nothing(self, is_chosen: [Bool]) -> Bool {
+  is_chosen.size == cell_count and every a: Place {
+    every b: Place {
+      if touches(a, b) and is_chosen[a] and is_chosen[b] { @places.has(a) == @places.has(b) }
+    }
+  }
+}
+
+// These two can't be parted without parting two chosen cells that touch.
+pub spec fn are_joined(is_chosen: [Bool], a: Place, b: Place) -> Bool {
+  opaque
+
+  every region: Region {
+    if region.splits_nothing(is_chosen) { region.places.has(a) == region.places.has(b) }
+  }
+}
+
+// Its cells are chosen and joined, and none is listed twice.
+pub spec fn is_piece(is_chosen: [Bool], piece: [Place]) -> Bool {
+  is_chosen.size == cell_count and every i, at in piece {
+    is_chosen[at] and are_joined(is_chosen, piece[0], at) and not piece[..i].has(at)
+  }
+}
+
 // Sorts the chosen cells into groups that touch.
-pub fn pieces(is_chosen: fn(Place) -> Bool) -> List<List<Place>> {
-  var is_left = List.filled_by(cell_count, place => is_chosen(place))
+pub fn pieces(is_chosen: [Bool]) -> List<List<Place>> {
+  require is_chosen.size == cell_count
+  claim every piece in result { is_piece(is_chosen, piece) }
+  claim every at: Place { result.count(piece => piece.has(at)) == Int(is_chosen[at]) }
+
+  var is_left: List<Bool> = copy is_chosen
   var found = List<List<Place>>()
   for start in 0..cell_count {
-    if is_left[start] { found.push(take_piece(edit is_left, start)) }
+    invariant every at in 0..start { not is_left[at] }
+    invariant is_left.size == cell_count and every at: Place {
+      found.count(piece => piece.has(at)) + Int(is_left[at]) == Int(is_chosen[at])
+    }
+
+    if is_left[start] {
+      found.push(take_piece(edit is_left, start, proof_only(is_chosen)))
+    }
   }
 
   found
 }
 
-fn take_piece(edit is_left: List<Bool>, start: Place) -> List<Place> {
+fn take_piece(
+  edit is_left: List<Bool>,
+  start: Place,
+  is_chosen: ProofOnly<List<Bool>>,
+) -> List<Place> {
+  proved require is_left.size == cell_count and is_chosen.size == cell_count
+  proved require every at: Place { is_chosen[at] or not is_left[at] }
+  claim is_piece(is_chosen, result) and not is_left[start]
+  claim is_left.size == cell_count and every at: Place {
+    Int(result.has(at)) + Int(is_left[at]) == Int(old is_left[at])
+  }
+
   var piece = List<Place>()
   var waiting: List<Place> = [start]
   while waiting.pop() is some(place) {
+    invariant is_piece(is_chosen, piece) and (waiting.has(start) or not is_left[start])
+    invariant if piece.is_empty() {
+      every at in waiting { at == start }
+    } else {
+      piece[0] == start
+    }
+
+    invariant every at in waiting {
+      if is_chosen[at] { are_joined(is_chosen, start, at) }
+    }
+
+    invariant every at: Place {
+      Int(piece.has(at)) + Int(is_left[at]) == Int(old is_left[at])
+    }
+
     if not is_left[place] { continue }
     is_left[place] = false
     piece.push(place)
@@ -89,7 +154,9 @@ fn take_piece(edit is_left: List<Bool>, start: Place) -> List<Place> {
   piece
 }
 
-expect pieces(place => place is 158 | 159 | 160 | 319) == [[158, 159, 319], [160]]
+expect pieces(List.filled_by(cell_count, place => place is 158 | 159 | 160 | 319))
+  == [[158, 159, 319], [160]]
+
 expect Point { x: 17, y: 8 }.place() == 162
 expect Point { x: -1, y: 8 }.place() is none
 expect neighbors(160) == [0, 160, 161, 320]

@@ -2,7 +2,7 @@
 import random { Rng }
 import ./chains { hangs }
 import ./dress { Dress, Scrap, is_cut_at, is_sewn_at, is_waxed_at }
-import ./grid { Place, Point, cell_size, row_of, rows, touches }
+import ./grid { Place, Point, Region, cell_size, row_of, rows, touches }
 import ./growth
 import ./speck { Speck, lake_left }
 import ./strain { strained }
@@ -81,18 +81,16 @@ spec fn only_salts_below(before: Dress, after: Dress, depth: Depth) -> Bool {
 // No patch of new salt floats free. Each touches bare thread or salt that isn't part of it, so two
 // specks that stick in the same tick can't just hold on to each other.
 spec fn only_salts_what_is_rough(before: Dress, after: Dress) -> Bool {
-  every patch: Patch {
+  every patch: Region {
     if any at: Place { is_new_in(patch, before, after, at) } { has_footing(patch, before, after) }
   }
 }
 
-spec data Patch { places: [Place] }
-
-spec fn is_new_in(patch: Patch, before: Dress, after: Dress, at: Place) -> Bool {
+spec fn is_new_in(patch: Region, before: Dress, after: Dress, at: Place) -> Bool {
   patch.places.has(at) and after.cells[at] != before.cells[at]
 }
 
-spec fn has_footing(patch: Patch, before: Dress, after: Dress) -> Bool {
+spec fn has_footing(patch: Region, before: Dress, after: Dress) -> Bool {
   any at: Place {
     is_new_in(patch, before, after, at) and any other: Place {
       touches(at, other)

@@ -54,7 +54,7 @@ fn add_joints(edit web: Network, cells: Cells) -> List<Joint?> {
     }
   }
 
-  for lump in pieces(place => is_stiff(cells, place)) {
+  for lump in pieces(List.filled_by(cells.size, place => is_stiff(cells, place))) {
     node = web.add_node(lump.count(place => cells[place].is_salt()))
     for place in lump { joints[place] = Joint { entry: node, exit: node } }
   }

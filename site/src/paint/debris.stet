@@ -29,7 +29,7 @@ pub fn from_scraps(scraps: [Scrap], stamps: Stamps) -> List<Debris> {
   var cells: Cells = List.filled(cell_count, Cell.empty)
   for scrap in scraps { cells[scrap.place] = scrap.cell }
 
-  pieces(place => cells[place].is_solid()).map(places => Debris(cells, places, stamps))
+  pieces(cells.map(cell => cell.is_solid())).map(places => Debris(cells, places, stamps))
 }
 
 fn Debris.new(cells: Cells, places: [Place], stamps: Stamps) -> Debris {
