@@ -119,6 +119,19 @@ proof fn hanger_hangs(cells: Cells, place: Place) {
   chain_hangs(cells, Chain { links: [place] }, place)
 }
 
+pub proof fn solid_neighbors_hang_together(cells: Cells) {
+  claim every a: Place {
+    every b: Place {
+      if touches(a, b) and cells[a].is_solid() and cells[b].is_solid() {
+        hangs(cells, a) == hangs(cells, b)
+      }
+    }
+  } by {
+    if hangs(cells, a) { neighbor_hangs(cells, a, b) }
+    if hangs(cells, b) { neighbor_hangs(cells, b, a) }
+  }
+}
+
 proof fn neighbor_hangs(cells: Cells, place: Place, other: Place) {
   require hangs(cells, place) and touches(place, other) and cells[other].is_solid()
   claim hangs(cells, other)

@@ -1,8 +1,11 @@
 // Works out which threads snap when a dress has to bear its own weight.
-import ./cell { Cells, touches_salt }
+import ./cell { Cells, is_salted, touches_salt }
+import ./chains { hangs }
 import ./dress { Dress }
-import ./grid { Place, neighbors, pieces }
-import ./network { Network, anchor }
+import ./grid { Place, Region, are_joined, cell_count, is_piece, neighbors, pieces, touches }
+import ./network { Network, Part, anchor }
+
+part proofs/layout
 
 // How many specks one bare thread can carry. Thread itself weighs nothing.
 pub const thread_strength = 400
@@ -12,68 +15,158 @@ const unbreakable = 1_000_000_000
 
 // The nodes by which weight enters and leaves a cell. They differ only for bare thread, whose
 // strength is that of the link between them.
-data Joint { entry: Int, exit: Int }
+data Joint { entry: Size, exit: Size }
+
+type Joints = List<Joint?> where it.size == cell_count
+
+// Thread that salt has set against is part of the same lump, and can't snap.
+pub spec fn can_snap(cells: Cells, at: Place) -> Bool {
+  cells[at].is_thread() and not is_salted(cells, at)
+}
+
+pub spec fn only_snaps(before: Cells, after: Cells) -> Bool {
+  every at: Place {
+    after[at] == before[at] or (can_snap(before, at) and after[at] is :empty)
+  }
+}
 
 // The same dress without the threads that would snap. Nothing has fallen from it yet.
 pub fn strained(dress: Dress) -> Dress {
   claim result.salt == dress.salt
-  claim every at: Place {
-    result.cells[at] == dress.cells[at]
-      or (dress.cells[at].is_thread() and result.cells[at] is :empty)
-  }
+  claim only_snaps(dress.cells, result.cells)
+
+  var web = Network()
+  joints = add_joints(edit web, dress.cells)
+  link_neighbors(edit web, joints)
+  snap(dress, joints, web.find_overloaded())
+}
+
+// Cuts each thread by which weight would leave the overloaded part.
+fn snap(dress: Dress, joints: Joints, overloaded: [Bool]) -> Dress {
+  proved require is_layout(dress.cells, joints)
+  claim result.salt == dress.salt
+  claim is_cut_around(Part { is_in: overloaded }, joints, dress.cells, result.cells)
 
   var weakened = copy dress
-  for place in snapping_threads(dress.cells) { weakened.cut(place) }
+  for place, found in joints {
+    if found is some(joint) and overloaded[joint.entry] and not overloaded[joint.exit] {
+      weakened.cut(place)
+    }
+  }
 
   weakened
 }
 
-fn snapping_threads(cells: Cells) -> List<Place> {
-  var web = Network()
-  joints = add_joints(edit web, cells)
-  link_neighbors(edit web, joints)
-  overloaded = web.find_overloaded()
-  var snapping = List<Place>()
-  for place, found in joints {
-    if found is some(joint) and overloaded[joint.entry] and not overloaded[joint.exit] {
-      snapping.push(place)
-    }
-  }
+fn add_joints(edit web: Network, cells: Cells) -> Joints {
+  proved require every part: Part { web.excess(part) == 0 }
+  claim is_layout(cells, result) and is_built_from(web, cells, result)
 
-  snapping
-}
-
-fn add_joints(edit web: Network, cells: Cells) -> List<Joint?> {
-  var joints: List<Joint?> = List.filled(cells.size, none)
+  var joints: Joints = List.filled(cell_count, none)
   for place, cell in cells {
-    if cell is :hanger { joints[place] = Joint { entry: anchor, exit: anchor } }
+    invariant is_built_from(web, cells, joints)
+    invariant every at: Place {
+      (joints[at] is not none) == (at < place and (cells[at] is :hanger or can_snap(cells, at)))
+    }
+
+    if cell is :hanger { add_wood(web, edit joints, cells, place) }
     if cell.is_thread() and not is_stiff(cells, place) {
-      joint = Joint { entry: web.add_node(0), exit: web.add_node(0) }
-      web.link(joint.entry, joint.exit, thread_strength)
-      joints[place] = joint
+      add_thread(edit web, edit joints, cells, place)
     }
   }
 
-  for lump in pieces(List.filled_by(cells.size, place => is_stiff(cells, place))) {
-    node = web.add_node(lump.count(place => cells[place].is_salt()))
-    for place in lump { joints[place] = Joint { entry: node, exit: node } }
+  stiff = List.filled_by(cell_count, place => is_stiff(cells, place))
+  lumps = pieces(stiff)
+  for done, lump in lumps {
+    invariant is_built_from(web, cells, joints)
+    invariant every at: Place {
+      (joints[at] is none)
+        == (cells[at] is :empty or lumps[done..].count(piece => piece.has(at)) > 0)
+    }
+
+    invariant every at: Place { lumps[done..].count(piece => piece.has(at)) <= 1 }
+
+    proof stiff_piece_is_a_lump(cells, stiff, lump)
+    add_lump(edit web, edit joints, cells, lump)
   }
 
   joints
 }
 
-// Thread that salt has set against is part of the same lump, and can't snap.
+fn add_wood(web: Network, edit joints: Joints, cells: Cells, place: Place) {
+  proved require is_built_from(web, cells, joints)
+    and joints[place] is none
+    and cells[place] is :hanger
+  claim is_built_from(web, cells, joints) and adds_just([place], old joints, joints)
+
+  joints[place] = Joint { entry: anchor, exit: anchor }
+  proof one_joint_is_added(cells, old joints, joints, place)
+}
+
+fn add_thread(edit web: Network, edit joints: Joints, cells: Cells, place: Place) {
+  proved require is_built_from(web, cells, joints)
+    and joints[place] is none
+    and can_snap(cells, place)
+  claim is_built_from(web, cells, joints) and adds_just([place], old joints, joints)
+
+  joint = Joint { entry: web.add_node(0), exit: web.add_node(0) }
+  web.link(joint.entry, joint.exit, thread_strength)
+  joints[place] = joint
+  proof one_joint_is_added(cells, old joints, joints, place)
+}
+
+fn add_lump(edit web: Network, edit joints: Joints, cells: Cells, lump: [Place]) {
+  proved require is_built_from(web, cells, joints) and is_lump(cells, lump)
+  proved require every at in lump { joints[at] is none }
+  claim is_built_from(web, cells, joints) and adds_just(lump, old joints, joints)
+
+  node = web.add_node(lump.count(place => cells[place].is_salt()))
+  joint = Joint { entry: node, exit: node }
+  for done, place in lump {
+    invariant every at: Place {
+      joints[at] == if lump[..done].has(at) { some(joint) } else { old joints[at] }
+    }
+
+    invariant every part: Part {
+      balance(cells, joints, part) - balance(cells, old joints, part)
+        == if part.has(node) { lump[..done].count(at => cells[at].is_salt()) } else { 0 }
+    }
+
+    spec before = joints
+    joints[place] = joint
+    proof one_joint_is_added(cells, before, joints, place)
+  }
+}
+
 fn is_stiff(cells: Cells, place: Place) -> Bool {
+  claim result == is_rigid(cells, place)
+
   cells[place].is_salt() or (cells[place].is_thread() and touches_salt(cells, place))
 }
 
-fn link_neighbors(edit web: Network, joints: [Joint?]) {
-  for place, found in joints {
-    joint = found else continue
-    for other in neighbors(place) {
-      if joints[other] is some(next) and next != joint {
-        web.link(joint.exit, next.entry, unbreakable)
-      }
+fn link_neighbors(edit web: Network, joints: Joints) {
+  claim is_linked_up_to(cell_count, joints, old web, web)
+
+  for place in 0..cell_count {
+    invariant is_linked_up_to(place, joints, old web, web)
+
+    link_cell(edit web, joints, place)
+  }
+}
+
+fn link_cell(edit web: Network, joints: Joints, place: Place) {
+  claim every part: Part {
+    is_held_back(part, tears_at(part, joints, place), old web, web)
+  }
+
+  joint = joints[place] else return
+  around = neighbors(place)
+  for done, other in around {
+    invariant every part: Part {
+      is_held_back(part, any at in around[..done] { tears(part, joints, place, at) }, old web, web)
+    }
+
+    if joints[other] is some(next) and next != joint {
+      web.link(joint.exit, next.entry, unbreakable)
     }
   }
 }

@@ -1,4 +1,10 @@
+import ./grid { places_where }
 import ./samples { at, grow_slab, plumb_line, sew_across, sew_down }
+
+fn snapping_threads(dress: Dress) -> List<Place> {
+  weakened = strained(dress)
+  places_where(place => weakened.cells[place] != dress.cells[place])
+}
 
 fn salt_kept(dress: Dress) -> Int {
   var lifted = strained(dress)
@@ -10,8 +16,8 @@ test "one thread carries 400 specks, and snaps just above its load at 401" {
   var light = plumb_line(60), heavy = plumb_line(60)
   grow_slab(edit light, 80, 61, 400)
   grow_slab(edit heavy, 80, 61, 401)
-  expect snapping_threads(light.cells).is_empty() and salt_kept(light) == 400
-  expect snapping_threads(heavy.cells) == [at(80, 59)] and salt_kept(heavy) == 0
+  expect snapping_threads(light).is_empty() and salt_kept(light) == 400
+  expect snapping_threads(heavy) == [at(80, 59)] and salt_kept(heavy) == 0
 }
 
 test "two threads share a load, even if one goes the long way round" {
