@@ -112,6 +112,16 @@ spec fn only_adds_what_hangs(
   }
 }
 
+pub proof fn hanger_hangs_and_air_does_not(cells: Cells) {
+  claim every at: Place {
+    if cells[at] is :hanger { hangs(cells, at) }
+  } by {
+    hanger_hangs(cells, at)
+  }
+
+  claim every at: Place { cells[at].is_solid() or not hangs(cells, at) }
+}
+
 proof fn hanger_hangs(cells: Cells, place: Place) {
   require cells[place] is :hanger
   claim hangs(cells, place)
@@ -149,7 +159,7 @@ proof fn chain_hangs(cells: Cells, chain: Chain, end: Place) {
 }
 
 // The search can't have stopped partway along a chain.
-proof fn none_is_missed(cells: Cells, held: [Bool], end: Place) {
+pub proof fn none_is_missed(cells: Cells, held: [Bool], end: Place) {
   require held.size == cell_count and hangs(cells, end)
   require every at: Place {
     if cells[at] is :hanger { held[at] }

@@ -5,7 +5,7 @@ import ./dress { Dress }
 import ./grid { Place, Region, are_joined, cell_count, is_piece, neighbors, pieces, touches }
 import ./network { Network, Part, anchor }
 
-part proofs/layout
+part proofs/layout, proofs/overload
 
 // How many specks one bare thread can carry. Thread itself weighs nothing.
 pub const thread_strength = 400
@@ -30,15 +30,60 @@ pub spec fn only_snaps(before: Cells, after: Cells) -> Bool {
   }
 }
 
+// How many specks have nothing to connect them to the hanger.
+pub spec fn loose_salt(cells: Cells) -> Int {
+  opaque
+
+  range_list(0, cell_count).count(at => cells[at].is_salt() and not hangs(cells, at))
+}
+
+pub spec fn snap_count(before: Cells, after: Cells) -> Int {
+  opaque
+
+  range_list(0, cell_count).count(at => after[at] != before[at])
+}
+
+// How far the salt that's loose after these snaps outweighs what the snapped threads could carry.
+pub spec fn overload(before: Cells, after: Cells) -> Int {
+  loose_salt(after) - thread_strength * snap_count(before, after)
+}
+
+// No other choice of threads is more overloaded than these, and no fewer are as overloaded.
+pub spec fn snaps_the_most_overloaded(before: Cells, after: Cells) -> Bool {
+  opaque
+
+  every other: Cells {
+    if only_snaps(before, other) { is_no_worse(before, other, after) }
+  }
+}
+
+pub spec fn is_no_worse(before: Cells, other: Cells, worst: Cells) -> Bool {
+  overload(before, other) < overload(before, worst)
+    or (overload(before, other) == overload(before, worst)
+      and snap_count(before, other) >= snap_count(before, worst))
+}
+
 // The same dress without the threads that would snap. Nothing has fallen from it yet.
 pub fn strained(dress: Dress) -> Dress {
   claim result.salt == dress.salt
   claim only_snaps(dress.cells, result.cells)
+  claim snaps_the_most_overloaded(dress.cells, result.cells)
 
   var web = Network()
   joints = add_joints(edit web, dress.cells)
   link_neighbors(edit web, joints)
-  snap(dress, joints, web.find_overloaded())
+  spec linked = web
+  prove stands_for(linked, dress.cells, joints)
+  overloaded = web.find_overloaded()
+  weakened = snap(dress, joints, overloaded)
+  proof worst_part_gives_worst_snaps(
+    linked,
+    Part { is_in: overloaded },
+    joints,
+    dress.cells,
+    weakened.cells,
+  )
+  weakened
 }
 
 // Cuts each thread by which weight would leave the overloaded part.

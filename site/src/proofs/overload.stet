@@ -1,0 +1,178 @@
+// Why the network's worst part gives the most overloaded threads. Any choice of threads lets some
+// part fall, whose excess is just their overload. And cutting around the worst part lets at least
+// that part fall.
+part of strain
+
+spec fn is_torn(part: Part, joints: Joints) -> Bool {
+  any at: Place { tears_at(part, joints, at) }
+}
+
+spec fn stands_for(web: Network, cells: Cells, joints: Joints) -> Bool {
+  is_layout(cells, joints) and every part: Part {
+    if is_torn(part, joints) {
+      web.excess(part) <= balance(cells, joints, part) - unbreakable
+    } else {
+      web.excess(part) == balance(cells, joints, part)
+    }
+  }
+}
+
+proof fn worst_part_gives_worst_snaps(
+  web: Network,
+  worst: Part,
+  joints: Joints,
+  before: Cells,
+  after: Cells,
+) {
+  require stands_for(web, before, joints) and web.is_worst(worst)
+  require is_cut_around(worst, joints, before, after)
+  claim snaps_the_most_overloaded(before, after)
+
+  worst_part_is_not_torn(web, worst, joints, before)
+  salt_in_a_cut_part_is_loose(worst, joints, before, after)
+  balance_is_salt_less_threads(before, joints, worst)
+  prove every other: Cells {
+    if only_snaps(before, other) { is_no_worse(before, other, after) }
+  } by {
+    part = falling_part(joints, other)
+    falling_part_matches_its_snaps(joints, before, other)
+    balance_is_salt_less_threads(before, joints, part)
+    prove web.excess(part) == overload(before, other)
+    if worst.is_within(part) { larger_part_has_more_salt(before, joints, worst, part) }
+  }
+}
+
+spec fn salt_in(part: Part, cells: Cells, joints: Joints) -> Int {
+  opaque
+
+  range_list(0, cell_count).count(at => weighs_on(part, cells, joints, at))
+}
+
+spec fn threads_holding(part: Part, joints: Joints) -> Int {
+  opaque
+
+  range_list(0, cell_count).count(at => holds_up(part, joints, at))
+}
+
+proof fn balance_is_salt_less_threads(cells: Cells, joints: Joints, part: Part) {
+  claim balance(cells, joints, part)
+    == salt_in(part, cells, joints) - thread_strength * threads_holding(part, joints)
+  claim balance(cells, joints, part) <= cell_count
+
+  prove every end in 0..=cell_count {
+    range_list(0, end).sum(at => share(cells, joints, part, at))
+      == range_list(0, end).count(at => weighs_on(part, cells, joints, at))
+        - thread_strength * range_list(0, end).count(at => holds_up(part, joints, at))
+  }
+}
+
+proof fn count_is_no_more(end: Int, is_few: fn(Place) -> Bool, is_many: fn(Place) -> Bool) {
+  require 0 <= end <= cell_count and every at: Place { is_many(at) or not is_few(at) }
+  claim range_list(0, end).count(at => is_few(at)) <= range_list(0, end).count(at => is_many(at))
+
+  if end > 0 { count_is_no_more(end - 1, is_few, is_many) }
+}
+
+proof fn larger_part_has_more_salt(cells: Cells, joints: Joints, small: Part, large: Part) {
+  require small.is_within(large)
+  claim salt_in(small, cells, joints) <= salt_in(large, cells, joints)
+
+  count_is_no_more(
+    cell_count,
+    at => weighs_on(small, cells, joints, at),
+    at => weighs_on(large, cells, joints, at),
+  )
+}
+
+// There's too little salt to outweigh an unbreakable link.
+proof fn worst_part_is_not_torn(web: Network, worst: Part, joints: Joints, cells: Cells) {
+  require stands_for(web, cells, joints) and web.is_worst(worst)
+  claim not is_torn(worst, joints)
+
+  nothing = Part { is_in: [] }
+  prove balance(cells, joints, nothing) == 0
+  prove web.excess(nothing) == 0
+  balance_is_salt_less_threads(cells, joints, worst)
+}
+
+proof fn salt_in_a_cut_part_is_loose(part: Part, joints: Joints, before: Cells, after: Cells) {
+  require is_layout(before, joints) and is_cut_around(part, joints, before, after)
+  require not is_torn(part, joints) and not part.has(anchor)
+  claim salt_in(part, before, joints) <= loose_salt(after)
+  claim threads_holding(part, joints) == snap_count(before, after)
+
+  outside =
+    range_list(0, cell_count).map(at => joints[at] is some(joint) and not part.has(joint.entry))
+  prove every a: Place {
+    every b: Place {
+      if outside[a] and touches(a, b) and after[b].is_solid() { outside[b] }
+    }
+  } by {
+    prove touches(b, a) and not tears_at(part, joints, b)
+  }
+
+  prove every at: Place {
+    if hangs(after, at) { outside[at] }
+  } by {
+    chains.none_is_missed(after, outside, at)
+  }
+
+  count_is_no_more(
+    cell_count,
+    at => weighs_on(part, before, joints, at),
+    at => after[at].is_salt() and not hangs(after, at),
+  )
+  count_same(
+    range_list(0, cell_count),
+    at => holds_up(part, joints, at),
+    at => after[at] != before[at],
+  )
+}
+
+// A snapped thread's entry goes with what falls, and its exit stays behind.
+spec fn lets_fall(joints: Joints, after: Cells, at: Place, node: Int) -> Bool {
+  joints[at] is some(joint)
+    and not hangs(after, at)
+    and (node == joint.entry or (node == joint.exit and after[at].is_solid()))
+}
+
+spec fn falls(joints: Joints, after: Cells, node: Int) -> Bool {
+  any at: Place { lets_fall(joints, after, at, node) }
+}
+
+spec fn falling_part(joints: Joints, after: Cells) -> Part {
+  opaque
+
+  claim every node: Size { result.has(node) == falls(joints, after, node) }
+
+  Part { is_in: range_list(0, Int.max_value()).map(node => falls(joints, after, node)) }
+}
+
+proof fn falling_part_matches_its_snaps(joints: Joints, before: Cells, after: Cells) {
+  require is_layout(before, joints) and only_snaps(before, after)
+
+  spec part = falling_part(joints, after)
+  claim not part.has(anchor) and not is_torn(part, joints)
+  claim salt_in(part, before, joints) == loose_salt(after)
+  claim threads_holding(part, joints) == snap_count(before, after)
+
+  chains.hanger_hangs_and_air_does_not(after)
+  chains.solid_neighbors_hang_together(after)
+  prove every at: Place {
+    if joints[at] is some(joint) {
+      part.has(joint.entry) == not hangs(after, at)
+        and part.has(joint.exit) == (after[at].is_solid() and not hangs(after, at))
+    }
+  }
+
+  count_same(
+    range_list(0, cell_count),
+    at => weighs_on(part, before, joints, at),
+    at => after[at].is_salt() and not hangs(after, at),
+  )
+  count_same(
+    range_list(0, cell_count),
+    at => holds_up(part, joints, at),
+    at => after[at] != before[at],
+  )
+}
