@@ -164,6 +164,8 @@ pub fn Lake.drain(edit self) -> List<Scrap> {
     }
   }
 
+  // A light dress loses only what wasn't tied on.
+  claim if old @dress.salt <= 400 { keeps_what_hangs(old @dress, @dress) }
   claim identical(@dissolved, old @dissolved) and @fallen >= old @fallen
 
   @dress = strained(@dress)

@@ -63,11 +63,30 @@ pub spec fn is_no_worse(before: Cells, other: Cells, worst: Cells) -> Bool {
       and snap_count(before, other) >= snap_count(before, worst))
 }
 
+// The threads that have snapped were holding up more than 400 specks each.
+pub spec fn drops_more_than_400_each(before: Cells, after: Cells) -> Bool {
+  loose_salt(after) - loose_salt(before) > 400 * snap_count(before, after)
+}
+
+// No threads hold up more than 400 specks each, alone or between them.
+pub spec fn bears_its_weight(cells: Cells) -> Bool {
+  opaque
+
+  every after: Cells {
+    not (only_snaps(cells, after) and drops_more_than_400_each(cells, after))
+  }
+}
+
 // The same dress without the threads that would snap. Nothing has fallen from it yet.
 pub fn strained(dress: Dress) -> Dress {
   claim result.salt == dress.salt
   claim only_snaps(dress.cells, result.cells)
   claim snaps_the_most_overloaded(dress.cells, result.cells)
+
+  // What that means for the dressmaker, with the number that the help gives.
+  claim if dress.salt <= 400 { result == dress }
+  claim result == dress or drops_more_than_400_each(dress.cells, result.cells)
+  claim bears_its_weight(result.cells)
 
   var web = Network()
   joints = add_joints(edit web, dress.cells)
@@ -83,6 +102,8 @@ pub fn strained(dress: Dress) -> Dress {
     dress.cells,
     weakened.cells,
   )
+  proof nothing_snaps_needlessly(dress, weakened)
+  proof what_is_left_bears_its_weight(dress.cells, weakened.cells)
   weakened
 }
 

@@ -1,5 +1,6 @@
-import ./grid { places_where }
-import ./samples { at, grow_slab, plumb_line, sew_across, sew_down }
+import random
+import ./grid { columns, places_where, rows }
+import ./samples { at, grain, grow_slab, plumb_line, sew_across, sew_down }
 
 fn snapping_threads(dress: Dress) -> List<Place> {
   weakened = strained(dress)
@@ -58,4 +59,30 @@ test "crystal that has grown against the hanger needs no thread" {
   grow_slab(edit dress, 81, 20, 900)
   for row in 13..20 { grow_slab(edit dress, 81, row, 1) }
   expect salt_kept(dress) == 907
+}
+
+// The claims are only about calls that return, so these two give it tangles to get through.
+test "any tangle can be weighed" (seed: u8) {
+  var rng = random.new(seed)
+  var dress = plumb_line(40)
+  for _ in 0..150 {
+    (column, row) = (rng.below(columns), rng.below(rows))
+    sew_down(edit dress, column, row, row + rng.below(40))
+    sew_across(edit dress, row, column, column + rng.below(40))
+  }
+
+  for _ in 0..40_000 {
+    _ = dress.grow(at(rng.below(columns), rng.between(60, rows - 1)), grain)
+  }
+
+  expect dress.salt > 1000 and salt_kept(strained(dress)) == salt_kept(dress)
+}
+
+test "24 straps carry 9,600 specks, through a frame that's full of thread" {
+  specks = each(9600, 9601)
+  var dress = Dress()
+  for column in 56..104 by 2 { sew_down(edit dress, column, 12, 30) }
+  for row in 30..139 { sew_across(edit dress, row, 0, columns - 1) }
+  for i in 0..specks { expect dress.grow(at(i % columns, 139 + i / columns), grain) }
+  expect salt_kept(dress) == if specks == 9600 { 9600 } else { 0 }
 }

@@ -176,3 +176,53 @@ proof fn falling_part_matches_its_snaps(joints: Joints, before: Cells, after: Ce
     at => after[at] != before[at],
   )
 }
+
+// Snapping nothing was one of the choices.
+proof fn nothing_snaps_needlessly(before: Dress, after: Dress) {
+  require only_snaps(before.cells, after.cells) and after.salt == before.salt
+  require snaps_the_most_overloaded(before.cells, after.cells)
+  claim after == before
+    or (drops_more_than_400_each(before.cells, after.cells) and before.salt > 400)
+
+  prove snap_count(before.cells, before.cells) == 0
+  prove is_no_worse(before.cells, before.cells, after.cells)
+
+  count_range(range_list(0, cell_count), at => after.cells[at] != before.cells[at])
+  prove after.cells == before.cells or snap_count(before.cells, after.cells) > 0
+  loose_salt_is_some_of_the_salt(before.cells)
+  loose_salt_is_some_of_the_salt(after.cells)
+}
+
+proof fn loose_salt_is_some_of_the_salt(cells: Cells) {
+  claim 0 <= loose_salt(cells) <= cells.count(cell => cell.is_salt())
+
+  prove every end in 0..=cell_count {
+    range_list(0, end).count(at => cells[at].is_salt() and not hangs(cells, at))
+      <= cells[..end].count(cell => cell.is_salt())
+  }
+}
+
+// Snapping any others as well was one of the choices too.
+proof fn what_is_left_bears_its_weight(before: Cells, after: Cells) {
+  require only_snaps(before, after) and snaps_the_most_overloaded(before, after)
+  claim bears_its_weight(after)
+
+  prove every later: Cells {
+    if only_snaps(after, later) { not drops_more_than_400_each(after, later) }
+  } by {
+    prove only_snaps(before, later)
+    prove is_no_worse(before, later, after)
+    snaps_add_up(before, after, later)
+  }
+}
+
+proof fn snaps_add_up(before: Cells, after: Cells, later: Cells) {
+  require only_snaps(before, after) and only_snaps(after, later)
+  claim snap_count(before, later) == snap_count(before, after) + snap_count(after, later)
+
+  prove every end in 0..=cell_count {
+    range_list(0, end).count(at => later[at] != before[at])
+      == range_list(0, end).count(at => after[at] != before[at])
+        + range_list(0, end).count(at => later[at] != after[at])
+  }
+}
