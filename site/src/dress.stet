@@ -8,6 +8,10 @@ pub type Dress { pub readonly cells: Cells, pub readonly salt: Int }
   claim @salt == @cells.count(cell => cell.is_salt())
   // The hanger is always whole.
   claim every at: Place { (@cells[at] is :hanger) == hanger.covers(at) }
+  // A thread is drawn in the cell that holds it.
+  claim every at: Place {
+    if @cells[at].thread_point() is some(point) { point.place() == at }
+  }
   // Wax stays bare, whichever came first.
   claim every a: Place {
     every b: Place {
@@ -123,6 +127,10 @@ pub fn Dress.shed(edit self) -> List<Scrap> {
   }
 
   claim @salt + result.count(scrap => scrap.cell.is_salt()) == old @salt
+  claim every scrap in result { scrap.cell == (old @cells)[scrap.place] }
+  claim every at: Place {
+    result.any(scrap => scrap.place == at) == (@cells[at] != old @cells[at])
+  }
 
   // The hanger never falls, and nothing is ever torn from something that stays.
   claim every at: Place {

@@ -1,6 +1,7 @@
 // What would happen if the dress were lifted now, and how to put that in words.
+import ./chains { hangs }
 import ./dress { Dress }
-import ./grid { cell_count, row_of }
+import ./grid { Place, cell_count, row_of }
 import ./lake { Depth, Lake, waterline }
 import ./strain { strained }
 import ./winch { Phase }
@@ -17,6 +18,12 @@ pub data Outlook {
 }
 
 pub fn Outlook.of(lake: Lake, dip: Depth) -> Outlook {
+  // It marks just the cells that Lake.drain would drop. A thread that would snap isn't one of them.
+  spec cells = strained(lake.dress).cells
+  claim result.doomed.size == cell_count and every at: Place {
+    result.doomed[at] == (cells[at].is_solid() and not hangs(cells, at))
+  }
+
   var lifted = strained(lake.dress)
   scraps = lifted.shed()
   var doomed = List.filled(cell_count, false)
