@@ -2,9 +2,19 @@ import widgets/shortcuts
 import widgets/toasts
 import widgets/tooltips
 import ./commands
+import ./handwork { Gesture }
+import ./lake { Lake }
 import ./lake_panel { LakePanel }
 import ./sewing_panel { SewingPanel }
 import ./stage { Stage }
+import ./studio
+
+// No handler goes around the claims of the tools or the winch.
+claim never uses Lake.sew except [Gesture.move_to, Gesture.finish]
+claim never uses Lake.wax except [Gesture.move_to]
+claim never uses Lake.cut except [Gesture.move_to]
+claim never uses Lake.drain except [Gesture.finish, studio.turn_winch]
+claim never uses Lake.set_depth except [studio.turn_winch]
 
 view Page() {
   var keys = shortcuts.Listener()

@@ -128,6 +128,8 @@ pub fn start_from(sketch: Sketch) {
 }
 
 pub fn rinse() {
+  claim never uses Storage.set except [release]
+
   release()
   if not @is_dry { return }
   rinsed = fresh_lake(Sketch.of(@lake.dress))
@@ -194,6 +196,10 @@ task pass_time {
 }
 
 fn turn_winch(seconds: F64) {
+  claim before Lake.set_depth(_, depth) { last Winch.depth returned shown and depth == shown }
+
+  // The brine holds everything up until the dress is all the way out.
+  claim before Lake.drain(lifted) { lifted.depth == 0 }
   claim never uses Storage.set
 
   has_come_out = @winch.turn(seconds, @dip_depth)

@@ -7,6 +7,9 @@ pub type Phase = hanging | lowered | rising
 
 // `level` is how many rows are under water, including any part of one.
 pub type Winch { pub readonly phase: Phase, pub readonly level: F64 }
+  claim @level >= 0.0
+  // A dress that can be worked on is out of the water.
+  claim if @phase == :hanging { @level == 0.0 }
 
 pub fn Winch.new() -> Winch { Winch { phase: :hanging, level: 0.0 } }
 
@@ -14,10 +17,18 @@ pub fn Winch.reverse(edit self) {
   @phase = if @phase == :lowered { :rising } else { :lowered }
 }
 
-pub fn Winch.depth(self) -> Depth { @level.floor().to_int_clamped(0, max_depth) }
+pub fn Winch.depth(self) -> Depth {
+  // A row that's only partly under isn't counted, so no salt sticks above the water that's drawn.
+  claim F64(result) <= @level
+
+  @level.floor().to_int_clamped(0, max_depth)
+}
 
 // Returns true at the moment when the dress comes clear of the water.
 pub fn Winch.turn(edit self, seconds: F64, dip: Depth) -> Bool {
+  require seconds >= 0.0
+  claim if result { old @phase == :rising and @phase == :hanging } else { @phase == old @phase }
+
   goal = if @phase == :lowered { F64(dip) } else { 0.0 }
   gap = goal - @level
 
