@@ -124,3 +124,15 @@ test "Escape or Undo in the middle of a stroke takes back just that stroke" {
   expect is_thread(color(tab, 100, 50))
   expect not is_thread(color(tab, 90, 50)) and not is_loose(color(tab, 90, 75))
 }
+
+test "a stroke ends when the pointer is let go over a panel" {
+  tab = open_bare_hanger()
+  tab.click("Mirror left and right")
+  start_stroke(tab, (90, 14), (90, 40))
+  tab.point_at(css(".ledger"), 5.0, 5.0)
+  tab.pointer_up()
+  point(tab, 60, 100)
+  point(tab, 60, 160)
+  wait_for_paint()
+  expect is_thread(color(tab, 90, 30)) and not is_thread(color(tab, 60, 130))
+}

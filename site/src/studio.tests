@@ -89,6 +89,39 @@ test "snipping a salted thread drops its salt, and says how much" {
   }
 }
 
+test "a lift that's turned back drops nothing, and the whole dip is one step to undo" {
+  set_time_limit(120s)
+  tab = open_bare_hanger()
+  draw(tab, (120, 60), (120, 190))
+  tab.type("Depth", "50")
+  tab.click("Lower it in")
+  wait(3s)
+  tab.click("Lift it out")
+  wait(500ms)
+  expect advice(tab) == "The water is draining off…"
+  tab.click("Lower it in")
+  wait(2s)
+  expect counts(tab).attached > 0 and counts(tab).fallen == 0
+
+  tab.click("Lift it out")
+  wait(3s)
+  expect counts(tab).attached == 0 and counts(tab).fallen > 0
+  tab.click("Undo")
+  wait_for_paint()
+  expect counts(tab).dissolved == 10_000 and is_loose(color(tab, 120, 75))
+}
+
+test "the key for Undo does nothing while the dress is wet" {
+  set_time_limit(120s)
+  tab = open_page()
+  tab.click("Lower it in")
+  wait(2s)
+  tab.click("Lift it out")
+  rising = counts(tab)
+  tab.press("ctrl+z")
+  expect rising.attached > 0 and counts(tab) == rising
+}
+
 test "a dip that's too shallow says so" {
   tab = open_bare_hanger()
   draw(tab, (90, 14), (90, 60))
@@ -202,6 +235,17 @@ test "a stroke after a lift saves the dress as it then is, and so does redoing t
   tab.reload()
   wait(1s)
   expect is_thread(color(tab, 100, 30)) and not has_loose_thread(tab)
+}
+
+test "the latest edit in any tab is the one that's kept" {
+  set_time_limit(120s)
+  (first, second) = (open_bare_hanger(), open_page())
+  draw(second, (100, 17), (100, 100))
+  draw(first, (90, 14), (90, 100))
+  expect is_thread(color(second, 100, 80))
+  second.reload()
+  wait(1s)
+  expect is_thread(color(second, 90, 80)) and not is_thread(color(second, 100, 80))
 }
 
 test "a damaged save gives the gown, and saved points outside the frame are left out" {
