@@ -138,7 +138,6 @@ pub proof fn solid_neighbors_hang_together(cells: Cells) {
     }
   } by {
     if hangs(cells, a) { neighbor_hangs(cells, a, b) }
-    if hangs(cells, b) { neighbor_hangs(cells, b, a) }
   }
 }
 

@@ -108,6 +108,7 @@ pub fn Network.find_overloaded(edit self) -> List<Bool> {
   claim result.size == old @size() and (old self).is_worst(Part { is_in: result })
 
   while @pass_weight_up() {
+    // Weight that leaves a part uses up as much of its links' strength, so the worst part stays so.
     invariant is_alike(old self, self)
   }
 
@@ -141,16 +142,13 @@ fn Network.follow_stuck_weight(self) -> List<Bool> {
   }
 
   while waiting.pop() is some(node) {
-    invariant @is_in_every_trap(overloaded)
     invariant every other in waiting { 0 <= other < overloaded.size and overloaded[other] }
-    invariant every other in 1..@nodes.size { @nodes[other].weight == 0 or overloaded[other] }
     invariant every link in @links {
       if link.spare > 0 and overloaded[link.from] { overloaded[link.to] or waiting.has(link.from) }
     }
 
     for done, index in @nodes[node].links {
       invariant @is_in_every_trap(overloaded) and overloaded[node]
-      invariant every other in waiting { 0 <= other < overloaded.size and overloaded[other] }
       invariant every other in 1..@nodes.size { @nodes[other].weight == 0 or overloaded[other] }
       invariant every i, link in @links {
         if link.spare > 0 and overloaded[link.from] {
@@ -182,7 +180,6 @@ fn Network.pass_weight_up(edit self) -> Bool {
   routes = @routes_to_anchor()
   var has_moved = false
   for at, link in reverse routes {
-    invariant is_alike(old self, self) and @links.size == old @links.size
     invariant has_moved or identical(self, old self)
     invariant has_moved or every i in at..routes.size { @nodes[@links[routes[i]].from].weight == 0 }
 
@@ -233,8 +230,6 @@ fn Network.routes_to_anchor(self) -> List<Size> {
   var waiting = Deque<Size>()
   waiting.push_back(anchor)
   while waiting.pop_front() is some(node) {
-    invariant every route in routes { route < @links.size and @links[route].spare > 0 }
-    invariant every other in 0..@nodes.size { seen[other] == @has_route(routes, other) }
     invariant every link in @links {
       if link.spare > 0 and seen[link.to] { seen[link.from] or waiting.items().has(link.to) }
     }

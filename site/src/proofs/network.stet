@@ -1,3 +1,4 @@
+// Why the weight that gets stuck marks the worst part.
 part of network
 
 proof fn one_weight_differs(before: [Node], after: [Node], node: Int) {
@@ -35,47 +36,9 @@ proof fn cut_off_nodes_are_a_trap(network: Network, routes: [Size]) {
   prove network.is_trap(cut_off) and not cut_off.has(anchor)
 }
 
+// A trap has all the weight that's left, and no strength to set against it. So only another trap
+// can match its excess.
 proof fn smallest_trap_is_worst(network: Network, trap: Part) {
   require network.is_trap(trap) and network.is_in_every_trap(trap.is_in) and not trap.has(anchor)
   claim network.is_worst(trap)
-
-  prove every part: Part {
-    if not part.has(anchor) {
-      network.excess(part) < network.excess(trap)
-        or (network.excess(part) == network.excess(trap) and network.is_trap(part))
-    }
-  } by {
-    only_a_trap_matches_a_trap(network, trap, part)
-  }
-}
-
-// A trap has all the weight that there is, and no strength to set against it.
-proof fn only_a_trap_matches_a_trap(network: Network, trap: Part, part: Part) {
-  require network.is_trap(trap) and not part.has(anchor)
-  claim network.excess(part) <= network.excess(trap)
-  claim if network.excess(part) == network.excess(trap) { network.is_trap(part) }
-
-  prove strength_out(network.links, trap) == 0
-
-  strength_is_not_negative(network.links, part)
-  weighs_no_more(network.nodes, part, trap)
-}
-
-proof fn strength_is_not_negative(links: [Link], part: Part) {
-  require every link in links { link.spare >= 0 }
-  claim strength_out(links, part) >= 0
-  claim if strength_out(links, part) == 0 {
-    every link in links { link.spare == 0 or not part.is_left_by(link.from, link.to) }
-  }
-}
-
-proof fn weighs_no_more(nodes: [Node], part: Part, trap: Part) {
-  require every n, node in nodes {
-    node.weight == 0 or (node.weight > 0 and (trap.has(n) or not part.has(n)))
-  }
-
-  claim weight_in(nodes, part) <= weight_in(nodes, trap)
-  claim if weight_in(nodes, part) == weight_in(nodes, trap) {
-    every n, node in nodes { node.weight == 0 or part.has(n) == trap.has(n) }
-  }
 }

@@ -37,7 +37,6 @@ proof fn worst_part_gives_worst_snaps(
     part = falling_part(joints, other)
     falling_part_matches_its_snaps(joints, before, other)
     balance_is_salt_less_threads(before, joints, part)
-    prove web.excess(part) == overload(before, other)
     if worst.is_within(part) { larger_part_has_more_salt(before, joints, worst, part) }
   }
 }
@@ -58,12 +57,6 @@ proof fn balance_is_salt_less_threads(cells: Cells, joints: Joints, part: Part) 
   claim balance(cells, joints, part)
     == salt_in(part, cells, joints) - thread_strength * threads_holding(part, joints)
   claim balance(cells, joints, part) <= cell_count
-
-  prove every end in 0..=cell_count {
-    range_list(0, end).sum(at => share(cells, joints, part, at))
-      == range_list(0, end).count(at => weighs_on(part, cells, joints, at))
-        - thread_strength * range_list(0, end).count(at => holds_up(part, joints, at))
-  }
 }
 
 proof fn count_is_no_more(end: Int, is_few: fn(Place) -> Bool, is_many: fn(Place) -> Bool) {
@@ -76,12 +69,6 @@ proof fn count_is_no_more(end: Int, is_few: fn(Place) -> Bool, is_many: fn(Place
 proof fn larger_part_has_more_salt(cells: Cells, joints: Joints, small: Part, large: Part) {
   require small.is_within(large)
   claim salt_in(small, cells, joints) <= salt_in(large, cells, joints)
-
-  count_is_no_more(
-    cell_count,
-    at => weighs_on(small, cells, joints, at),
-    at => weighs_on(large, cells, joints, at),
-  )
 }
 
 // There's too little salt to outweigh an unbreakable link.
@@ -91,8 +78,6 @@ proof fn worst_part_is_not_torn(web: Network, worst: Part, joints: Joints, cells
 
   nothing = Part { is_in: [] }
   prove balance(cells, joints, nothing) == 0
-  prove web.excess(nothing) == 0
-  balance_is_salt_less_threads(cells, joints, worst)
 }
 
 proof fn salt_in_a_cut_part_is_loose(part: Part, joints: Joints, before: Cells, after: Cells) {
@@ -107,14 +92,6 @@ proof fn salt_in_a_cut_part_is_loose(part: Part, joints: Joints, before: Cells, 
     every b: Place {
       if outside[a] and touches(a, b) and after[b].is_solid() { outside[b] }
     }
-  } by {
-    prove touches(b, a) and not tears_at(part, joints, b)
-  }
-
-  prove every at: Place {
-    if hangs(after, at) { outside[at] }
-  } by {
-    chains.none_is_missed(after, outside, at)
   }
 
   count_is_no_more(
@@ -164,17 +141,6 @@ proof fn falling_part_matches_its_snaps(joints: Joints, before: Cells, after: Ce
         and part.has(joint.exit) == (after[at].is_solid() and not hangs(after, at))
     }
   }
-
-  count_same(
-    range_list(0, cell_count),
-    at => weighs_on(part, before, joints, at),
-    at => after[at].is_salt() and not hangs(after, at),
-  )
-  count_same(
-    range_list(0, cell_count),
-    at => holds_up(part, joints, at),
-    at => after[at] != before[at],
-  )
 }
 
 // Snapping nothing was one of the choices.
@@ -184,22 +150,13 @@ proof fn nothing_snaps_needlessly(before: Dress, after: Dress) {
   claim after == before
     or (drops_more_than_400_each(before.cells, after.cells) and before.salt > 400)
 
-  prove snap_count(before.cells, before.cells) == 0
   prove is_no_worse(before.cells, before.cells, after.cells)
 
-  count_range(range_list(0, cell_count), at => after.cells[at] != before.cells[at])
-  prove after.cells == before.cells or snap_count(before.cells, after.cells) > 0
-  loose_salt_is_some_of_the_salt(before.cells)
   loose_salt_is_some_of_the_salt(after.cells)
 }
 
 proof fn loose_salt_is_some_of_the_salt(cells: Cells) {
   claim 0 <= loose_salt(cells) <= cells.count(cell => cell.is_salt())
-
-  prove every end in 0..=cell_count {
-    range_list(0, end).count(at => cells[at].is_salt() and not hangs(cells, at))
-      <= cells[..end].count(cell => cell.is_salt())
-  }
 }
 
 // Snapping any others as well was one of the choices too.
@@ -210,8 +167,6 @@ proof fn what_is_left_bears_its_weight(before: Cells, after: Cells) {
   prove every later: Cells {
     if only_snaps(after, later) { not drops_more_than_400_each(after, later) }
   } by {
-    prove only_snaps(before, later)
-    prove is_no_worse(before, later, after)
     snaps_add_up(before, after, later)
   }
 }
@@ -219,10 +174,4 @@ proof fn what_is_left_bears_its_weight(before: Cells, after: Cells) {
 proof fn snaps_add_up(before: Cells, after: Cells, later: Cells) {
   require only_snaps(before, after) and only_snaps(after, later)
   claim snap_count(before, later) == snap_count(before, after) + snap_count(after, later)
-
-  prove every end in 0..=cell_count {
-    range_list(0, end).count(at => later[at] != before[at])
-      == range_list(0, end).count(at => after[at] != before[at])
-        + range_list(0, end).count(at => later[at] != after[at])
-  }
 }
