@@ -78,7 +78,7 @@ test "any tangle can be weighed" (seed: u8) {
   expect dress.salt > 1000 and salt_kept(strained(dress)) == salt_kept(dress)
 }
 
-test "24 straps carry 9,600 specks, through a frame that's full of thread" {
+test "24 straps carry 9,600 specks, through a frame that's half full of thread" {
   specks = each(9600, 9601)
   var dress = Dress()
   for column in 56..104 by 2 { sew_down(edit dress, column, 12, 30) }
