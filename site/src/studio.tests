@@ -150,6 +150,25 @@ test "rinsing dissolves all the salt, and keeps the threads and wax" {
   expect is_wax(color(tab, 146, 162)) and is_thread(color(tab, 146, 172))
 }
 
+test "a thread that's drawn across salt is whole after a rinse or a reload" {
+  set_time_limit(120s)
+  tab = open_bare_hanger()
+  draw(tab, (90, 14), (90, 190))
+  tab.type("Depth", "30")
+  tab.click("Hurry the salt")
+  tab.click("Lower it in")
+  wait(2s)
+  tab.click("Lift it out")
+  wait(2s)
+  expect counts(tab).attached > 200
+  for row in [160, 170, 180] { draw(tab, (75, row), (130, row)) }
+
+  if each(true, false) { tab.click("Rinse") } else { tab.reload() }
+  wait(1s)
+  expect advice(tab) == "Add threads of your own, or lower it in as it is."
+  for row in [160, 170, 180] { expect is_thread(color(tab, 120, row)) }
+}
+
 test "a drawing is still there after a reload" {
   tab = open_bare_hanger()
   draw(tab, (90, 14), (90, 100))
