@@ -1,7 +1,9 @@
 import random
 import ./dress { Dress }
 import ./grid { frame_height, frame_width, places_where }
-import ./samples { at, plumb_line, sew_across, sew_down }
+import ./patterns { Pattern }
+import ./samples { at, grain, plumb_line, sew_across, sew_down }
+import ./sketch { Sketch }
 
 test "cutting one of two threads snaps the other, if it can't carry the load alone" {
   var dress = plumb_line(180)
@@ -41,6 +43,27 @@ test "a thread that's drawn from the hanger has no gaps" (spots: List<(Across, D
   for point in path + path.map(stroke.mirrored) {
     expect point.place() is some(place) and dress.cells[place].is_solid()
   }
+}
+
+test "after a rinse, a stroke on a salted dress has all the thread of one on a clean dress" (
+  start: (Across, Down),
+  spots: List<(Across, Down)>,
+  is_draped: Bool,
+) {
+  clean = Pattern.gown.sketch().to_dress()
+  var salted = copy clean
+  for _ in 0..3 {
+    for place in places_where(place => salted.can_grow(place)) { expect salted.grow(place, grain) }
+  }
+
+  tool = if is_draped { Tool.drape } else { Tool.thread }
+  path = ([start] + spots).map(((x, y)) => Point { x, y })
+  expected = after_stroke(clean, tool, path)
+  rinsed = Sketch.of(after_stroke(salted, tool, path)).to_dress()
+
+  // An end with only salt in reach is tied to that, which adds a little thread.
+  expect places_where(place => expected.cells[place].is_solid() and rinsed.cells[place] is :empty)
+    == []
 }
 
 test "either end of a thread or a drape is tied on from four cells away, but not from five" {

@@ -1,6 +1,6 @@
 // A sketch is the threads of a dress, without any salt.
 import json { Json }
-import ./dress { Dress }
+import ./dress { Dress, is_sewn_at }
 import ./grid { Place, Point }
 
 pub data Sketch { bare: List<Point> = [], waxed: List<Point> = [] }
@@ -24,6 +24,15 @@ spec fn is_rinsed(before: Dress, after: Dress) -> Bool {
 // Rinsing takes off the salt, and leaves each thread and its wax just as they were.
 pub proof fn a_sketch_keeps_all_but_the_salt(dress: Dress) {
   claim is_rinsed(dress, Sketch.of(dress).to_dress())
+}
+
+// Whatever lies over the spot where a thread is sewn, a rinse or a reload leaves no gap there.
+pub proof fn a_stitch_outlasts_the_salt(point: Point, before: Dress, after: Dress) {
+  claim if is_sewn_at(point, before.cells, after.cells) and point.place() is some(at) {
+    Sketch.of(after).to_dress().cells[at].is_solid()
+  }
+
+  a_sketch_keeps_all_but_the_salt(after)
 }
 
 pub fn Sketch.of(dress: Dress) -> Sketch {
