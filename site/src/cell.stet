@@ -9,13 +9,19 @@ pub fn Crystal.covers(self, place: Place) -> Bool {
 }
 
 // A thread keeps the exact point that it passes through, so that it can be drawn as a smooth line.
-pub type Cell = empty | hanger | thread(Point) | waxed(Point) | salt(Crystal)
+// One that's drawn across salt passes `behind` it, and comes to light when the salt is dissolved.
+pub type Cell =
+  | empty
+  | hanger
+  | thread(Point)
+  | waxed(Point)
+  | salt(crystal: Crystal, behind: Point?)
 
 pub type Cells = List<Cell> where it.size == cell_count
 
 pub fn Cell.is_solid(self) -> Bool { self is not :empty }
 
-pub fn Cell.is_salt(self) -> Bool { self is :salt(_) }
+pub fn Cell.is_salt(self) -> Bool { self is :salt(_, _) }
 
 pub fn Cell.is_waxed(self) -> Bool { self is :waxed(_) }
 
@@ -23,12 +29,21 @@ pub fn Cell.is_waxed(self) -> Bool { self is :waxed(_) }
 pub fn Cell.is_thread(self) -> Bool { self is :thread(_) | :waxed(_) }
 
 // Whether a speck could take hold of this.
-pub fn Cell.is_rough(self) -> Bool { self is :thread(_) | :salt(_) }
+pub fn Cell.is_rough(self) -> Bool { self is :thread(_) | :salt(_, _) }
 
 pub fn Cell.thread_point(self) -> Point? {
   match self {
     :thread(point) | :waxed(point) => point
-    :empty | :hanger | :salt(_) => none
+    :empty | :hanger | :salt(_, _) => none
+  }
+}
+
+// What's left here once the salt is dissolved.
+pub fn Cell.rinsed(self) -> Cell {
+  match self {
+    :salt(_, some(point)) => :thread(point)
+    :salt(_, none) => :empty
+    else => self
   }
 }
 

@@ -10,7 +10,7 @@ pub type Dress { pub readonly cells: Cells, pub readonly salt: Int }
   claim every at: Place { (@cells[at] is :hanger) == hanger.covers(at) }
   // A thread is drawn in the cell that holds it.
   claim every at: Place {
-    if @cells[at].thread_point() is some(point) { point.place() == at }
+    if @cells[at].rinsed().thread_point() is some(point) { point.place() == at }
   }
   // Wax stays bare, whichever came first.
   claim every a: Place {
@@ -30,7 +30,11 @@ pub fn Dress.new() -> Dress {
 
 pub spec fn only_sews(before: Cells, after: Cells) -> Bool {
   every at: Place {
-    after[at] == before[at] or (before[at] is :empty and after[at] is :thread(_))
+    after[at] == before[at] or match (before[at], after[at]) {
+      (:empty, :thread(_)) => true
+      (:salt(crystal, none), :salt(kept, some(_))) => kept == crystal
+      else => false
+    }
   }
 }
 
@@ -48,8 +52,11 @@ pub spec fn only_cuts(before: Cells, after: Cells) -> Bool {
 
 pub spec fn is_sewn_at(point: Point, before: Cells, after: Cells) -> Bool {
   every at: Place {
-    after[at]
-      == if point.place() == at and before[at] is :empty { :thread(point) } else { before[at] }
+    after[at] == match before[at] {
+      :empty if point.place() == at => :thread(point)
+      :salt(crystal, none) if point.place() == at => :salt(crystal, point)
+      else => before[at]
+    }
   }
 }
 
@@ -58,7 +65,11 @@ pub fn Dress.sew(edit self, point: Point) {
   claim @salt == old @salt and is_sewn_at(point, old @cells, @cells)
 
   place = point.place() else return
-  if @cells[place] is :empty { @cells[place] = :thread(point) }
+  match @cells[place] {
+    :empty => @cells[place] = :thread(point)
+    :salt(crystal, none) => @cells[place] = :salt(crystal, point)
+    else => {}
+  }
 }
 
 pub spec fn is_waxed_at(place: Place, before: Cells, after: Cells) -> Bool {
@@ -108,11 +119,11 @@ pub fn Dress.grow(edit self, place: Place, crystal: Crystal) -> Bool {
   }
 
   claim every at: Place {
-    @cells[at] == if result and at == place { :salt(crystal) } else { old @cells[at] }
+    @cells[at] == if result and at == place { :salt(crystal, none) } else { old @cells[at] }
   }
 
   if not @can_grow(place) { return false }
-  @cells[place] = :salt(crystal)
+  @cells[place] = :salt(crystal, none)
   @salt += 1
   true
 }

@@ -24,7 +24,7 @@ pub data Site { place: Place, crystal: Crystal }
 // Where a speck in this empty cell would settle, if anywhere.
 pub fn propose(dress: Dress, place: Place, waterline: Int, edit rng: Rng) -> Site? {
   for other in neighbors(place) {
-    :salt(crystal) = dress.cells[other] else continue
+    :salt(crystal, _) = dress.cells[other] else continue
     if snuggest_gap(dress, crystal, waterline) is some(gap) { return Site { place: gap, crystal } }
   }
 

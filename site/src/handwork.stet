@@ -91,7 +91,13 @@ fn Gesture.sides(self, from: Point, to: Point) -> List<(Point, Point)> {
 fn Gesture.tie(self, edit lake: Lake, end: Point) {
   claim does_only_its_job(:thread, old lake, lake)
 
-  in_reach = stroke.disc(end, tying_reach).filter(place => @before.dress.cells[place].is_solid())
-  nearest = in_reach.min_by(place => stroke.squared_distance(center_of(place), end)) else return
-  for dot in stroke.line(end, center_of(nearest)) { lake.sew(dot) }
+  cells = @before.dress.cells
+  in_reach = stroke.disc(end, tying_reach).filter(place => cells[place].is_solid())
+
+  // Salt is the last choice, since a rinse would undo that knot.
+  knot = in_reach.min_by(place => {
+    (cells[place].rinsed() is :empty, stroke.squared_distance(center_of(place), end))
+  }) else return
+
+  for dot in stroke.line(end, center_of(knot)) { lake.sew(dot) }
 }

@@ -37,7 +37,7 @@ test "each speck lies in its crystal's square, and large crystals mostly fill th
   lake = soaked(plumb_line(180), max_depth, 900)
   var large = Map<Crystal, Int>()
   for place, cell in lake.dress.cells {
-    :salt(crystal) = cell else continue
+    :salt(crystal, _) = cell else continue
     expect crystal.covers(place)
     if crystal.size >= 3 { large.get_or_insert(crystal, 0) += 1 }
   }

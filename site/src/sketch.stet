@@ -10,14 +10,17 @@ pub Sketch is Json
 // It lists just this dress's threads, each with its own kind.
 spec fn Sketch.shows(self, dress: Dress) -> Bool {
   every point: Point {
-    @bare.has(point) == dress.cells.has(:thread(point))
+    @bare.has(point) == dress.cells.any(cell => cell.rinsed() == :thread(point))
       and @waxed.has(point) == dress.cells.has(:waxed(point))
   }
 }
 
 spec fn is_rinsed(before: Dress, after: Dress) -> Bool {
   every at: Place {
-    after.cells[at] == if before.cells[at].is_salt() { :empty } else { before.cells[at] }
+    after.cells[at] == match before.cells[at] {
+      :salt(_, behind) => if behind is some(point) { :thread(point) } else { :empty }
+      else => before.cells[at]
+    }
   }
 }
 
@@ -40,7 +43,7 @@ pub fn Sketch.of(dress: Dress) -> Sketch {
 
   var sketch = Sketch {}
   for cell in dress.cells {
-    if cell is :thread(point) { sketch.bare.push(point) }
+    if cell.rinsed() is :thread(point) { sketch.bare.push(point) }
     if cell is :waxed(point) { sketch.waxed.push(point) }
   }
 
@@ -74,7 +77,7 @@ spec fn Sketch.is_partly_sewn(self, bare: [Point], waxed: [Point], dress: Dress)
   every original: Dress {
     if @shows(original) {
       every at: Place {
-        dress.cells[at] == match original.cells[at] {
+        dress.cells[at] == match original.cells[at].rinsed() {
           :thread(point) if bare.has(point) => :thread(point)
           :waxed(point) if waxed.has(point) => :waxed(point)
           :hanger => :hanger

@@ -29,7 +29,7 @@ pub fn Stamps.new(detail: Int) -> Stamps {
 
 // Paints whatever salt shows in one cell. A thread that's beside salt shows through a frosting.
 pub fn Stamps.paint(self, pen: Pen, cells: Cells, place: Place) {
-  if cells[place] is :salt(crystal) { return @paint_speck(pen, place, crystal) }
+  if cells[place] is :salt(crystal, _) { return @paint_speck(pen, place, crystal) }
   if cells[place].is_thread() and touches_salt(cells, place) {
     pen.fill_style = "rgb(238 240 252 / 0.72)"
     pen.fill_rect(column_of(place) * cell_size, row_of(place) * cell_size, cell_size, cell_size)
