@@ -16,6 +16,9 @@ claim never uses Lake.cut except [Gesture.move_to]
 claim never uses Lake.drain except [Gesture.finish, studio.turn_winch]
 claim never uses Lake.set_depth except [studio.turn_winch]
 
+// There's just one way to replace the saved drawing.
+claim never uses Storage.set except [studio.save]
+
 view Page() {
   var keys = shortcuts.Listener()
 

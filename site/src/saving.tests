@@ -1,6 +1,8 @@
 // All of a browser's tabs share one saved drawing.
-import test_tabs { wait }
-import ./visitor { color, draw, is_thread, open_bare_hanger, open_page, wait_for_paint }
+import test_tabs { BrowserTab, wait }
+import ./visitor {
+  color, draw, is_thread, open_bare_hanger, open_page, start_stroke, wait_for_paint,
+}
 
 with test_tabs
 
@@ -39,4 +41,47 @@ test "a stroke in an old tab says that it replaces another's drawing, and Undo b
   tab.press("ctrl+z")
   wait_for_paint()
   expect is_thread(color(tab, 90, 25)) and not is_thread(color(tab, 85, 25))
+}
+
+type Deed = stroke | pattern | dip | undo | redo
+
+// Each `turn` puts its stroke in a new place.
+fn act(tab: BrowserTab, deed: Deed, turn: Int) {
+  match deed {
+    :stroke => {
+      start_stroke(tab, (90, 30 + turn), (95, 30 + turn))
+      tab.pointer_up()
+    }
+    :pattern => tab.click("Bare hanger")
+    :dip => {
+      for _ in 0..2 { tab.press("l") }
+      wait_for_paint()
+    }
+    :undo => tab.press("ctrl+z")
+    :redo => tab.press("ctrl+shift+z")
+  }
+}
+
+test "whatever is done before and after another tab saves, its drawing is at most one Undo away" {
+  set_time_limit(300s)
+  tab = open_bare_hanger()
+
+  // A tab that's frozen isn't told of a save.
+  is_heard = each(true, false)
+  var turn = 0
+  for earlier in Deed.all {
+    for later in Deed.all {
+      turn += 2
+      act(tab, earlier, turn)
+      theirs = `{"bare":[{"x":4,"y":` + "{turn}" + `}],"waxed":[]}`
+      tab.store(:local, "sketch", theirs, is_heard: is_heard)
+      act(tab, later, turn + 1)
+      if later is :stroke | :pattern {
+        expect tab.stored(:local, "sketch") != theirs
+        tab.press("ctrl+z")
+      }
+
+      expect tab.stored(:local, "sketch") == theirs
+    }
+  }
 }
