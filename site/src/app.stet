@@ -16,8 +16,8 @@ claim never uses Lake.cut except [Gesture.move_to]
 claim never uses Lake.drain except [Gesture.finish, studio.turn_winch]
 claim never uses Lake.set_depth except [studio.turn_winch]
 
-// There's just one way to replace the saved drawing.
-claim never uses Storage.set except [studio.save]
+// Only these two save, and each first looks for another tab's drawing.
+claim never uses Storage.set except [studio.note_edit, studio.go_to]
 
 view Page() {
   var keys = shortcuts.Listener()

@@ -6,6 +6,8 @@ import ./visitor {
 
 with test_tabs
 
+const notice = "That replaced a drawing from another tab. Undo brings it back."
+
 fn draw_in_another_tab() {
   other = open_bare_hanger()
   draw(other, (105, 19), (140, 19))
@@ -27,7 +29,6 @@ test "undoing a dip in an old tab doesn't erase what's since been drawn in anoth
 
 test "a stroke in an old tab says that it replaces another's drawing, and Undo brings that back" {
   set_time_limit(120s)
-  notice = "That replaced a drawing from another tab. Undo brings it back."
   tab = open_page()
   draw(tab, (90, 14), (90, 30))
   expect not tab.is_visible(notice)
@@ -41,6 +42,21 @@ test "a stroke in an old tab says that it replaces another's drawing, and Undo b
   tab.press("ctrl+z")
   wait_for_paint()
   expect is_thread(color(tab, 90, 25)) and not is_thread(color(tab, 85, 25))
+}
+
+test "a save that fails is reported, isn't taken for another tab's, and is made up for by the next" {
+  set_time_limit(120s)
+  tab = open_bare_hanger()
+  tab.set_storage_full(true)
+  for column in [85, 90, 95] { draw(tab, (column, 14), (column, 60)) }
+  expect tab.is_visible("Your changes couldn't be saved on this device.")
+  expect not tab.is_visible(notice)
+
+  tab.set_storage_full(false)
+  tab.press("ctrl+z")
+  tab.reload()
+  wait(1s)
+  expect is_thread(color(tab, 90, 40)) and not is_thread(color(tab, 95, 40))
 }
 
 type Deed = stroke | pattern | dip | undo | redo

@@ -2,6 +2,7 @@
 import random { Rng }
 import storage
 import extra/undo { History }
+import widgets/toasts
 import ./dress { Scrap }
 import ./grid { Point }
 import ./handwork { Gesture, Tool }
@@ -114,8 +115,9 @@ pub fn redo() {
 fn record_step(take before: Lake) { @history.record(Step { lake: before, drawing: @drawing }) }
 
 fn go_to(step: Step) {
+  if drawing_from_another_tab() is none { @saved.set(step.drawing) }
   @lake = step.lake
-  save(step.drawing)
+  @drawing = step.drawing
   note_change()
 }
 
@@ -144,13 +146,24 @@ pub fn lower_or_lift() {
   @winch.reverse()
 }
 
-fn save(take sketch: Sketch) {
-  @saved.set(sketch)
-  @drawing = sketch
+fn drawing_from_another_tab() -> Sketch? {
+  // A tab that was frozen may not have heard of a save.
+  @saved.read_again()
+  if @saved.found == @drawing { none } else { @saved.found }
 }
 
 fn note_edit(take fallen: List<Scrap> = []) {
-  save(Sketch.of(@lake.dress))
+  if drawing_from_another_tab() is some(theirs) {
+    @history.record(Step { lake: fresh_lake(theirs), drawing: theirs })
+    toasts.show(
+      "That replaced a drawing from another tab. Undo brings it back.",
+      kind: :warning,
+      duration: 15s,
+    )
+  }
+
+  @drawing = Sketch.of(@lake.dress)
+  @saved.set(@drawing)
   note_change(fallen)
 }
 
