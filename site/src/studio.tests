@@ -17,6 +17,12 @@ test "a near miss is tied on, and a thread that's further off is gray until it's
   expect advice(tab).starts_with("Add threads") and is_thread(color(tab, 90, 75))
 }
 
+test "a thread can hang from the hanger's hook" {
+  tab = open_bare_hanger()
+  draw(tab, (82, 3), (130, 3))
+  expect advice(tab).starts_with("Add threads") and is_thread(color(tab, 110, 3))
+}
+
 test "a piece that outgrows its waxed thread turns orange, falls when lifted, and can be undone" {
   set_time_limit(120s)
   tab = open_bare_hanger()
