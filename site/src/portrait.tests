@@ -1,4 +1,6 @@
 import test_tabs { BrowserTab, TestColor, becomes_true, wait }
+import ./grid { column_of, neighbors, places_where, row_of }
+import ./hanger
 import ./png { Picture }
 import ./visitor {
   advice, draw, is_doomed_salt, is_salt, is_thread, is_water, is_wax, is_wood, open_bare_hanger,
@@ -30,6 +32,23 @@ test "the picture shows the gown in its own colors, on its hanger and above the 
   expect not is_thread(color(picture, 80, 100))
   expect is_water(color(picture, 20, 202)) and not is_water(color(picture, 20, 185))
   expect picture.color_at(0, 0).a == 255 and picture.color_at(1439, 1879).a == 255
+}
+
+// The hook's stem runs between two cells, so this looks at a cell's left edge as well as its
+// middle.
+fn shows_hanger(picture: Picture, column: Int, row: Int) -> Bool {
+  wire = TestColor { r: 0xe6, g: 0xdf, b: 0xd2, a: 255 }
+  wood = TestColor { r: 0xc9, g: 0x8f, b: 0x5b, a: 255 }
+  [80, 84].any(left => [wire, wood].has(picture.color_at(left + column * 8, 54 + row * 8)))
+}
+
+test "the hanger that's painted is the one that holds threads, to within a cell" {
+  set_time_limit(120s)
+  picture = download(open_bare_hanger())
+  painted = places_where(at => shows_hanger(picture, column_of(at), row_of(at)))
+  holding = places_where(hanger.covers)
+  expect painted.filter(at => not neighbors(at).any(other => holding.has(other))) == []
+  expect holding.filter(at => not neighbors(at).any(other => painted.has(other))) == []
 }
 
 test "the picture shows the salt and the depth, and no warning of what would fall" {
