@@ -6,7 +6,8 @@ test "salt grows on thread and on salt, but not in open water or on the hanger" 
   expect dress.grow(at(81, 50), grain)
   expect dress.grow(at(82, 50), grain)
   expect not dress.grow(at(82, 50), grain)
-  expect dress.cells[at(80, 10)] is :hanger and not dress.grow(at(80, 9), grain)
+  expect dress.cells[at(85, 11)] is :hanger and dress.cells[at(85, 10)] is :empty
+  expect not dress.grow(at(85, 10), grain)
   expect dress.salt == 2
 }
 
