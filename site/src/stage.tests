@@ -136,3 +136,15 @@ test "a stroke ends when the pointer is let go over a panel" {
   wait_for_paint()
   expect is_thread(color(tab, 90, 30)) and not is_thread(color(tab, 60, 130))
 }
+
+test "a thread can be drawn from the hanger with only a keyboard" {
+  tab = open_bare_hanger()
+  tab.reload()
+  for key in ["tab", "space", "shift+down", "shift+down", "shift+right", "space", "shift+down"] {
+    tab.press(key)
+  }
+
+  wait(1s)
+  expect is_thread(color(tab, 90, 20)) and is_thread(color(tab, 94, 24))
+  expect not is_thread(color(tab, 95, 27))
+}
