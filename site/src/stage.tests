@@ -1,4 +1,5 @@
 import test_tabs { css, wait }
+import ./handwork { Tool }
 import ./visitor {
   color, draw, is_loose, is_thread, is_wax, open_bare_hanger, open_page, pixel, point, start_stroke,
   wait_for_paint,
@@ -147,4 +148,27 @@ test "a thread can be drawn from the hanger with only a keyboard" {
   wait(1s)
   expect is_thread(color(tab, 90, 20)) and is_thread(color(tab, 94, 24))
   expect not is_thread(color(tab, 95, 27))
+}
+
+test "every tool does the same by keyboard as by mouse" {
+  set_time_limit(120s)
+  tab = open_page()
+  for tool in Tool.all {
+    tab.press_in(tool.label, "enter")
+    start_stroke(tab, (90, 30), (105, 30))
+    point(tab, 105, 32)
+    tab.pointer_up()
+    by_mouse = tab.stored(:local, "sketch")
+    tab.press("ctrl+z")
+    expect tab.stored(:local, "sketch") != by_mouse
+
+    // The keys carry on from where the mouse is.
+    for key in ["up", "up", "shift+left", "shift+left", "shift+left", "space"] { tab.press(key) }
+    for key in ["shift+right", "shift+right", "shift+right", "down", "down", "enter"] {
+      tab.press(key)
+    }
+
+    expect tab.stored(:local, "sketch") == by_mouse
+    tab.press("ctrl+z")
+  }
 }
