@@ -16,6 +16,7 @@ body { background: var(--night) }
 /* The panels float over the scene, on either side of the dress. */
 main { position: relative; height: 100dvh }
 canvas { display: block; width: 100%; height: 100%; cursor: crosshair; touch-action: none }
+canvas:focus-visible { outline-offset: -3px }
 canvas.wet { cursor: default; touch-action: auto }
 
 .panel {

@@ -30,6 +30,10 @@ pub view Help() {
         <strong>"There are always {total_specks.with_commas()} specks. "</strong>
         "Rinse dissolves them all again, and keeps your threads."
       </p>
+      <p>
+        <strong>"To draw with the keyboard, Tab to the picture. "</strong>
+        "The arrow keys move the tool, faster with Shift, and Space starts or ends a stroke."
+      </p>
       <shortcuts.Sheet commands={commands.all}/>
       <button on.click={@is_open = false}>"Close"</button>
     </dialog.Dialog>

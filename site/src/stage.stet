@@ -1,7 +1,7 @@
-// The canvas, and the loop that paints it.
+// The canvas, how it's drawn on, and the loop that paints it.
 import browser
 import ./camera { Camera }
-import ./grid { Point, cell_size }
+import ./grid { Point, cell_size, frame_height, frame_width }
 import ./paint/scene { Scene }
 import ./paint/tools { Pen }
 import ./handwork { brush_radius }
@@ -10,21 +10,30 @@ import ./paint/guides
 import ./stroke
 import ./studio
 
-// The pointer that's drawing. Any other finger is ignored until it lifts.
-var drawing_pointer = 0
+// The keys start here, unless a mouse is over the canvas.
+const on_the_hanger = Point { x: 724, y: 116 }
+
+type Hand = pointer(id: Int) | keyboard
+
+// What began the latest stroke. Any other finger is ignored until that one lifts.
+var hand = Hand.keyboard
 var hover: Point? = none
 
 pub view Stage() {
   <canvas
     id="scene"
-    role="img"
-    aria-label="A dress over a salt lake"
+    role="application"
+    aria-label="A dress over a salt lake. The arrow keys move the tool, and Space starts or ends a stroke."
+    tabindex="0"
     class.wet={not studio.is_dry}
     on.pointerdown={press(event)}
     on.pointermove={move(event)}
-    on.pointerup={if event.id == @drawing_pointer { studio.release() }}
-    on.pointercancel={if event.id == @drawing_pointer { studio.abandon_gesture() }}
+    on.pointerup={if @hand == :pointer(event.id) { studio.release() }}
+    on.pointercancel={if @hand == :pointer(event.id) { studio.abandon_gesture() }}
     on.pointerleave={@hover = none}
+    on.keydown={press_key(event)}
+    on.keyup={if event.key == "Tab" { @hover = keyboard_point() }}
+    on.blur={if @hand == :keyboard { studio.release() }}
     on.mount={await animate(element)}
   ></canvas>
 }
@@ -34,14 +43,50 @@ fn point_of(event: PointerEvent) -> Point {
 }
 
 fn press(event: PointerEvent) {
-  if event.button != 0 or (studio.gesture is not none and event.id != @drawing_pointer) { return }
-  @drawing_pointer = event.id
+  if event.button != 0 { return }
+  if studio.gesture is not none and @hand is :pointer(id) and id != event.id { return }
+  @hand = :pointer(event.id)
   studio.press(point_of(event))
 }
 
 fn move(event: PointerEvent) {
   @hover = point_of(event)
-  if event.id == @drawing_pointer { studio.drag(point_of(event)) }
+  if @hand == :pointer(event.id) { studio.drag(point_of(event)) }
+}
+
+fn press_key(event: KeyEvent) {
+  if event.ctrl or event.alt or event.meta or not studio.is_dry { return }
+  if studio.gesture is not none and @hand != :keyboard { return }
+  step = if event.shift { 5 * cell_size } else { cell_size }
+  match event.key {
+    "ArrowLeft" => nudge(-step, 0)
+    "ArrowRight" => nudge(step, 0)
+    "ArrowUp" => nudge(0, -step)
+    "ArrowDown" => nudge(0, step)
+    " " | "Enter" => if not event.repeat { start_or_end_stroke() }
+    else => return
+  }
+
+  event.prevent_default()
+}
+
+fn keyboard_point() -> Point { studio.gesture?.tip else (@hover else on_the_hanger) }
+
+// The keys keep to the frame, so that their ring can't get lost.
+fn nudge(across: Int, down: Int) {
+  (from, margin) = (keyboard_point(), cell_size / 2)
+  to = Point {
+    x: (from.x + across).clamp(margin, frame_width - margin),
+    y: (from.y + down).clamp(margin, frame_height - margin),
+  }
+
+  @hover = to
+  studio.drag(to)
+}
+
+fn start_or_end_stroke() {
+  @hand = :keyboard
+  if studio.gesture is none { studio.press(keyboard_point()) } else { studio.release() }
 }
 
 fn animate(canvas: HTMLCanvasElement) {

@@ -172,3 +172,37 @@ test "every tool does the same by keyboard as by mouse" {
     tab.press("ctrl+z")
   }
 }
+
+test "a stroke by keyboard is kept however it's left, unless that's by Escape" {
+  set_time_limit(120s)
+  tab = open_bare_hanger()
+  tab.press_in(css("canvas"), "space")
+  for _ in 0..3 { tab.press("shift+down") }
+  way = each("tab", "mouse", "reload", "escape")
+  match way {
+    "mouse" => draw(tab, (100, 17), (100, 40))
+    "reload" => tab.reload()
+    else => tab.press(way)
+  }
+
+  is_saved = (tab.stored(:local, "sketch") else "").contains(`{"x":724,"y":200}`)
+  expect is_saved == (way != "escape")
+}
+
+test "the keys show a ring, stop at the frame's edge, and aren't led off by the mouse" {
+  set_time_limit(120s)
+  tab = open_bare_hanger()
+  tab.reload()
+  wait(1s)
+  unmarked = color(tab, 90, 15)
+  tab.press("tab")
+  wait_for_paint()
+  expect color(tab, 90, 15).b > unmarked.b + 50
+
+  tab.press("space")
+  point(tab, 120, 100)
+  for _ in 0..16 { tab.press("shift+right") }
+  for key in ["left", "shift+down", "shift+down", "space"] { tab.press(key) }
+  wait_for_paint()
+  expect is_thread(color(tab, 130, 14)) and is_thread(color(tab, 158, 19))
+}

@@ -96,6 +96,14 @@ pub fn release() {
   note_edit(scraps)
 }
 
+// A stroke that's made with the keys may still be going when the page is closed.
+task release_on_leaving {
+  loop {
+    await Window.wait_for(["pagehide"])
+    release()
+  }
+}
+
 pub fn abandon_gesture() {
   if @gesture.take() is some(abandoned) { @lake = abandoned.before }
 }
