@@ -71,6 +71,16 @@ test "the help gives the rules' numbers, and closes" {
   expect not tab.is_visible("A thread carries 400 specks.")
 }
 
+test "on a small screen, the help opens at its top" {
+  tab = open_page()
+  for (width, height) in [(700, 340), (360, 640)] {
+    tab.resize(width, height)
+    tab.press_in("How it works", "enter")
+    expect tab.bounding_box(css(".help h2")).y > tab.bounding_box(css(".help")).y
+    tab.press("escape")
+  }
+}
+
 test "keys pick the tools, flip the switches and work the winch" {
   tab = open_page()
   for (key, tool) in [("d", "Drape"), ("w", "Wax"), ("s", "Snip"), ("t", "Thread")] {
