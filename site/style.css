@@ -86,6 +86,7 @@ button.primary { min-height: 2.9rem; font-size: 1rem }
 /* The help dialog */
 .help[open] { display: grid; gap: 0.8rem; width: 34rem }
 .help > * { margin: 0 }
+.help h2 { outline: none }
 .help p { color: var(--muted-foreground) }
 .help strong { color: var(--foreground) }
 .help .shortcuts { display: grid; grid-template-columns: repeat(auto-fit, minmax(13rem, 1fr)); gap: 0 2rem }

@@ -12,7 +12,7 @@ pub view Help() {
   <button class="ghost" on.click={@is_open = true}><Icon name={icons.info}/>"How it works"</button>
   if @is_open {
     <dialog.Dialog class="help" aria-label="How it works" on.close={@is_open = false}>
-      <h2>"How it works"</h2>
+      <h2 tabindex="-1" autofocus>"How it works"</h2>
       <p>
         <strong>"Salt sticks under water, and never to wax. "</strong>
         "It grows fastest on tips and outer edges, and starves in the folds."
