@@ -31,6 +31,7 @@ spec fn does_only_its_job(tool: Tool, before: Lake, after: Lake) -> Bool {
 pub fn Gesture.move_to(edit self, edit lake: Lake, point: Point) {
   claim does_only_its_job(@tool, old lake, lake)
   claim identical(self, Gesture { ..old self, tip: point })
+  claim terminates
 
   for (from, to) in @sides(@tip, point) {
     for dot in stroke.line(from, to) { touch(edit lake, @tool, dot) }

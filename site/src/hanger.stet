@@ -18,11 +18,11 @@ pub fn covers(place: Place) -> Bool {
 
 // It's shaped like a question mark.
 table is_hook(row: Int, column: Int) -> Bool {
-  1 | 78..=81 => true
+  1     | 78..=81  => true
   2..=3 | 77 or 82 => true
-  4 | 82 => true
-  5 | 81..=82 => true
-  6 | 79..=81 => true
-  7..=9 | 79..=80 => true
-  _ | _ => false
+  4     | 82       => true
+  5     | 81..=82  => true
+  6     | 79..=81  => true
+  7..=9 | 79..=80  => true
+  _     | _        => false
 }

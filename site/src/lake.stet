@@ -105,6 +105,7 @@ pub fn Lake.tick(edit self, edit rng: Rng) {
   claim only_salts_below(old @dress, @dress, @depth)
   claim only_salts_what_is_rough(old @dress, @dress)
   claim @depth == old @depth and @fallen == old @fallen
+  claim terminates
 
   @ticks += 1
   var index: Size = 0
@@ -167,6 +168,7 @@ pub fn Lake.drain(edit self) -> List<Scrap> {
   // A light dress loses only what wasn't tied on.
   claim if old @dress.salt <= 400 { keeps_what_hangs(old @dress, @dress) }
   claim identical(@dissolved, old @dissolved) and @fallen >= old @fallen
+  claim result.count(scrap => scrap.cell.is_salt()) == @fallen - old @fallen
 
   @dress = strained(@dress)
   scraps = @dress.shed()

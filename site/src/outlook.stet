@@ -24,6 +24,10 @@ pub fn Outlook.of(lake: Lake, dip: Depth) -> Outlook {
     result.doomed[at] == (cells[at].is_solid() and not hangs(cells, at))
   }
 
+  // The advice goes by these two, so it can't say that all would hold while something is marked.
+  claim (result.doomed_specks > 0) == any at: Place { cells[at].is_salt() and not hangs(cells, at) }
+  claim result.has_loose_thread == any at: Place { cells[at].is_thread() and not hangs(cells, at) }
+
   var lifted = strained(lake.dress)
   scraps = lifted.shed()
   var doomed = List.filled(cell_count, false)
