@@ -101,6 +101,7 @@ button.primary { min-height: 2.9rem; font-size: 1rem }
 
 /* On a phone they go below it, and the main button stays within reach. */
 @media (width < 44rem) and (orientation: portrait) {
+  .toasts { --toasts-inset: auto 1rem 5.5rem auto }
   main { display: block; padding-bottom: 7rem }
   canvas { position: static; height: min(62svh, 144vw) }
 

@@ -1,5 +1,5 @@
 // All of a browser's tabs share one saved drawing.
-import test_tabs { BrowserTab, wait }
+import test_tabs { BrowserTab, css, wait }
 import ./visitor {
   color, draw, is_thread, open_bare_hanger, open_page, start_stroke, wait_for_paint,
 }
@@ -42,6 +42,10 @@ test "a stroke in an old tab says that it replaces another's drawing, and Undo b
   tab.press("ctrl+z")
   wait_for_paint()
   expect is_thread(color(tab, 90, 25)) and not is_thread(color(tab, 85, 25))
+
+  tab.resize(360, 640)
+  wait_for_paint()
+  expect not tab.bounding_box(css("[data-kind=warning]")).overlaps(tab.bounding_box("Lower it in"))
 }
 
 test "a save that fails is reported, isn't taken for another tab's, and is made up for by the next" {
