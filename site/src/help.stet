@@ -31,7 +31,7 @@ pub view Help() {
         "Rinse dissolves them all again, and keeps your threads."
       </p>
       <p>
-        <strong>"To draw with the keyboard, Tab to the picture. "</strong>
+        <strong>"To draw with the keyboard, Tab to the dress. "</strong>
         "The arrow keys move the tool, faster with Shift, and Space starts or ends a stroke."
       </p>
       <shortcuts.Sheet commands={commands.all}/>
