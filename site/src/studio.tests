@@ -95,6 +95,40 @@ test "snipping a salted thread drops its salt, and says how much" {
   }
 }
 
+test "a snip leaves an untied thread that it never touched, and that's saved" {
+  tab = open_bare_hanger()
+  tab.click("Mirror left and right")
+  draw(tab, (60, 17), (60, 120))
+  draw(tab, (90, 14), (90, 120))
+  draw(tab, (96, 50), (96, 100))
+  tab.click("Snip")
+  draw(tab, (55, 100), (65, 100))
+  if each(false, true) { tab.reload() }
+  wait(2s)
+  expect is_thread(color(tab, 60, 80))
+  expect not is_thread(color(tab, 60, 110)) and not is_loose(color(tab, 60, 110))
+  expect is_loose(color(tab, 96, 75))
+}
+
+test "both halves of an untied thread stay after a snip, and fall in a lift" {
+  set_time_limit(120s)
+  tab = open_bare_hanger()
+  tab.click("Mirror left and right")
+  draw(tab, (96, 50), (96, 100))
+  tab.click("Snip")
+  draw(tab, (94, 75), (100, 75))
+  wait(2s)
+  expect [60, 75, 90].map(row => is_loose(color(tab, 96, row))) == [true, false, true]
+
+  tab.type("Depth", "10")
+  tab.click("Lower it in")
+  wait(1s)
+  tab.click("Lift it out")
+  wait(3s)
+  expect not is_loose(color(tab, 96, 60)) and not is_loose(color(tab, 96, 90))
+  expect advice(tab).starts_with("The hanger is bare.")
+}
+
 test "a lift that's turned back drops nothing, and the whole dip is one step to undo" {
   set_time_limit(120s)
   tab = open_bare_hanger()
