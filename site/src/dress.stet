@@ -131,6 +131,13 @@ pub fn Dress.grow(edit self, place: Place, crystal: Crystal) -> Bool {
 // A cell that has fallen, and where it fell from.
 pub data Scrap { place: Place, cell: Cell }
 
+// A cell is gone if it hung from the hanger earlier and no longer did. Every other is as it was.
+pub spec fn drops_what_came_loose(earlier: Cells, before: Cells, after: Cells) -> Bool {
+  every at: Place {
+    after[at] == if hangs(earlier, at) and not hangs(before, at) { :empty } else { before[at] }
+  }
+}
+
 // Lets go of whatever isn't connected to the hanger, and returns it. Salt leaves in no other way.
 pub fn Dress.shed(edit self) -> List<Scrap> {
   claim every at: Place {

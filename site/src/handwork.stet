@@ -1,7 +1,8 @@
 // What each tool does to a dress, from the press of the pointer to its release.
-import ./dress { Scrap, only_cuts, only_sews, only_waxes }
-import ./grid { Point, center_of }
-import ./lake { Lake, keeps_what_hangs }
+import ./chains { hangs }
+import ./dress { Scrap, drops_what_came_loose, only_cuts, only_sews, only_waxes }
+import ./grid { Place, Point, center_of }
+import ./lake { Lake }
 import ./strain { strained }
 import ./stroke
 
@@ -53,11 +54,19 @@ fn touch(edit lake: Lake, tool: Tool, dot: Point) {
 
 // Returns what falls.
 pub fn Gesture.finish(self, edit lake: Lake) -> List<Scrap> {
-  // A snip that has cut something weighs the dress, and nothing else drops anything.
+  // A snip drops just what it has cut loose, and no other stroke drops anything.
   claim if @tool == :snip and old lake.dress != @before.dress {
-    keeps_what_hangs(strained(old lake.dress), lake.dress)
+    drops_what_came_loose(@before.dress.cells, strained(old lake.dress).cells, lake.dress.cells)
   } else {
     does_only_its_job(@tool, old lake, lake) and result.is_empty()
+  }
+
+  // Whatever else snaps or falls, a piece that was already untied loses only what the scissors
+  // took.
+  claim if @tool == :snip and only_cuts(@before.dress.cells, old lake.dress.cells) {
+    every at: Place {
+      hangs(@before.dress.cells, at) or lake.dress.cells[at] == old lake.dress.cells[at]
+    }
   }
 
   match @tool {
