@@ -13,7 +13,8 @@ import ./studio
 claim never uses Lake.sew except [Gesture.move_to, Gesture.finish]
 claim never uses Lake.wax except [Gesture.move_to]
 claim never uses Lake.cut except [Gesture.move_to]
-claim never uses Lake.drain except [Gesture.finish, studio.turn_winch]
+claim never uses Lake.drop_cut_pieces except [Gesture.finish]
+claim never uses Lake.drain except [studio.turn_winch]
 claim never uses Lake.set_depth except [studio.turn_winch]
 
 // Only these two save, and each first looks for another tab's drawing.

@@ -71,6 +71,14 @@ test "the help gives the rules' numbers, and closes" {
   expect not tab.is_visible("A thread carries 400 specks.")
 }
 
+test "the hint and the help say what a snip drops" {
+  tab = open_page()
+  tab.click("Snip")
+  expect tab.is_visible("Drag across a thread to cut it. Only what you cut loose falls.")
+  tab.click("How it works")
+  expect tab.has_text(css(".help"), "A snip drops only what it cuts loose")
+}
+
 test "on a small screen, the help opens at its top" {
   tab = open_page()
   for (width, height) in [(700, 340), (360, 640)] {

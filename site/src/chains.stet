@@ -141,6 +141,26 @@ pub proof fn solid_neighbors_hang_together(cells: Cells) {
   }
 }
 
+// If all that hangs in one dress is there in another, it hangs there too.
+pub proof fn chains_carry_over(from: Cells, to: Cells) {
+  require every at: Place {
+    (from[at] is :hanger) == (to[at] is :hanger) and (to[at].is_solid() or not hangs(from, at))
+  }
+
+  claim every at: Place { hangs(to, at) or not hangs(from, at) }
+
+  hanger_hangs_and_air_does_not(from)
+  hanger_hangs_and_air_does_not(to)
+  solid_neighbors_hang_together(from)
+  solid_neighbors_hang_together(to)
+  in_both = range_list(0, cell_count).map(at => hangs(from, at) and hangs(to, at))
+  prove every at: Place {
+    if hangs(from, at) { in_both[at] }
+  } by {
+    none_is_missed(from, in_both, at)
+  }
+}
+
 proof fn neighbor_hangs(cells: Cells, place: Place, other: Place) {
   require hangs(cells, place) and touches(place, other) and cells[other].is_solid()
   claim hangs(cells, other)

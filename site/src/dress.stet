@@ -131,24 +131,21 @@ pub fn Dress.grow(edit self, place: Place, crystal: Crystal) -> Bool {
 // A cell that has fallen, and where it fell from.
 pub data Scrap { place: Place, cell: Cell }
 
-// A cell is gone if it hung from the hanger earlier and no longer did. Every other is as it was.
-pub spec fn drops_what_came_loose(earlier: Cells, before: Cells, after: Cells) -> Bool {
-  every at: Place {
-    after[at] == if hangs(earlier, at) and not hangs(before, at) { :empty } else { before[at] }
-  }
+spec fn lists_what_fell(before: Dress, after: Dress, scraps: [Scrap]) -> Bool {
+  after.salt + scraps.count(scrap => scrap.cell.is_salt()) == before.salt
+    and (every scrap in scraps { scrap.cell == before.cells[scrap.place] })
+    and every at: Place {
+      scraps.any(scrap => scrap.place == at) == (after.cells[at] != before.cells[at])
+    }
 }
 
-// Lets go of whatever isn't connected to the hanger, and returns it. Salt leaves in no other way.
+// Lets go of whatever isn't connected to the hanger, and returns it.
 pub fn Dress.shed(edit self) -> List<Scrap> {
   claim every at: Place {
     @cells[at] == if hangs(old @cells, at) { old @cells[at] } else { :empty }
   }
 
-  claim @salt + result.count(scrap => scrap.cell.is_salt()) == old @salt
-  claim every scrap in result { scrap.cell == (old @cells)[scrap.place] }
-  claim every at: Place {
-    result.any(scrap => scrap.place == at) == (@cells[at] != old @cells[at])
-  }
+  claim lists_what_fell(old self, self, result)
 
   // The hanger never falls, and nothing is ever torn from something that stays.
   claim every at: Place {
@@ -161,10 +158,38 @@ pub fn Dress.shed(edit self) -> List<Scrap> {
     }
   }
 
-  held = find_held(@cells)
+  @keep_only(find_held(@cells))
+}
+
+// A cell is gone if it hung from the hanger earlier and no longer does. Every other is as it was.
+pub spec fn drops_what_came_loose(earlier: Cells, before: Cells, after: Cells) -> Bool {
+  every at: Place {
+    after[at] == if hangs(earlier, at) and not hangs(before, at) { :empty } else { before[at] }
+  }
+}
+
+// Like `shed`, but it leaves whatever wasn't connected in the earlier dress either.
+pub fn Dress.shed_since(edit self, earlier: Dress) -> List<Scrap> {
+  claim drops_what_came_loose(earlier.cells, old @cells, @cells)
+  claim lists_what_fell(old self, self, result)
+
+  (was_held, held) = (find_held(earlier.cells), find_held(@cells))
+  @keep_only(List.filled_by(cell_count, place => held[place] or not was_held[place]))
+}
+
+// Empties the other cells, and returns what was in them. Salt leaves in no other way.
+fn Dress.keep_only(edit self, stays: [Bool]) -> List<Scrap> {
+  proved require stays.size == cell_count
+  proved require every at: Place { stays[at] or @cells[at] is not :hanger }
+  claim every at: Place {
+    @cells[at] == if stays[at] { old @cells[at] } else { :empty }
+  }
+
+  claim lists_what_fell(old self, self, result)
+
   var scraps = List<Scrap>()
   for place in 0..cell_count {
-    if held[place] or not @cells[place].is_solid() { continue }
+    if stays[place] or not @cells[place].is_solid() { continue }
     if @cells[place].is_salt() { @salt -= 1 }
     scraps.push(Scrap { place, cell: @cells[place] })
     @cells[place] = :empty

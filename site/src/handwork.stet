@@ -10,7 +10,7 @@ pub table Tool | label: Str | hint: Str {
   thread       | "Thread"   | "Draw freely. Start or end on the hanger or the dress, to tie the thread on."
   drape        | "Drape"    | "Drag from one spot to another, and a slack thread hangs between them."
   wax          | "Wax"      | "Brush along a thread, and that stretch stays bare in the brine."
-  snip         | "Snip"     | "Drag across a thread to cut it. Whatever isn't tied on then falls."
+  snip         | "Snip"     | "Drag across a thread to cut it. Only what you cut loose falls."
 }
 
 // These are in dots. A thread's end is tied to anything within reach, so that a near miss holds.
@@ -77,7 +77,7 @@ pub fn Gesture.finish(self, edit lake: Lake) -> List<Scrap> {
         @tie(edit lake, to)
       }
     }
-    :snip => if lake.dress != @before.dress { return lake.drain() }
+    :snip => if lake.dress != @before.dress { return lake.drop_cut_pieces(@before.dress) }
     :wax => {}
   }
 

@@ -1,8 +1,9 @@
 import random
 import ./dress { Dress }
 import ./grid { frame_height, frame_width, places_where }
+import ./lake { lake_around }
 import ./patterns { Pattern }
-import ./samples { at, grain, plumb_line, sew_across, sew_down }
+import ./samples { at, grain, grow_slab, plumb_line, sew_across, sew_down }
 import ./sketch { Sketch }
 
 test "cutting one of two threads snaps the other, if it can't carry the load alone" {
@@ -20,6 +21,21 @@ test "cutting one of two threads snaps the other, if it can't carry the load alo
   snip.move_to(edit lake, spot)
   _ = snip.finish(edit lake)
   expect lake.dress.salt == 0 and lake.fallen >= 600
+}
+
+test "a snip that overloads another thread drops its piece, and leaves an untied thread" {
+  var dress = plumb_line(60)
+  sew_down(edit dress, 89, 14, 60)
+  grow_slab(edit dress, 80, 61, 500)
+  sew_down(edit dress, 130, 50, 100)
+  var lake = lake_around(dress)
+
+  spot = center_of(at(89, 40))
+  var snip = Gesture { tool: :snip, is_mirrored: false, before: lake, start: spot, tip: spot }
+  snip.move_to(edit lake, spot)
+  _ = snip.finish(edit lake)
+  expect lake.fallen == 500 and lake.dress.cells[at(80, 59)] is :empty
+  for row in 50..=100 { expect lake.dress.cells[at(130, row)].is_thread() }
 }
 
 // Presses at the first point, drags through the others and lets go, with the mirror on.

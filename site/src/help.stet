@@ -24,7 +24,8 @@ pub view Help() {
       </p>
       <p>
         <strong>"A piece falls when nothing connects it to the hanger. "</strong>
-        "The brine holds everything up, so that waits until you lift the dress out."
+        "The brine holds everything up, so that waits until you lift the dress out. A snip drops "
+        "only what it cuts loose, and thread that was already untied stays until the lift."
       </p>
       <p>
         <strong>"There are always {total_specks.with_commas()} specks. "</strong>

@@ -1,7 +1,9 @@
 // The lake, the dress that hangs over it, and the count of every speck in both.
 import random { Rng }
 import ./chains { hangs }
-import ./dress { Dress, Scrap, is_cut_at, is_sewn_at, is_waxed_at }
+import ./dress {
+  Dress, Scrap, drops_what_came_loose, is_cut_at, is_sewn_at, is_waxed_at, only_cuts,
+}
 import ./grid { Place, Point, Region, cell_size, row_of, rows, touches }
 import ./growth
 import ./speck { Speck, lake_left }
@@ -25,8 +27,8 @@ pub type Lake {
 }
   claim @dissolved.size + @dress.salt + @fallen == total_specks
   claim @fallen >= 0
-  // Only soaking adds salt, and only draining takes any off.
-  claim every method except [tick, drain] {
+  // Only soaking adds salt, and only a lift or a snip takes any off.
+  claim every method except [tick, drain, drop_cut_pieces] {
     @fallen == old @fallen
       and identical(@dissolved, old @dissolved)
       and every at: Place { @dress.cells[at].is_salt() == old @dress.cells[at].is_salt() }
@@ -155,15 +157,7 @@ fn meet(edit speck: Speck, edit dress: Dress, depth: Depth, edit rng: Rng) -> Bo
 // Out of the water, a dress has to bear its own weight. Returns what falls.
 pub fn Lake.drain(edit self) -> List<Scrap> {
   claim keeps_what_hangs(strained(old @dress), @dress)
-
-  // Whichever threads snap, no salt falls while it's touching something that stays.
-  claim every a: Place {
-    every b: Place {
-      if touches(a, b) and @dress.cells[a].is_solid() and old @dress.cells[b].is_salt() {
-        @dress.cells[b].is_salt()
-      }
-    }
-  }
+  claim tears_off_no_salt(old @dress, @dress)
 
   // A light dress loses only what wasn't tied on.
   claim if old @dress.salt <= 400 { keeps_what_hangs(old @dress, @dress) }
@@ -174,6 +168,33 @@ pub fn Lake.drain(edit self) -> List<Scrap> {
   scraps = @dress.shed()
   @fallen += scraps.count(scrap => scrap.cell.is_salt())
   scraps
+}
+
+// After a cut, the threads that are left take the weight. Returns what falls, which is only what
+// hung from the `uncut` dress.
+pub fn Lake.drop_cut_pieces(edit self, uncut: Dress) -> List<Scrap> {
+  claim drops_what_came_loose(uncut.cells, strained(old @dress).cells, @dress.cells)
+  claim if only_cuts(uncut.cells, old @dress.cells) { tears_off_no_salt(old @dress, @dress) }
+  claim identical(@dissolved, old @dissolved) and @fallen >= old @fallen
+  claim result.count(scrap => scrap.cell.is_salt()) == @fallen - old @fallen
+
+  @dress = strained(@dress)
+  proof chains.solid_neighbors_hang_together(uncut.cells)
+  proof chains.solid_neighbors_hang_together(@dress.cells)
+  scraps = @dress.shed_since(uncut)
+  @fallen += scraps.count(scrap => scrap.cell.is_salt())
+  scraps
+}
+
+// Whichever threads snap, no salt falls while it's touching something that stays.
+spec fn tears_off_no_salt(before: Dress, after: Dress) -> Bool {
+  every a: Place {
+    every b: Place {
+      if touches(a, b) and after.cells[a].is_solid() and before.cells[b].is_salt() {
+        after.cells[b].is_salt()
+      }
+    }
+  }
 }
 
 pub spec fn keeps_what_hangs(before: Dress, after: Dress) -> Bool {

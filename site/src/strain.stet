@@ -88,6 +88,9 @@ pub fn strained(dress: Dress) -> Dress {
   claim result == dress or drops_more_than_400_each(dress.cells, result.cells)
   claim bears_its_weight(result.cells)
 
+  // A thread that isn't tied on carries nothing, so it never snaps.
+  claim every at: Place { hangs(dress.cells, at) or result.cells[at] == dress.cells[at] }
+
   var web = Network()
   joints = add_joints(edit web, dress.cells)
   link_neighbors(edit web, joints)
@@ -102,6 +105,7 @@ pub fn strained(dress: Dress) -> Dress {
     weakened.cells,
   )
   proof nothing_snaps_needlessly(dress, weakened)
+  proof no_untied_thread_snaps(dress.cells, weakened.cells)
   proof what_is_left_bears_its_weight(dress.cells, weakened.cells)
   weakened
 }

@@ -129,6 +129,35 @@ test "both halves of an untied thread stay after a snip, and fall in a lift" {
   expect advice(tab).starts_with("The hanger is bare.")
 }
 
+test "one Undo brings back a snipped thread, the one that then snapped, and their piece" {
+  set_time_limit(180s)
+  tab = open_bare_hanger()
+  tab.click("Mirror left and right")
+  for column in [70, 90] { draw(tab, (column, 14), (column, 190)) }
+  draw(tab, (70, 190), (90, 190))
+  tab.type("Depth", "50")
+  tab.click("Lower it in")
+  expect becomes_true(30s, () => counts(tab).attached >= 500)
+  tab.click("Lift it out")
+  wait(3s)
+  worn = counts(tab)
+  expect worn.attached >= 500 and worn.fallen == 0
+
+  draw(tab, (130, 40), (130, 90))
+  tab.click("Snip")
+  draw(tab, (85, 50), (95, 50))
+  wait(2s)
+  expect counts(tab) == Counts { ..worn, attached: 0, fallen: worn.attached }
+  expect is_loose(color(tab, 130, 60))
+
+  tab.click("Undo")
+  wait_for_paint()
+  expect counts(tab) == worn and is_loose(color(tab, 130, 60))
+  for column in [70, 90] {
+    for row in [50, 100, 101, 102] { expect is_thread(color(tab, column, row)) }
+  }
+}
+
 test "a lift that's turned back drops nothing, and the whole dip is one step to undo" {
   set_time_limit(120s)
   tab = open_bare_hanger()

@@ -175,3 +175,33 @@ proof fn snaps_add_up(before: Cells, after: Cells, later: Cells) {
   require only_snaps(before, after) and only_snaps(after, later)
   claim snap_count(before, later) == snap_count(before, after) + snap_count(after, later)
 }
+
+// Sparing an untied thread was a choice too, and leaves the same salt loose.
+proof fn no_untied_thread_snaps(before: Cells, after: Cells) {
+  require only_snaps(before, after) and snaps_the_most_overloaded(before, after)
+  claim every at: Place { hangs(before, at) or after[at] == before[at] } by {
+    if not hangs(before, at) and after[at] != before[at] {
+      sparing_is_worse(before, after, after.with_item_at(at, before[at]), at)
+    }
+  }
+}
+
+proof fn sparing_is_worse(before: Cells, after: Cells, spared: Cells, place: Place) {
+  require only_snaps(before, after) and not hangs(before, place) and after[place] != before[place]
+  require every at: Place { spared[at] == if at == place { before[at] } else { after[at] } }
+  claim only_snaps(before, spared) and not is_no_worse(before, spared, after)
+
+  chains.chains_carry_over(spared, before)
+  chains.chains_carry_over(spared, after)
+  count_is_no_more(
+    cell_count,
+    at => after[at].is_salt() and not hangs(after, at),
+    at => spared[at].is_salt() and not hangs(spared, at),
+  )
+  count_differs_at(
+    range_list(0, cell_count),
+    place,
+    at => after[at] != before[at],
+    at => spared[at] != before[at],
+  )
+}
