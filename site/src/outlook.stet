@@ -2,9 +2,11 @@
 import ./chains { hangs }
 import ./dress { Dress }
 import ./grid { Place, cell_count, row_of }
-import ./lake { Depth, Lake, waterline }
+import ./lake { Depth, Lake, keeps_what_hangs, waterline }
 import ./strain { strained }
 import ./winch { Phase }
+
+const all_clear = "Salt is settling. It would all hold if you lifted it now."
 
 pub data Outlook {
   // For each cell, whether it would fall.
@@ -47,10 +49,13 @@ fn is_rough_below(dress: Dress, row: Int) -> Bool {
   dress.cells.find_last_where(cell => cell.is_rough()) is some(lowest) and row_of(lowest) >= row
 }
 
-// `just_fell` is how many specks were lost by the latest lift or snip.
-pub fn Outlook.describe(self, phase: Phase, attached: Int, just_fell: Int) -> Text {
+// `lake` is as it is now, and `just_fell` is how many specks were lost by the latest lift or snip.
+pub fn Outlook.describe(self, lake: Lake, phase: Phase, just_fell: Int) -> Text {
+  // However old this outlook is, those words mean that a lift would leave the dress as it is.
+  claim if result == all_clear { keeps_what_hangs(strained(lake.dress), lake.dress) }
+
   match phase {
-    :hanging => @describe_dry(attached, just_fell)
+    :hanging => @describe_dry(lake.dress.salt, just_fell)
     :lowered => @describe_wet()
     :rising => "The water is draining off…"
   }
@@ -73,7 +78,7 @@ fn Outlook.describe_wet(self) -> Text {
     return "The lake has no salt left to give. Lift the dress out."
   }
 
-  "Salt is settling. It would all hold if you lifted it now."
+  all_clear
 }
 
 fn Outlook.describe_dry(self, attached: Int, just_fell: Int) -> Text {

@@ -16,11 +16,33 @@ test "the outlook is just what a lift then does, and what's left can bear its we
   expect strained(lake.dress) == lake.dress and lake.drain().is_empty()
 }
 
+test "in every hurried frame that says that it would all hold, a lift drops nothing" {
+  set_time_limit(120s)
+  (percent, frames_a_second) = (each(60, 90), each(4, 60))
+  depth = Depth(192 * percent / 100)
+  var rng = random.new(7)
+  var lake = Lake(each(Pattern.gown, Pattern.flapper, Pattern.kimono).sketch().to_dress(), edit rng)
+  lake.set_depth(depth)
+  var outlook = Outlook.of(lake, depth)
+  for frame in 0..2 * frames_a_second {
+    if outlook.describe(lake, :lowered, 0).contains("would all hold") {
+      var lifted = copy lake
+      expect lifted.drain().is_empty()
+    }
+
+    for _ in 0..240 / frames_a_second { lake.tick(edit rng) }
+    is_due = (frame + 1) % (frames_a_second * 2).ceil_div(5) == 0
+    if is_due { outlook = Outlook.of(lake, depth) }
+  }
+}
+
 test "it says when the lake has run out" {
   var rng = random.new(7)
-  fresh = Outlook.of(Lake(Pattern.gown.sketch().to_dress(), edit rng), 192)
-  expect fresh.describe(:lowered, 0, 0).starts_with("Salt is settling.")
-  expect Outlook { ..fresh, is_brine_spent: true }.describe(:lowered, 0, 0).contains("no salt left")
+  lake = Lake(Pattern.gown.sketch().to_dress(), edit rng)
+  fresh = Outlook.of(lake, 192)
+  expect fresh.describe(lake, :lowered, 0).starts_with("Salt is settling.")
+  expect Outlook { ..fresh, is_brine_spent: true }.describe(lake, :lowered, 0)
+    .contains("no salt left")
 }
 
 test "each pattern keeps most of its salt after a full dip, whether short or long" {
