@@ -30,6 +30,14 @@ test "two threads share a load, even if one goes the long way round" {
   expect salt_kept(dress) == if specks == 800 { 800 } else { 0 }
 }
 
+test "a dress is heavy once its threads have more than 300 specks each" {
+  (threads, extra) = (each(1, 2), each(0, 1))
+  var dress = plumb_line(60)
+  if threads == 2 { sew_down(edit dress, 89, 14, 60) }
+  grow_slab(edit dress, 80, 61, 300 * threads + extra)
+  expect is_heavy(dress) == (extra == 1)
+}
+
 test "a thread carries everything that hangs below it" {
   lower = each(100, 101)
   var dress = plumb_line(150)

@@ -51,21 +51,21 @@ spec fn holds_up(part: Part, joints: Joints, at: Place) -> Bool {
   joints[at] is some(joint) and part.is_left_by(joint.entry, joint.exit)
 }
 
-spec fn share(cells: Cells, joints: Joints, part: Part, at: Place) -> Int {
-  Int(weighs_on(part, cells, joints, at)) - thread_strength * Int(holds_up(part, joints, at))
+spec fn share(cells: Cells, joints: Joints, part: Part, at: Place, strength: Strength) -> Int {
+  Int(weighs_on(part, cells, joints, at)) - strength * Int(holds_up(part, joints, at))
 }
 
 // The salt in a part, less the strength of the threads that hold it up.
-spec fn balance(cells: Cells, joints: Joints, part: Part) -> Int {
+spec fn balance(cells: Cells, joints: Joints, part: Part, strength: Strength) -> Int {
   opaque
 
-  range_list(0, cell_count).sum(at => share(cells, joints, part, at))
+  range_list(0, cell_count).sum(at => share(cells, joints, part, at, strength))
 }
 
 // The network has the weights and the threads of these joints, and nothing else.
-spec fn is_built_from(web: Network, cells: Cells, joints: Joints) -> Bool {
+spec fn is_built_from(web: Network, cells: Cells, joints: Joints, strength: Strength) -> Bool {
   are_sound(cells, joints)
-    and (every part: Part { web.excess(part) == balance(cells, joints, part) })
+    and (every part: Part { web.excess(part) == balance(cells, joints, part, strength) })
     and every at: Place {
       if joints[at] is some(joint) { joint.entry < web.size() and joint.exit < web.size() }
     }
@@ -110,16 +110,23 @@ spec fn is_cut_around(part: Part, joints: Joints, before: Cells, after: Cells) -
   }
 }
 
-proof fn one_joint_is_added(cells: Cells, before: Joints, after: Joints, place: Place) {
+proof fn one_joint_is_added(
+  cells: Cells,
+  before: Joints,
+  after: Joints,
+  place: Place,
+  strength: Strength,
+) {
   require before[place] is none and every at: Place { at == place or after[at] == before[at] }
   claim every part: Part {
-    balance(cells, after, part) == balance(cells, before, part) + share(cells, after, part, place)
+    balance(cells, after, part, strength)
+      == balance(cells, before, part, strength) + share(cells, after, part, place, strength)
   } by {
     sum_differs_at(
       range_list(0, cell_count),
       place,
-      at => share(cells, before, part, at),
-      at => share(cells, after, part, at),
+      at => share(cells, before, part, at, strength),
+      at => share(cells, after, part, at, strength),
     )
   }
 }

@@ -7,12 +7,12 @@ spec fn is_torn(part: Part, joints: Joints) -> Bool {
   any at: Place { tears_at(part, joints, at) }
 }
 
-spec fn stands_for(web: Network, cells: Cells, joints: Joints) -> Bool {
+spec fn stands_for(web: Network, cells: Cells, joints: Joints, strength: Strength) -> Bool {
   is_layout(cells, joints) and every part: Part {
     if is_torn(part, joints) {
-      web.excess(part) <= balance(cells, joints, part) - unbreakable
+      web.excess(part) <= balance(cells, joints, part, strength) - unbreakable
     } else {
-      web.excess(part) == balance(cells, joints, part)
+      web.excess(part) == balance(cells, joints, part, strength)
     }
   }
 }
@@ -23,20 +23,21 @@ proof fn worst_part_gives_worst_snaps(
   joints: Joints,
   before: Cells,
   after: Cells,
+  strength: Strength,
 ) {
-  require stands_for(web, before, joints) and web.is_worst(worst)
+  require stands_for(web, before, joints, strength) and web.is_worst(worst)
   require is_cut_around(worst, joints, before, after)
-  claim snaps_the_most_overloaded(before, after)
+  claim snaps_the_most_overloaded(before, after, strength)
 
-  worst_part_is_not_torn(web, worst, joints, before)
+  worst_part_is_not_torn(web, worst, joints, before, strength)
   salt_in_a_cut_part_is_loose(worst, joints, before, after)
-  balance_is_salt_less_threads(before, joints, worst)
+  balance_is_salt_less_threads(before, joints, worst, strength)
   prove every other: Cells {
-    if only_snaps(before, other) { is_no_worse(before, other, after) }
+    if only_snaps(before, other) { is_no_worse(before, other, after, strength) }
   } by {
     part = falling_part(joints, other)
     falling_part_matches_its_snaps(joints, before, other)
-    balance_is_salt_less_threads(before, joints, part)
+    balance_is_salt_less_threads(before, joints, part, strength)
     if worst.is_within(part) { larger_part_has_more_salt(before, joints, worst, part) }
   }
 }
@@ -53,10 +54,26 @@ spec fn threads_holding(part: Part, joints: Joints) -> Int {
   range_list(0, cell_count).count(at => holds_up(part, joints, at))
 }
 
-proof fn balance_is_salt_less_threads(cells: Cells, joints: Joints, part: Part) {
-  claim balance(cells, joints, part)
-    == salt_in(part, cells, joints) - thread_strength * threads_holding(part, joints)
-  claim balance(cells, joints, part) <= cell_count
+proof fn balance_is_salt_less_threads(
+  cells: Cells,
+  joints: Joints,
+  part: Part,
+  strength: Strength,
+) {
+  claim balance(cells, joints, part, strength)
+    == salt_in(part, cells, joints) - strength * threads_holding(part, joints)
+  claim balance(cells, joints, part, strength) <= cell_count
+
+  shares_add_up(cell_count, cells, joints, part, strength)
+}
+
+proof fn shares_add_up(end: Int, cells: Cells, joints: Joints, part: Part, strength: Strength) {
+  require 0 <= end <= cell_count
+  claim range_list(0, end).sum(at => share(cells, joints, part, at, strength))
+    == range_list(0, end).count(at => weighs_on(part, cells, joints, at))
+      - strength * range_list(0, end).count(at => holds_up(part, joints, at))
+
+  if end > 0 { shares_add_up(end - 1, cells, joints, part, strength) }
 }
 
 proof fn count_is_no_more(end: Int, is_few: fn(Place) -> Bool, is_many: fn(Place) -> Bool) {
@@ -72,12 +89,18 @@ proof fn larger_part_has_more_salt(cells: Cells, joints: Joints, small: Part, la
 }
 
 // There's too little salt to outweigh an unbreakable link.
-proof fn worst_part_is_not_torn(web: Network, worst: Part, joints: Joints, cells: Cells) {
-  require stands_for(web, cells, joints) and web.is_worst(worst)
+proof fn worst_part_is_not_torn(
+  web: Network,
+  worst: Part,
+  joints: Joints,
+  cells: Cells,
+  strength: Strength,
+) {
+  require stands_for(web, cells, joints, strength) and web.is_worst(worst)
   claim not is_torn(worst, joints)
 
   nothing = Part { is_in: [] }
-  prove balance(cells, joints, nothing) == 0
+  prove balance(cells, joints, nothing, strength) == 0
 }
 
 proof fn salt_in_a_cut_part_is_loose(part: Part, joints: Joints, before: Cells, after: Cells) {
@@ -144,13 +167,13 @@ proof fn falling_part_matches_its_snaps(joints: Joints, before: Cells, after: Ce
 }
 
 // Snapping nothing was one of the choices.
-proof fn nothing_snaps_needlessly(before: Dress, after: Dress) {
+proof fn nothing_snaps_needlessly(before: Dress, after: Dress, strength: Strength) {
   require only_snaps(before.cells, after.cells) and after.salt == before.salt
-  require snaps_the_most_overloaded(before.cells, after.cells)
+  require snaps_the_most_overloaded(before.cells, after.cells, strength)
   claim after == before
-    or (drops_more_than_400_each(before.cells, after.cells) and before.salt > 400)
+    or (drops_more_each_than(before.cells, after.cells, strength) and before.salt > strength)
 
-  prove is_no_worse(before.cells, before.cells, after.cells)
+  prove is_no_worse(before.cells, before.cells, after.cells, strength)
 
   loose_salt_is_some_of_the_salt(after.cells)
 }
@@ -160,12 +183,12 @@ proof fn loose_salt_is_some_of_the_salt(cells: Cells) {
 }
 
 // Snapping any others as well was one of the choices too.
-proof fn what_is_left_bears_its_weight(before: Cells, after: Cells) {
-  require only_snaps(before, after) and snaps_the_most_overloaded(before, after)
-  claim bears_its_weight(after)
+proof fn what_is_left_bears_its_weight(before: Cells, after: Cells, strength: Strength) {
+  require only_snaps(before, after) and snaps_the_most_overloaded(before, after, strength)
+  claim carries_at_most(after, strength)
 
   prove every later: Cells {
-    if only_snaps(after, later) { not drops_more_than_400_each(after, later) }
+    if only_snaps(after, later) { not drops_more_each_than(after, later, strength) }
   } by {
     snaps_add_up(before, after, later)
   }
@@ -177,19 +200,28 @@ proof fn snaps_add_up(before: Cells, after: Cells, later: Cells) {
 }
 
 // Sparing an untied thread was a choice too, and leaves the same salt loose.
-proof fn no_untied_thread_snaps(before: Cells, after: Cells) {
-  require only_snaps(before, after) and snaps_the_most_overloaded(before, after)
+proof fn no_untied_thread_snaps(before: Cells, after: Cells, strength: Strength) {
+  require only_snaps(before, after) and snaps_the_most_overloaded(before, after, strength)
   claim every at: Place { hangs(before, at) or after[at] == before[at] } by {
     if not hangs(before, at) and after[at] != before[at] {
-      sparing_is_worse(before, after, after.with_item_at(at, before[at]), at)
+      sparing_is_worse(before, after, after.with_item_at(at, before[at]), at, strength)
     }
   }
 }
 
-proof fn sparing_is_worse(before: Cells, after: Cells, spared: Cells, place: Place) {
+proof fn sparing_is_worse(
+  before: Cells,
+  after: Cells,
+  spared: Cells,
+  place: Place,
+  strength: Strength,
+) {
   require only_snaps(before, after) and not hangs(before, place) and after[place] != before[place]
-  require every at: Place { spared[at] == if at == place { before[at] } else { after[at] } }
-  claim only_snaps(before, spared) and not is_no_worse(before, spared, after)
+  require every at: Place {
+    spared[at] == if at == place { before[at] } else { after[at] }
+  }
+
+  claim only_snaps(before, spared) and not is_no_worse(before, spared, after, strength)
 
   chains.chains_carry_over(spared, before)
   chains.chains_carry_over(spared, after)
