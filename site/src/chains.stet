@@ -21,6 +21,10 @@ pub spec fn hangs(cells: Cells, place: Place) -> Bool {
   any chain: Chain { reaches(cells, chain.links, place) }
 }
 
+pub spec fn is_all_tied_on(cells: Cells) -> Bool {
+  every at: Place { hangs(cells, at) or not cells[at].is_solid() }
+}
+
 // Everything solid that touches this cell is held.
 pub spec fn holds_its_neighbors(cells: Cells, held: [Bool], place: Place) -> Bool {
   held.size == cell_count and every other: Place {

@@ -1,13 +1,13 @@
 // The lake, the dress that hangs over it, and the count of every speck in both.
 import random { Rng }
-import ./chains { hangs }
+import ./chains { find_held, hangs, is_all_tied_on }
 import ./dress {
   Dress, Scrap, drops_what_came_loose, is_cut_at, is_sewn_at, is_waxed_at, only_cuts,
 }
 import ./grid { Place, Point, Region, cell_size, row_of, rows, touches }
 import ./growth
 import ./speck { Speck, lake_left }
-import ./strain { strained }
+import ./strain { carries_at_most, easy_load, is_heavy, strained, thread_strength, was_light_with }
 
 pub const total_specks = 10_000
 
@@ -18,15 +18,21 @@ pub type Depth = Int where 0 <= it <= max_depth
 // Each speck changes its course once in this many ticks.
 const ticks_per_swerve = 8
 
+// What's known from the latest weighing. A `light` dress was all tied on and wasn't heavy, when it
+// had that much salt. Any change but soaking makes its load `unknown`.
+pub type Load = unknown | light(salt: Int) | heavy
+
 pub type Lake {
   pub readonly dress: Dress,
   pub readonly dissolved: List<Speck>,
   pub readonly fallen: Int,
   pub readonly depth: Depth,
+  pub readonly load: Load = :unknown,
   ticks: Int,
 }
   claim @dissolved.size + @dress.salt + @fallen == total_specks
   claim @fallen >= 0
+  claim if @load is :light(salt) { was_light_with(@dress, salt) }
   // Only soaking adds salt, and only a lift or a snip takes any off.
   claim every method except [tick, drain, drop_cut_pieces] {
     @fallen == old @fallen
@@ -58,18 +64,21 @@ pub fn Lake.sew(edit self, point: Point) {
   claim is_sewn_at(point, old @dress.cells, @dress.cells)
 
   @dress.sew(point)
+  @load = :unknown
 }
 
 pub fn Lake.wax(edit self, place: Place) {
   claim is_waxed_at(place, old @dress.cells, @dress.cells)
 
   @dress.wax(place)
+  @load = :unknown
 }
 
 pub fn Lake.cut(edit self, place: Place) {
   claim is_cut_at(place, old @dress.cells, @dress.cells)
 
   @dress.cut(place)
+  @load = :unknown
 }
 
 // Every cell is as it was, or is under water and has gone from empty to salt.
@@ -146,26 +155,69 @@ fn change_course(edit speck: Speck, dress: Dress, depth: Depth, edit rng: Rng) {
 fn meet(edit speck: Speck, edit dress: Dress, depth: Depth, edit rng: Rng) -> Bool {
   claim dress.salt == old dress.salt + if result { 1 } else { 0 }
   claim only_salts_below(old dress, dress, depth)
+  claim every salt: Int {
+    if was_light_with(old dress, salt) { was_light_with(dress, salt) }
+  }
 
   place = place_of(speck, depth) else return false
   if dress.cells[place].is_salt() { speck.bounce() }
   if dress.cells[place].is_solid() { return false }
   site = growth.propose(dress, place, waterline(depth), edit rng) else return false
-  row_of(site.place) >= waterline(depth) and dress.grow(site.place, site.crystal)
+  has_stuck = row_of(site.place) >= waterline(depth) and dress.grow(site.place, site.crystal)
+  proof if has_stuck {
+    strain.a_speck_adds_one_at_most(old dress, dress, site.place)
+  }
+
+  has_stuck
+}
+
+pub fn Lake.weigh(edit self) {
+  claim identical(self, Lake { ..old self, load: @load })
+  claim (@load is :heavy) == not carries_at_most(@dress.cells, 300)
+  claim if @load is not :heavy and is_all_tied_on(@dress.cells) { @load == :light(@dress.salt) }
+
+  if is_heavy(@dress) {
+    @load = :heavy
+  } else if find_held(@dress.cells) == @dress.cells.map(cell => cell.is_solid()) {
+    proof strain.starts_light(@dress)
+    @load = :light(@dress.salt)
+  } else {
+    proof chains.hanger_hangs_and_air_does_not(@dress.cells)
+    @load = :unknown
+  }
+}
+
+// Whether a light dress has gained more than one thread had strength to spare for.
+pub fn Lake.has_outgrown_its_weighing(self) -> Bool {
+  @load is :light(salt) and @dress.salt - salt > thread_strength - easy_load
+}
+
+// This takes no weighing, so it can be asked in every frame.
+pub fn Lake.is_sure_to_hold(self) -> Bool {
+  claim if result {
+    is_all_tied_on(@dress.cells) and carries_at_most(@dress.cells, 400)
+  }
+
+  :light(salt) = @load else return false
+  if @has_outgrown_its_weighing() { return false }
+  proof strain.a_few_more_specks_are_borne(@dress, salt)
+  true
 }
 
 // Out of the water, a dress has to bear its own weight. Returns what falls.
 pub fn Lake.drain(edit self) -> List<Scrap> {
   claim keeps_what_hangs(strained(old @dress), @dress)
   claim tears_off_no_salt(old @dress, @dress)
+  claim if old @is_sure_to_hold() { result.is_empty() and @dress == old @dress }
 
-  // A light dress loses only what wasn't tied on.
+  // A dress with little salt loses only what wasn't tied on.
   claim if old @dress.salt <= 400 { keeps_what_hangs(old @dress, @dress) }
   claim identical(@dissolved, old @dissolved) and @fallen >= old @fallen
   claim result.count(scrap => scrap.cell.is_salt()) == @fallen - old @fallen
 
   @dress = strained(@dress)
   scraps = @dress.shed()
+  @load = :unknown
   @fallen += scraps.count(scrap => scrap.cell.is_salt())
   scraps
 }
@@ -182,6 +234,7 @@ pub fn Lake.drop_cut_pieces(edit self, uncut: Dress) -> List<Scrap> {
   proof chains.solid_neighbors_hang_together(uncut.cells)
   proof chains.solid_neighbors_hang_together(@dress.cells)
   scraps = @dress.shed_since(uncut)
+  @load = :unknown
   @fallen += scraps.count(scrap => scrap.cell.is_salt())
   scraps
 }

@@ -21,16 +21,27 @@ pub data Outlook {
 
 pub fn Outlook.of(lake: Lake, dip: Depth) -> Outlook {
   // It marks just the cells that Lake.drain would drop. A thread that would snap isn't one of them.
-  spec cells = strained(lake.dress).cells
-  claim result.doomed.size == cell_count and every at: Place {
-    result.doomed[at] == (cells[at].is_solid() and not hangs(cells, at))
+  claim result.doomed.size == cell_count
+  claim if strained(lake.dress) returns weakened {
+    every at: Place {
+      result.doomed[at] == (weakened.cells[at].is_solid() and not hangs(weakened.cells, at))
+    }
   }
 
   // The advice goes by these two, so it can't say that all would hold while something is marked.
-  claim (result.doomed_specks > 0) == any at: Place { cells[at].is_salt() and not hangs(cells, at) }
-  claim result.has_loose_thread == any at: Place { cells[at].is_thread() and not hangs(cells, at) }
+  claim if strained(lake.dress) returns weakened {
+    (result.doomed_specks > 0) == any at: Place {
+      weakened.cells[at].is_salt() and not hangs(weakened.cells, at)
+    }
+  }
 
-  var lifted = strained(lake.dress)
+  claim if strained(lake.dress) returns weakened {
+    result.has_loose_thread == any at: Place {
+      weakened.cells[at].is_thread() and not hangs(weakened.cells, at)
+    }
+  }
+
+  var lifted = if lake.is_sure_to_hold() { lake.dress } else { strained(lake.dress) }
   scraps = lifted.shed()
   var doomed = List.filled(cell_count, false)
   for scrap in scraps { doomed[scrap.place] = true }
@@ -52,16 +63,18 @@ fn is_rough_below(dress: Dress, row: Int) -> Bool {
 // `lake` is as it is now, and `just_fell` is how many specks were lost by the latest lift or snip.
 pub fn Outlook.describe(self, lake: Lake, phase: Phase, just_fell: Int) -> Text {
   // However old this outlook is, those words mean that a lift would leave the dress as it is.
-  claim if result == all_clear { keeps_what_hangs(strained(lake.dress), lake.dress) }
+  claim if strained(lake.dress) returns weakened {
+    if result == all_clear { keeps_what_hangs(weakened, lake.dress) }
+  }
 
   match phase {
     :hanging => @describe_dry(lake.dress.salt, just_fell)
-    :lowered => @describe_wet()
+    :lowered => @describe_wet(lake)
     :rising => "The water is draining off…"
   }
 }
 
-fn Outlook.describe_wet(self) -> Text {
+fn Outlook.describe_wet(self, lake: Lake) -> Text {
   if @doomed_specks > 0 {
     return "The orange part isn't held firmly enough, and would fall if you lifted it now."
   }
@@ -78,7 +91,7 @@ fn Outlook.describe_wet(self) -> Text {
     return "The lake has no salt left to give. Lift the dress out."
   }
 
-  all_clear
+  if lake.is_sure_to_hold() { all_clear } else { "Salt is settling." }
 }
 
 fn Outlook.describe_dry(self, attached: Int, just_fell: Int) -> Text {

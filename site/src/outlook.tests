@@ -23,6 +23,7 @@ test "in every hurried frame that says that it would all hold, a lift drops noth
   var rng = random.new(7)
   var lake = Lake(each(Pattern.gown, Pattern.flapper, Pattern.kimono).sketch().to_dress(), edit rng)
   lake.set_depth(depth)
+  lake.weigh()
   var outlook = Outlook.of(lake, depth)
   for frame in 0..2 * frames_a_second {
     if outlook.describe(lake, :lowered, 0).contains("would all hold") {
@@ -32,13 +33,17 @@ test "in every hurried frame that says that it would all hold, a lift drops noth
 
     for _ in 0..240 / frames_a_second { lake.tick(edit rng) }
     is_due = (frame + 1) % (frames_a_second * 2).ceil_div(5) == 0
-    if is_due { outlook = Outlook.of(lake, depth) }
+    if is_due or lake.has_outgrown_its_weighing() {
+      lake.weigh()
+      outlook = Outlook.of(lake, depth)
+    }
   }
 }
 
 test "it says when the lake has run out" {
   var rng = random.new(7)
-  lake = Lake(Pattern.gown.sketch().to_dress(), edit rng)
+  var lake = Lake(Pattern.gown.sketch().to_dress(), edit rng)
+  lake.weigh()
   fresh = Outlook.of(lake, 192)
   expect fresh.describe(lake, :lowered, 0).starts_with("Salt is settling.")
   expect Outlook { ..fresh, is_brine_spent: true }.describe(lake, :lowered, 0)

@@ -1,11 +1,11 @@
 // Works out which threads snap when a dress has to bear its own weight.
 import ./cell { Cells, is_salted, touches_salt }
-import ./chains { hangs }
+import ./chains { hangs, is_all_tied_on }
 import ./dress { Dress }
 import ./grid { Place, Region, are_joined, cell_count, is_piece, neighbors, pieces, touches }
 import ./network { Network, Part, anchor }
 
-part proofs/layout, proofs/overload
+part proofs/layout, proofs/margin, proofs/overload
 
 // How many specks one bare thread can carry. Thread itself weighs nothing.
 pub const thread_strength = 400
@@ -91,6 +91,7 @@ pub fn strained(dress: Dress) -> Dress {
 
   // What that means for the dressmaker, with the number that the help gives.
   claim if dress.salt <= 400 { result == dress }
+  claim if carries_at_most(dress.cells, 400) { result == dress }
   claim result == dress or drops_more_each_than(dress.cells, result.cells, 400)
   claim carries_at_most(result.cells, 400)
 

@@ -184,11 +184,16 @@ fn note_change(take fallen: List<Scrap> = []) {
 // Whatever has fallen since the last call.
 pub fn take_scraps() -> List<Scrap> { replace(edit @unshown_scraps, []) }
 
+fn weigh() {
+  @lake.weigh()
+  @outlook = Outlook.of(@lake, @dip_depth)
+}
+
 task watch_the_strain {
   run while not @is_dry
 
   loop {
-    @outlook = Outlook.of(@lake, @dip_depth)
+    weigh()
     await sleep(400ms)
   }
 }
@@ -213,6 +218,9 @@ task pass_time {
       @lake.tick(edit rng)
       ticks_due -= 1.0
     }
+
+    // Otherwise "It would all hold" would come and go between weighings.
+    if @lake.has_outgrown_its_weighing() { weigh() }
   }
 }
 
