@@ -69,6 +69,15 @@ button.primary { min-height: 2.9rem; font-size: 1rem }
 .outlook { min-height: 3lh; margin: 0; font-size: 0.9rem; line-height: 1.4; align-content: center }
 .outlook.at-risk { color: #ffb088 }
 
+.outlook.near-limit {
+  padding-inline: 0.6rem;
+  border: 1px solid;
+  border-radius: var(--radius);
+  background: rgb(250 240 110 / 0.12);
+  color: #faf06e;
+  font-weight: 600;
+}
+
 /* The count of specks */
 .dissolved { --swatch: #35b3b8 }
 .attached { --swatch: #f4f9ff }

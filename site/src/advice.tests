@@ -1,8 +1,11 @@
 // What the page says while a dress soaks, and what a lift at that moment does.
-import test_tabs { BrowserTab, wait }
-import ./visitor { advice, counts, draw, open_bare_hanger }
+import test_tabs { BrowserTab, becomes_true, css, wait }
+import ./visitor { advice, counts, draw, open_bare_hanger, open_page }
 
 with test_tabs
+
+const all_clear = "Salt is settling. It would all hold if you lifted it now."
+const near_limit = "The threads are near their limit. Lift it out soon."
 
 // One long thread, whose waxed top has to carry all its salt.
 fn open_waxed_thread() -> BrowserTab {
@@ -38,5 +41,48 @@ test "the page never says that it would all hold once one thread has over 400 sp
     expect counts(tab).fallen > 400
     expect not said.contains("would all hold")
     tab.click("Undo")
+  }
+}
+
+test "a dress that's lifted as soon as its threads are near their limit keeps its salt" {
+  set_time_limit(180s)
+  tab = open_waxed_thread()
+  soak_until(tab, () => advice(tab) != all_clear)
+  expect tab.texts(css(".near-limit")) == [near_limit] and tab.count(css(".at-risk")) == 0
+  tab.click("Lift it out")
+  expect tab.count(css(".near-limit")) == 0
+  wait(3s)
+  expect advice(tab).starts_with("The dress is wearing")
+  expect counts(tab).fallen == 0 and 301 <= counts(tab).attached <= 400
+}
+
+test "a deeper dip takes the notice away" {
+  set_time_limit(180s)
+  tab = open_bare_hanger()
+  tab.click("Mirror left and right")
+  draw(tab, (90, 14), (90, 50))
+  tab.type("Depth", "94")
+  tab.click("Hurry the salt")
+  soak_until(tab, () => advice(tab) != all_clear)
+  expect advice(tab) == near_limit
+  tab.type("Depth", "100")
+  expect becomes_true(20s, () => advice(tab) == all_clear)
+  expect tab.count(css(".near-limit")) == 0
+  lift(tab)
+  expect advice(tab).starts_with("The dress is wearing") and counts(tab).attached > 300
+}
+
+test "a hurried pattern gains salt in every frame, and is never left without a verdict" {
+  set_time_limit(180s)
+  tab = open_page()
+  tab.click(each("Ball gown", "Flapper", "Kimono"))
+  tab.click("Hurry the salt")
+  soak_until(tab, () => counts(tab).attached > 0)
+  for _ in 0..8 {
+    before = counts(tab).attached
+    wait(250ms)
+    expect counts(tab).attached > before
+    said = advice(tab)
+    expect said == all_clear or said == near_limit or said.starts_with("The orange part")
   }
 }

@@ -33,7 +33,12 @@ view Dipping() {
           <Icon name={icons.arrow_down_to_line}/>"Lower it in"
         }
       </button>
-      <p class="outlook" class.at-risk={studio.outlook.doomed_specks > 0} role="status">
+      <p
+        class="outlook"
+        class.at-risk={studio.outlook.doomed_specks > 0}
+        class.near-limit={studio.is_near_limit}
+        role="status"
+      >
         {studio.status}
       </p>
     </div>

@@ -74,6 +74,11 @@ pub fn Outlook.describe(self, lake: Lake, phase: Phase, just_fell: Int) -> Text 
   }
 }
 
+// Whether the advice for a lowered dress is to lift it soon.
+pub fn Outlook.is_near_limit(self, lake: Lake) -> Bool {
+  lake.load is :heavy and @doomed_specks == 0 and @can_gather
+}
+
 fn Outlook.describe_wet(self, lake: Lake) -> Text {
   if @doomed_specks > 0 {
     return "The orange part isn't held firmly enough, and would fall if you lifted it now."
@@ -82,6 +87,8 @@ fn Outlook.describe_wet(self, lake: Lake) -> Text {
   if not @can_gather {
     return "No bare thread reaches the water. Dip deeper, or lift it out and draw."
   }
+
+  if @is_near_limit(lake) { return "The threads are near their limit. Lift it out soon." }
 
   if @has_loose_thread {
     return "The gray threads will fall, unless crystals bridge the gap to them."

@@ -1,5 +1,7 @@
 import random
+import ./lake { lake_around }
 import ./patterns { Pattern }
+import ./samples { at, grow_slab, plumb_line, sew_down }
 
 test "the outlook is just what a lift then does, and what's left can bear its weight" {
   depth: Depth = each(60, 130, 192)
@@ -59,4 +61,55 @@ test "each pattern keeps most of its salt after a full dip, whether short or lon
     for _ in 0..ticks { lake.tick(edit rng) }
     expect Outlook.of(lake, 192).doomed_specks * 4 < lake.dress.salt
   }
+}
+
+const near_limit = "The threads are near their limit. Lift it out soon."
+
+// A piece that hangs by one waxed thread or two, whose bare ends it has grown on.
+fn waxed_pendant(threads: Int, specks: Int) -> Dress {
+  var dress = plumb_line(60)
+  if threads == 2 { sew_down(edit dress, 89, 14, 60) }
+  for row in 0..60 {
+    for column in [80, 89] { dress.wax(at(column, row)) }
+  }
+
+  grow_slab(edit dress, 80, 61, specks)
+  dress
+}
+
+fn wet_advice(take lake: Lake, dip: Depth = 192) -> Text {
+  lake.weigh()
+  outlook = Outlook.of(lake, dip)
+  advice = outlook.describe(lake, :lowered, 0)
+  expect outlook.is_near_limit(lake) == (advice == near_limit)
+  advice
+}
+
+test "threads are near their limit with more than 300 specks each, and up to 400" {
+  (threads, specks, expected) = each(
+    (1, 300, all_clear),
+    (1, 301, near_limit),
+    (1, 400, near_limit),
+    (1, 401, "The orange part"),
+    (2, 600, all_clear),
+    (2, 601, near_limit),
+    (2, 800, near_limit),
+    (2, 801, "The orange part"),
+  )
+  expect wet_advice(lake_around(waxed_pendant(threads, specks))).starts_with(expected)
+}
+
+test "the notice comes after orange salt and a dip that's too shallow, and before the rest" {
+  var dress = waxed_pendant(1, 350)
+  sew_down(edit dress, 130, 50, 60)
+  var lake = lake_around(dress)
+  expect wet_advice(lake) == near_limit
+  expect wet_advice(lake, dip: 19).starts_with("No bare thread reaches the water.")
+
+  lake.weigh()
+  spent = Outlook { ..Outlook.of(lake, 192), is_brine_spent: true }
+  expect spent.describe(lake, :lowered, 0) == near_limit
+
+  grow_slab(edit dress, 130, 61, 1)
+  expect wet_advice(lake_around(dress)).starts_with("The orange part")
 }

@@ -52,6 +52,7 @@ pub live can_undo = @is_dry and @history.can_undo()
 pub live can_redo = @is_dry and @history.can_redo()
 pub live can_rinse = @is_dry and @lake.dress.salt + @lake.fallen > 0
 pub live status = @outlook.describe(@lake, @winch.phase, @just_fell)
+pub live is_near_limit = @winch.phase == :lowered and @outlook.is_near_limit(@lake)
 pub live dip_depth = Depth(max_depth * @dip_percent / 100)
 
 fn new_rng() -> Rng { random.new(Random.below(1 << 30)) }
