@@ -16,6 +16,7 @@ claim never uses Lake.cut except [Gesture.move_to]
 claim never uses Lake.drop_cut_pieces except [Gesture.finish]
 claim never uses Lake.drain except [studio.turn_winch]
 claim never uses Lake.set_depth except [studio.turn_winch]
+claim never uses Lake.tick except [studio.pass_time]
 
 // Only these two save, and each first looks for another tab's drawing.
 claim never uses Storage.set except [studio.note_edit, studio.go_to]

@@ -205,10 +205,17 @@ pub fn seconds_between(last_frame: F64, now: F64) -> F64 {
 }
 
 task pass_time {
+  // No salt sticks during a lift, so the dress that comes out is the one that the advice was about.
+  claim before Lake.tick(_, _) {
+    last ticks_per_second(phase, _) returned _ and phase != :rising
+  }
+
   var rng = new_rng()
   var ticks_due = 0.0
   var last_frame = await Window.next_frame()
   loop {
+    invariant not (ticks_due >= 1.0)
+
     now = await Window.next_frame()
     seconds = seconds_between(last_frame, now)
     last_frame = now
