@@ -41,6 +41,7 @@ pub fn Outlook.of(lake: Lake, dip: Depth) -> Outlook {
     }
   }
 
+  // Straining is the slow part, so it's left out where the lake knows that nothing would snap.
   var lifted = if lake.is_sure_to_hold() { lake.dress } else { strained(lake.dress) }
   scraps = lifted.shed()
   var doomed = List.filled(cell_count, false)
