@@ -154,9 +154,7 @@ pub proof fn chains_carry_over(from: Cells, to: Cells) {
   claim every at: Place { hangs(to, at) or not hangs(from, at) }
 
   hanger_hangs_and_air_does_not(from)
-  hanger_hangs_and_air_does_not(to)
   solid_neighbors_hang_together(from)
-  solid_neighbors_hang_together(to)
   in_both = range_list(0, cell_count).map(at => hangs(from, at) and hangs(to, at))
   prove every at: Place {
     if hangs(from, at) { in_both[at] }

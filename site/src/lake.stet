@@ -182,7 +182,6 @@ pub fn Lake.weigh(edit self) {
     proof strain.starts_light(@dress)
     @load = :light(@dress.salt)
   } else {
-    proof chains.hanger_hangs_and_air_does_not(@dress.cells)
     @load = :unknown
   }
 }
@@ -232,7 +231,6 @@ pub fn Lake.drop_cut_pieces(edit self, uncut: Dress) -> List<Scrap> {
 
   @dress = strained(@dress)
   proof chains.solid_neighbors_hang_together(uncut.cells)
-  proof chains.solid_neighbors_hang_together(@dress.cells)
   scraps = @dress.shed_since(uncut)
   @load = :unknown
   @fallen += scraps.count(scrap => scrap.cell.is_salt())

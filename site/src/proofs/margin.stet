@@ -16,8 +16,6 @@ pub spec fn was_light_with(dress: Dress, salt: Int) -> Bool {
 pub proof fn starts_light(dress: Dress) {
   require is_all_tied_on(dress.cells) and carries_at_most(dress.cells, easy_load)
   claim was_light_with(dress, dress.salt)
-
-  prove loose_salt(dress.cells) == 0
 }
 
 pub spec fn gains_a_speck(before: Cells, after: Cells, place: Place) -> Bool {
@@ -32,10 +30,8 @@ pub proof fn a_speck_adds_one_at_most(before: Dress, after: Dress, place: Place)
   claim every salt: Int {
     if was_light_with(before, salt) { was_light_with(after, salt) }
   } by {
-    chains.hanger_hangs_and_air_does_not(before.cells)
     chains.chains_carry_over(before.cells, after.cells)
     chains.solid_neighbors_hang_together(after.cells)
-    prove is_all_tied_on(after.cells)
     prove every snapped: Cells {
       if only_snaps(after.cells, snapped) {
         loose_salt(snapped) <= easy_load * snap_count(after.cells, snapped) + (after.salt - salt)
@@ -60,13 +56,7 @@ proof fn same_threads_could_snap_before(
   claim snap_count(before, snapped_before) == snap_count(after, snapped_after)
   claim loose_salt(snapped_after) <= loose_salt(snapped_before) + 1
 
-  chains.hanger_hangs_and_air_does_not(snapped_before)
   chains.chains_carry_over(snapped_before, snapped_after)
-  count_is_no_more(
-    cell_count,
-    at => snapped_after[at].is_salt() and not hangs(snapped_after, at),
-    at => snapped_after[at].is_salt() and not hangs(snapped_before, at),
-  )
   count_differs_at(
     range_list(0, cell_count),
     place,
@@ -82,8 +72,5 @@ pub proof fn a_few_more_specks_are_borne(dress: Dress, salt: Int) {
   prove every after: Cells {
     not (only_snaps(dress.cells, after)
       and drops_more_each_than(dress.cells, after, thread_strength))
-  } by {
-    loose_salt_is_some_of_the_salt(dress.cells)
-    prove snap_count(dress.cells, after) > 0 or after == dress.cells
   }
 }

@@ -122,11 +122,6 @@ proof fn salt_in_a_cut_part_is_loose(part: Part, joints: Joints, before: Cells, 
     at => weighs_on(part, before, joints, at),
     at => after[at].is_salt() and not hangs(after, at),
   )
-  count_same(
-    range_list(0, cell_count),
-    at => holds_up(part, joints, at),
-    at => after[at] != before[at],
-  )
 }
 
 // A snapped thread's entry goes with what falls, and its exit stays behind.
@@ -166,13 +161,13 @@ proof fn falling_part_matches_its_snaps(joints: Joints, before: Cells, after: Ce
   }
 }
 
-// Snapping nothing was one of the choices.
 proof fn nothing_snaps_needlessly(before: Dress, after: Dress, strength: Strength) {
   require only_snaps(before.cells, after.cells) and after.salt == before.salt
   require snaps_the_most_overloaded(before.cells, after.cells, strength)
   claim after == before
     or (drops_more_each_than(before.cells, after.cells, strength) and before.salt > strength)
 
+  // Snapping nothing was one of the choices.
   prove is_no_worse(before.cells, before.cells, after.cells, strength)
 
   loose_salt_is_some_of_the_salt(after.cells)
@@ -223,13 +218,9 @@ proof fn sparing_is_worse(
 
   claim only_snaps(before, spared) and not is_no_worse(before, spared, after, strength)
 
+  // The spared thread still doesn't hang, so no chain runs through it.
   chains.chains_carry_over(spared, before)
   chains.chains_carry_over(spared, after)
-  count_is_no_more(
-    cell_count,
-    at => after[at].is_salt() and not hangs(after, at),
-    at => spared[at].is_salt() and not hangs(spared, at),
-  )
   count_differs_at(
     range_list(0, cell_count),
     place,
