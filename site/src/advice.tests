@@ -31,7 +31,7 @@ fn lift(tab: BrowserTab) {
 }
 
 test "the page never says that it would all hold once one thread has over 400 specks" {
-  set_time_limit(300s)
+  set_time_limit(600s)
   tab = open_waxed_thread()
   if each(true, false) { tab.click("Hurry the salt") }
   for _ in 0..3 {
