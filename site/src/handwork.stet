@@ -13,6 +13,13 @@ pub table Tool | label: Str | hint: Str {
   snip         | "Snip"     | "Drag across a thread to cut it. Only what you cut loose falls."
 }
 
+// What to say once a stroke has passed over salt, which these two leave as it is.
+pub table hint_on_salt(tool: Tool) -> Str? {
+  :snip             => "Scissors don't cut salt."
+  :wax              => "Wax doesn't take on salted thread."
+  :thread or :drape => none
+}
+
 // These are in dots. A thread's end is tied to anything within reach, so that a near miss holds.
 pub const brush_radius = 22
 const tying_reach = 36
@@ -50,6 +57,13 @@ fn touch(edit lake: Lake, tool: Tool, dot: Point) {
     :snip => for place in stroke.disc(dot, brush_radius) { lake.cut(place) }
     :drape => {}
   }
+}
+
+// Whether a brush would pass over salt, on either side, if it were moved to this point.
+pub fn Gesture.meets_salt(self, point: Point) -> Bool {
+  cells = @before.dress.cells
+  dots = @sides(@tip, point).flat_map(((from, to)) => stroke.line(from, to))
+  dots.any(dot => stroke.disc(dot, brush_radius).any(place => cells[place].is_salt()))
 }
 
 // Returns what falls.

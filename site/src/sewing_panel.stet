@@ -56,7 +56,7 @@ view Tools() {
       }
     </div>
     <p class="hint">
-      if studio.is_dry { {studio.tool.hint} } else { "Lift the dress out to work on it." }
+      if studio.is_dry { {studio.hint} } else { "Lift the dress out to work on it." }
     </p>
     <label>
       <input

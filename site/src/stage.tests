@@ -1,8 +1,8 @@
 import test_tabs { css, wait }
 import ./handwork { Tool }
 import ./visitor {
-  color, draw, is_loose, is_thread, is_wax, open_bare_hanger, open_page, pixel, point, start_stroke,
-  wait_for_paint,
+  color, draw, hint, is_loose, is_thread, is_wax, open_bare_hanger, open_page, pixel, point,
+  start_stroke, wait_for_paint,
 }
 
 with test_tabs
@@ -31,6 +31,45 @@ test "wax coats only the stretch that's brushed" {
   draw(tab, (91, 40), (91, 60))
   expect is_wax(color(tab, 90, 50)) and is_wax(color(tab, 69, 50))
   expect is_thread(color(tab, 90, 35)) and is_thread(color(tab, 90, 65))
+}
+
+test "Snip and Wax say why salt is left alone, until the next stroke or change of tool" {
+  set_time_limit(120s)
+  tab = open_bare_hanger()
+  tab.click("Mirror left and right")
+  draw(tab, (90, 14), (90, 190))
+  tab.type("Depth", "30")
+  tab.click("Lower it in")
+  wait(3s)
+  tab.click("Lift it out")
+  wait(2s)
+  draw(tab, (80, 150), (100, 150))
+  expect hint(tab) == Tool.thread.hint
+
+  for (tool, words) in [
+    (Tool.wax, "Wax doesn't take on salted thread."),
+    (Tool.snip, "Scissors don't cut salt."),
+  ] {
+    tab.click(tool.label)
+    expect hint(tab) == tool.hint
+    draw(tab, (70, 185), (110, 185))
+    tab.click(tool.label)
+    expect hint(tab) == words
+    draw(tab, (30, 60), (30, 70))
+    expect hint(tab) == tool.hint
+
+    // Only the mirrored brush passes over salt here.
+    tab.press("m")
+    draw(tab, (60, 170), (75, 170))
+    expect hint(tab) == words
+    tab.press("m")
+  }
+
+  start_stroke(tab, (70, 160), (75, 160))
+  tab.press("w")
+  point(tab, 110, 160)
+  tab.pointer_up()
+  expect hint(tab) == Tool.wax.hint
 }
 
 test "undo and redo go a stroke at a time, and skip one that did nothing" {

@@ -5,7 +5,7 @@ import extra/undo { History }
 import widgets/toasts
 import ./dress { Scrap }
 import ./grid { Point }
-import ./handwork { Gesture, Tool }
+import ./handwork { Gesture, Tool, hint_on_salt }
 import ./sketch { Sketch }
 import ./lake { Depth, Lake, max_depth }
 import ./outlook { Outlook }
@@ -32,6 +32,9 @@ pub var tool = Tool.thread
 pub var is_mirrored = true
 pub var gesture: Gesture? = none
 
+// This takes the place of the tool's own hint, until the next stroke or change of tool.
+var salt_hint: Text? = none
+
 // This takes too long to work out in every frame, so it's renewed after each change that a person
 // makes, and a few times a second in the water.
 pub var outlook = Outlook.of(@lake, max_depth)
@@ -51,6 +54,7 @@ pub live is_dry = @winch.phase == :hanging
 pub live can_undo = @is_dry and @history.can_undo()
 pub live can_redo = @is_dry and @history.can_redo()
 pub live can_rinse = @is_dry and @lake.dress.salt + @lake.fallen > 0
+pub live hint = @salt_hint else Text(@tool.hint)
 pub live status = @outlook.describe(@lake, @winch.phase, @just_fell)
 pub live is_near_limit = @winch.phase == :lowered and @outlook.is_near_limit(@lake)
 pub live dip_depth = Depth(max_depth * @dip_percent / 100)
@@ -66,13 +70,17 @@ pub fn set_dip(percent: Percent) { @dip_percent = percent }
 
 pub fn toggle_hurry() { @is_hurried = not @is_hurried }
 
-pub fn pick(choice: Tool) { @tool = choice }
+pub fn pick(choice: Tool) {
+  if choice != @tool { @salt_hint = none }
+  @tool = choice
+}
 
 pub fn toggle_mirror() { @is_mirrored = not @is_mirrored }
 
 pub fn press(point: Point) {
   release()
   if not @is_dry { return }
+  @salt_hint = none
   @gesture = Gesture {
     tool: @tool,
     is_mirrored: @is_mirrored,
@@ -85,7 +93,14 @@ pub fn press(point: Point) {
 }
 
 pub fn drag(point: Point) {
-  if edit @gesture is some(gesture) { gesture.move_to(edit @lake, point) }
+  if edit @gesture is some(gesture) {
+    // A key can pick another tool in the middle of a stroke, and the hint is then that tool's.
+    if gesture.tool == @tool and hint_on_salt(@tool) is some(words) and gesture.meets_salt(point) {
+      @salt_hint = words
+    }
+
+    gesture.move_to(edit @lake, point)
+  }
 }
 
 // Whatever else changes the dress calls this first, in case the pointer is still down.

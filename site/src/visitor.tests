@@ -84,4 +84,6 @@ pub fn is_loose(color: TestColor) -> Bool { 100 < color.r < color.g < color.b < 
 
 pub fn is_doomed_salt(color: TestColor) -> Bool { color.r > 180 and color.r > color.g > color.b }
 
+pub fn hint(tab: BrowserTab) -> Text { tab.texts(css(".hint"))[0] }
+
 pub fn advice(tab: BrowserTab) -> Text { tab.texts(css(".outlook"))[0] }
