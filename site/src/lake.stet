@@ -41,14 +41,16 @@ pub type Lake {
   }
   claim every method except [set_depth] { @depth == old @depth }
 
-pub fn Lake.new(take dress: Dress, edit rng: Rng) -> Lake {
-  proved require dress.salt == 0
-  claim result.dress == dress and result.dissolved.size == total_specks and result.depth == 0
+// Every speck that isn't on the dress, and hasn't fallen, is dissolved.
+pub fn Lake.new(take dress: Dress, edit rng: Rng, fallen: Int = 0) -> Lake {
+  proved require fallen >= 0 and dress.salt + fallen <= total_specks
+  claim result.dress == dress and result.fallen == fallen and result.depth == 0
+  claim result.dissolved.size == total_specks - dress.salt - fallen
 
   var dissolved = List<Speck>()
-  for _ in 0..total_specks { dissolved.push(Speck.anywhere(edit rng)) }
+  for _ in 0..total_specks - dress.salt - fallen { dissolved.push(Speck.anywhere(edit rng)) }
 
-  Lake { dress, dissolved, fallen: 0, depth: 0, ticks: 0 }
+  Lake { dress, dissolved, fallen, depth: 0, ticks: 0 }
 }
 
 // The first of the frame's rows that's under water.

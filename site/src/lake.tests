@@ -14,8 +14,7 @@ fn soaked(dress: Dress, depth: Depth, ticks: Int, seed: Int = 1) -> Lake {
 // A lake for a dress that's been salted by hand.
 pub fn lake_around(dress: Dress) -> Lake {
   var rng = random.new(1)
-  dissolved = List.filled_by(total_specks - dress.salt, _ => Speck.anywhere(edit rng))
-  Lake { dress, dissolved, fallen: 0, depth: 0, ticks: 0 }
+  Lake(dress, edit rng)
 }
 
 fn salt_where(lake: Lake, is_inside: fn(Int, Int) -> Bool) -> Int {

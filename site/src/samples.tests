@@ -30,3 +30,15 @@ pub fn plumb_line(bottom: Int) -> Dress {
 pub fn grow_slab(edit dress: Dress, left: Int, top: Int, specks: Int) {
   for i in 0..specks { expect dress.grow(at(left + i % 10, top + i / 10), grain) }
 }
+
+// This many specks, each a crystal of its own, which hang by one waxed thread.
+pub fn waxed_pendant(specks: Int) -> Dress {
+  var dress = plumb_line(60)
+  for row in 13..60 { dress.wax(at(80, row)) }
+  for i in 0..specks {
+    (left, top) = (80 + i % 10, 61 + i / 10)
+    expect dress.grow(at(left, top), Crystal { left, top, size: 1 })
+  }
+
+  dress
+}
