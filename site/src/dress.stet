@@ -1,6 +1,7 @@
 // A dress is its hanger, its threads and the salt on them. Only this file can change one.
 import ./cell { Cell, Cells, Crystal, is_salted, touches_salt }
 import ./chains { find_held, hangs }
+import ./flaw { Flaw }
 import ./grid { Place, Point, cell_count, neighbors, touches }
 import ./hanger
 
@@ -26,6 +27,22 @@ pub fn Dress.new() -> Dress {
 
   cells = List.filled_by(cell_count, at => if hanger.covers(at) { Cell.hanger } else { Cell.empty })
   Dress { cells, salt: 0 }
+}
+
+// A dress with just these cells, unless they break one of its rules.
+pub fn Dress.of(take cells: Cells) -> Dress {
+  claim if succeeds { result.cells == cells }
+  claim every dress: Dress {
+    if dress.cells == cells { succeeds }
+  }
+
+  for place, cell in cells {
+    if (cell is :hanger) != hanger.covers(place) { fail Flaw.damaged }
+    if cell.rinsed().thread_point() is some(point) and point.place() != place { fail Flaw.damaged }
+    if cell.is_waxed() and touches_salt(cells, place) { fail Flaw.salt_on_wax }
+  }
+
+  Dress { salt: cells.count(cell => cell.is_salt()), cells }
 }
 
 pub spec fn only_sews(before: Cells, after: Cells) -> Bool {
