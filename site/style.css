@@ -100,6 +100,12 @@ button.primary { min-height: 2.9rem; font-size: 1rem }
 .help strong { color: var(--foreground) }
 .help .shortcuts { display: grid; grid-template-columns: repeat(auto-fit, minmax(13rem, 1fr)); gap: 0 2rem }
 
+/* Asking for a name */
+.naming { width: 24rem }
+.naming h2 { color: var(--foreground); font: italic 500 1.5rem var(--font-heading); letter-spacing: 0; text-transform: none }
+.naming p { margin: 0; font-size: 0.85rem }
+.naming button.primary { min-height: 0; font-size: inherit }
+
 /* With no room on both sides of the dress, the panels share one column beside the scene. */
 @media (width < 70rem) or (aspect-ratio < 3 / 2) {
   main { display: grid; grid-template: auto 1fr / minmax(0, 1fr) 19rem; height: auto }

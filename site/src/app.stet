@@ -8,6 +8,7 @@ import ./lake_panel { LakePanel }
 import ./sewing_panel { SewingPanel }
 import ./stage { Stage }
 import ./studio
+import ./wardrobe
 
 // No handler goes around the claims of the tools or the winch.
 claim never uses Lake.sew except [Gesture.move_to, Gesture.finish]
@@ -18,8 +19,9 @@ claim never uses Lake.drain except [studio.turn_winch]
 claim never uses Lake.set_depth except [studio.turn_winch]
 claim never uses Lake.tick except [studio.pass_time]
 
-// Only these two save, and each first looks for another tab's drawing.
-claim never uses Storage.set except [studio.note_edit, studio.go_to]
+// Only the first two save the drawing, and each first looks for another tab's.
+claim never uses Storage.set except [studio.note_edit, studio.go_to, wardrobe.store_new]
+claim never uses Storage.set_file except [wardrobe.store_new]
 
 view Page() {
   var keys = shortcuts.Listener()

@@ -1,5 +1,6 @@
 // The controls for dipping, and the count of specks.
 import icons { Icon }
+import ./keeping { Keep }
 import ./portrait
 import ./studio
 
@@ -8,6 +9,7 @@ pub view LakePanel() {
     <Dipping/>
     <Ledger/>
     <div class="pairs">
+      <Keep/>
       <button
         data-tip="Dissolve all the salt, and keep the threads"
         disabled={not studio.can_rinse}

@@ -6,6 +6,8 @@ import widgets/toasts
 import ./dress { Scrap }
 import ./grid { Point }
 import ./handwork { Gesture, Tool, hint_on_salt }
+import ./keepsake { Keepsake }
+import ./name { Name }
 import ./sketch { Sketch }
 import ./lake { Depth, Lake, max_depth }
 import ./outlook { Outlook }
@@ -54,6 +56,7 @@ pub live is_dry = @winch.phase == :hanging
 pub live can_undo = @is_dry and @history.can_undo()
 pub live can_redo = @is_dry and @history.can_redo()
 pub live can_rinse = @is_dry and @lake.dress.salt + @lake.fallen > 0
+pub live can_keep = @is_dry and (@outlook.has_thread or @lake.dress.salt > 0)
 pub live hint = @salt_hint else Text(@tool.hint)
 pub live status = @outlook.describe(@lake, @winch.phase, @just_fell)
 pub live is_near_limit = @winch.phase == :lowered and @outlook.is_near_limit(@lake)
@@ -151,6 +154,13 @@ pub fn start_from(sketch: Sketch) {
   if not @is_dry { return }
   record_step(replace(edit @lake, fresh_lake(sketch)))
   note_edit()
+}
+
+// A copy of the dress as it is now, if it can be kept.
+pub fn keepsake(title: Name) -> Keepsake? {
+  release()
+  if not @can_keep { return none }
+  Keepsake(title, @lake.dress, @lake.fallen) catch _ { panic("a dry dress should hold its salt") }
 }
 
 pub fn rinse() {

@@ -1,5 +1,5 @@
 // What page tests do and look at. They name a spot on the canvas by its column and row.
-import test_tabs { BrowserTab, TestColor, css, open_blank_tab, wait }
+import test_tabs { BrowserTab, TestColor, becomes_true, css, open_blank_tab, wait }
 
 pub fn open_page() -> BrowserTab {
   tab = open_blank_tab()
@@ -87,3 +87,23 @@ pub fn is_doomed_salt(color: TestColor) -> Bool { color.r > 180 and color.r > co
 pub fn hint(tab: BrowserTab) -> Text { tab.texts(css(".hint"))[0] }
 
 pub fn advice(tab: BrowserTab) -> Text { tab.texts(css(".outlook"))[0] }
+
+// Waits for a toast, and dismisses it.
+pub fn toast(tab: BrowserTab) -> Text {
+  expect becomes_true(5s, () => tab.count(css(".toast")) > 0)
+  [said] = tab.texts(css(".toast")) else panic("there should be one toast")
+  tab.click("Dismiss")
+  said.strip_suffix(" ×") else panic("it should end with its button")
+}
+
+pub fn start_keeping(tab: BrowserTab) {
+  tab.click("Keep")
+  expect becomes_true(5s, () => tab.value("Name") != "")
+}
+
+pub fn keep_as(tab: BrowserTab, name: Str) {
+  start_keeping(tab)
+  tab.type("Name", name)
+  tab.click("Keep it")
+  expect toast(tab) == "“{name}” is kept in the wardrobe."
+}
