@@ -15,9 +15,9 @@ body { background: var(--night) }
 
 /* The panels float over the scene, on either side of the dress. */
 main { position: relative; height: 100dvh }
-canvas { display: block; width: 100%; height: 100%; cursor: crosshair; touch-action: none }
-canvas:focus-visible { outline-offset: -3px }
-canvas.wet { cursor: default; touch-action: auto }
+#scene { display: block; width: 100%; height: 100%; cursor: crosshair; touch-action: none }
+#scene:focus-visible { outline-offset: -3px }
+#scene.wet { cursor: default; touch-action: auto }
 
 .panel {
   position: absolute;
@@ -100,16 +100,79 @@ button.primary { min-height: 2.9rem; font-size: 1rem }
 .help strong { color: var(--foreground) }
 .help .shortcuts { display: grid; grid-template-columns: repeat(auto-fit, minmax(13rem, 1fr)); gap: 0 2rem }
 
+/* The wardrobe */
+:root:has(.wardrobe) { overflow: hidden }
+
+.wardrobe[open] {
+  width: 72rem;
+  max-width: calc(100vw - 2rem);
+  padding: 0;
+  overflow-y: auto;
+  scroll-padding: 5rem 0 1rem;
+}
+
+.wardrobe > header {
+  position: sticky;
+  z-index: 1;
+  top: 0;
+  display: flex;
+  align-items: center;
+  gap: 0.5rem;
+  margin: 0;
+  padding: 0.8rem 1.25rem;
+  border-bottom: 1px solid var(--line);
+  background: var(--popover);
+}
+
+.wardrobe > header h2 { margin-right: auto; outline: none }
+.wardrobe > p { margin: 1.25rem }
+
+.rail {
+  display: grid;
+  grid-template-columns: repeat(auto-fill, minmax(min(15.5rem, 100%), 1fr));
+  gap: 1.25rem;
+  margin: 0;
+  padding: 1.25rem;
+  list-style: none;
+}
+
+.kept {
+  display: flex;
+  flex-direction: column;
+  gap: 0.7rem;
+  margin: 0;
+  padding: 0.7rem;
+  border: 1px solid var(--line);
+  border-radius: 14px;
+  background: var(--night);
+}
+
+.likeness {
+  display: grid;
+  place-items: center;
+  width: 100%;
+  height: auto;
+  aspect-ratio: 4 / 5;
+  border-radius: 8px;
+  background: linear-gradient(#121738, #2b285b 60%, #5c3b70);
+}
+
+.likeness svg { width: 3rem; height: 3rem; color: var(--muted-foreground) }
+.kept h3 { margin: 0; overflow: hidden; font: 500 1.15rem / 1.3 var(--font-heading); overflow-wrap: anywhere }
+.kept hgroup p { margin-top: 0.1rem }
+.choices { display: flex; gap: 0.15rem; margin-top: auto }
+.choices .hang { flex: 1; margin-right: 0.25rem }
+
 /* Asking for a name */
 .naming { width: 24rem }
-.naming h2 { color: var(--foreground); font: italic 500 1.5rem var(--font-heading); letter-spacing: 0; text-transform: none }
+.naming h2, .wardrobe > header h2 { color: var(--foreground); font: italic 500 1.5rem var(--font-heading); letter-spacing: 0; text-transform: none }
 .naming p { margin: 0; font-size: 0.85rem }
 .naming button.primary { min-height: 0; font-size: inherit }
 
 /* With no room on both sides of the dress, the panels share one column beside the scene. */
 @media (width < 70rem) or (aspect-ratio < 3 / 2) {
   main { display: grid; grid-template: auto 1fr / minmax(0, 1fr) 19rem; height: auto }
-  canvas { position: sticky; top: 0; grid-row: span 2; height: 100dvh }
+  #scene { position: sticky; top: 0; grid-row: span 2; height: 100dvh }
   .panel { position: static; width: auto; max-height: none; align-content: start; border: 0; border-radius: 0 }
   .panel.lake { border-top: 1px solid var(--line) }
 }
@@ -118,7 +181,7 @@ button.primary { min-height: 2.9rem; font-size: 1rem }
 @media (width < 44rem) and (orientation: portrait) {
   .toasts { --toasts-inset: auto 1rem 5.5rem auto }
   main { display: block; padding-bottom: 7rem }
-  canvas { position: static; height: min(62svh, 144vw) }
+  #scene { position: static; height: min(62svh, 144vw) }
 
   .winch {
     position: fixed;
@@ -133,4 +196,5 @@ button.primary { min-height: 2.9rem; font-size: 1rem }
 
   .outlook { font-size: 0.8rem }
   .panel { gap: 1rem }
+  .wardrobe[open] { width: 100vw; max-width: none; height: 100dvh; max-height: none; margin: 0; border: 0; border-radius: 0 }
 }

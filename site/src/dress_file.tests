@@ -4,23 +4,27 @@ import ./lake { Lake, max_depth }
 import ./patterns { Pattern }
 import ./samples { at, sew_down, waxed_pendant }
 
+pub fn pendant_file(specks: Int, title: Str) -> Text {
+  write(Keepsake(Name(title), waxed_pendant(specks), 0))
+}
+
 // A well-formed file of a waxed pendant, with any other entries, which needn't make sense.
-fn pendant_file(specks: Int, fallen: Int = 0, extras: [Entry] = [], title: Str = "Drop") -> Text {
+fn forged_file(specks: Int, fallen: Int = 0, extras: [Entry] = [], title: Str = "Drop") -> Text {
   entries = entries_of(waxed_pendant(specks)) + extras
   seal(json.encode(Listing { name: title, fallen, entries }))
 }
 
 fn speck(column: Int, row: Int) -> Entry { :salt(column, row, column, row, 1, none) }
 
-pub fn fullest_file() -> Text { pendant_file(400, fallen: 9600) }
+pub fn fullest_file() -> Text { forged_file(400, fallen: 9600) }
 
 pub fn unsound_files() -> List<(Text, Flaw)> {
   [
-    (pendant_file(10, extras: [speck(81, 30)]), :salt_on_wax),
-    (pendant_file(10, extras: [speck(20, 150)]), :unheld_salt),
-    (pendant_file(401), :unheld_salt),
-    (pendant_file(400, fallen: 9601), :bad_counts),
-    (pendant_file(10, fallen: -1), :bad_counts),
+    (forged_file(10, extras: [speck(81, 30)]), :salt_on_wax),
+    (forged_file(10, extras: [speck(20, 150)]), :unheld_salt),
+    (forged_file(401), :unheld_salt),
+    (forged_file(400, fallen: 9601), :bad_counts),
+    (forged_file(10, fallen: -1), :bad_counts),
   ]
 }
 
@@ -99,16 +103,16 @@ test "nothing is repaired, whether it's out of the frame, on the hanger or liste
     :salt(79, 61, 79, 61, 1, Point { x: 4, y: 4 }),
     :salt(79, 61, 90, 61, 1, none),
   )
-  expect read(pendant_file(10, extras: [speck(79, 61)])).dress.salt == 11
-  expect read(pendant_file(10, extras: [extra])) fails :damaged
+  expect read(forged_file(10, extras: [speck(79, 61)])).dress.salt == 11
+  expect read(forged_file(10, extras: [extra])) fails :damaged
 }
 
 test "nor is a name trimmed or shortened" {
-  expect read(pendant_file(10, title: each("", " Drop", "a".repeat(41)))) fails :damaged
+  expect read(forged_file(10, title: each("", " Drop", "a".repeat(41)))) fails :damaged
 }
 
 test "any entries are either refused or all there" (extras: List<Entry>, fallen: Int) {
-  kept = read(pendant_file(10, fallen: fallen, extras: extras)) catch _ { return }
+  kept = read(forged_file(10, fallen: fallen, extras: extras)) catch _ { return }
   expect kept.fallen == fallen
   for entry in extras { expect entries_of(kept.dress).has(entry) }
 }

@@ -1,5 +1,6 @@
 // The controls for dipping, and the count of specks.
 import icons { Icon }
+import ./cards { Wardrobe }
 import ./keeping { Keep }
 import ./portrait
 import ./studio
@@ -10,6 +11,7 @@ pub view LakePanel() {
     <Ledger/>
     <div class="pairs">
       <Keep/>
+      <Wardrobe/>
       <button
         data-tip="Dissolve all the salt, and keep the threads"
         disabled={not studio.can_rinse}

@@ -123,6 +123,6 @@ fn Outlook.describe_dry(self, attached: Int, just_fell: Int) -> Text {
   "The hanger is bare. Draw a thread down from it."
 }
 
-fn specks(count: Int) -> Text {
+pub fn specks(count: Int) -> Text {
   if count == 1 { "1 speck" } else { "{count.with_commas()} specks" }
 }

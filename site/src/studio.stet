@@ -43,8 +43,8 @@ pub var outlook = Outlook.of(@lake, max_depth)
 var just_fell = 0
 var unshown_scraps: List<Scrap> = []
 
-// The threads as the latest stroke or pattern left them, which is all that's saved. A lift doesn't
-// change this, so that one collapse doesn't cost someone their drawing.
+// The threads as the latest stroke or change of dress left them, which is what a reload shows. A
+// lift doesn't change this, so that one collapse doesn't cost someone their drawing.
 var drawing = @saved.value
 
 // Each step is a whole lake, so going back can't gain or lose a speck.
@@ -149,10 +149,17 @@ fn go_to(step: Step) {
 }
 
 // Hangs up another dress, and dissolves all the salt again.
-pub fn start_from(sketch: Sketch) {
+pub fn start_from(sketch: Sketch) { change_dress(fresh_lake(sketch)) }
+
+pub fn hang_up(kept: Keepsake) {
+  var rng = new_rng()
+  change_dress(Lake(kept.dress, edit rng, fallen: kept.fallen))
+}
+
+fn change_dress(take next: Lake) {
   release()
   if not @is_dry { return }
-  record_step(replace(edit @lake, fresh_lake(sketch)))
+  record_step(replace(edit @lake, next))
   note_edit()
 }
 

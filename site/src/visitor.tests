@@ -1,5 +1,5 @@
 // What page tests do and look at. They name a spot on the canvas by its column and row.
-import test_tabs { BrowserTab, TestColor, becomes_true, css, open_blank_tab, wait }
+import test_tabs { BrowserTab, TestColor, becomes_true, css, in_row, open_blank_tab, wait }
 
 pub fn open_page() -> BrowserTab {
   tab = open_blank_tab()
@@ -92,7 +92,7 @@ pub fn advice(tab: BrowserTab) -> Text { tab.texts(css(".outlook"))[0] }
 pub fn toast(tab: BrowserTab) -> Text {
   expect becomes_true(5s, () => tab.count(css(".toast")) > 0)
   [said] = tab.texts(css(".toast")) else panic("there should be one toast")
-  tab.click("Dismiss")
+  tab.press_in("Dismiss", "enter")
   said.strip_suffix(" ×") else panic("it should end with its button")
 }
 
@@ -106,4 +106,32 @@ pub fn keep_as(tab: BrowserTab, name: Str) {
   tab.type("Name", name)
   tab.click("Keep it")
   expect toast(tab) == "“{name}” is kept in the wardrobe."
+}
+
+// Waits until every card has been read.
+pub fn open_wardrobe(tab: BrowserTab) {
+  tab.click("Wardrobe")
+  wait_for_paint()
+  expect becomes_true(10s, () => tab.count(css(".kept[aria-busy=true]")) == 0)
+}
+
+// Stores a dress as another tab would, where a later turn is a later one to be added.
+pub fn stock(tab: BrowserTab, turn: Int, text: Str) {
+  tab.store_file("wardrobe/{turn.zero_pad(12)}-test", text.bytes)
+}
+
+pub fn card_names(tab: BrowserTab) -> List<Text> { tab.texts(css(".kept h3")) }
+
+pub fn hang_up(tab: BrowserTab, name: Str) {
+  open_wardrobe(tab)
+  tab.click(in_row(name, "Hang it up"))
+  wait_for_paint()
+}
+
+// Soaks the dress at the depth that's chosen, and waits until it's out again.
+pub fn dip_until(tab: BrowserTab, condition: fn() -> Bool) {
+  tab.click("Lower it in")
+  expect becomes_true(60s, condition)
+  tab.click("Lift it out")
+  expect becomes_true(5s, () => tab.is_enabled("Undo"))
 }

@@ -2,6 +2,7 @@
 // other has had, so adding one never writes over another.
 import browser
 import page
+import storage
 import widgets/toasts
 import ./dress_file
 import ./keepsake { Keepsake }
@@ -10,6 +11,59 @@ import ./name
 // A key is this, the dress's turn in the order of adding, and then a random part.
 const folder = "wardrobe/"
 const turn_digits = 12
+
+pub type Contents = unread | unreadable | readable(Frozen<Keepsake>)
+
+// `text` is what its contents were read from.
+pub data Card { key id: Text, text: Text = "", contents: Contents = :unread }
+
+pub var is_open = false
+pub var is_unavailable = false
+
+// The latest added comes first. These are none until the wardrobe is first opened.
+pub var cards: List<Card>? = none
+
+// How many changes this tab has made or heard of.
+var changes = 0
+live other_tabs = storage.watch(folder, on.outside_change: @changes += 1)
+
+pub fn open() { @is_open = true }
+
+pub fn close() { @is_open = false }
+
+// Nothing is read while it's closed, so a full wardrobe doesn't slow the start or a soak.
+task follow_the_store {
+  run while @is_open
+  restart on @changes
+
+  loop {
+    await read_cards()
+
+    // A tab that was frozen may not have heard of a change.
+    await Window.wait_for(["visibilitychange"])
+  }
+}
+
+fn read_cards() {
+  found = await Storage.files(folder)
+  @is_unavailable = found is none
+  stored = (found else return).reversed()
+  known = @cards else []
+  @cards = stored.map(((id, _)) => known.first_where(card => card.id == id) else Card { id })
+
+  for i, (_, file) in stored {
+    text = await Files.read_text(file) else ""
+    if edit @cards is some(all) and (all[i].contents is :unread or all[i].text != text) {
+      all[i].contents = contents_of(text)
+      all[i].text = text
+    }
+  }
+}
+
+fn contents_of(text: Str) -> Contents {
+  kept = dress_file.read(text) catch _ { return :unreadable }
+  :readable(Frozen.of(kept))
+}
 
 fn turn_of(key: Str) -> Int? {
   (try key.strip_prefix(folder)).first_bytes(turn_digits).parse_digits(10)
@@ -30,6 +84,7 @@ pub action keep(kept: Keepsake) {
   queue if running
 
   if await store_new(kept) {
+    @changes += 1
     toasts.show("“{kept.name}” is kept in the wardrobe.", kind: :success)
   } else {
     report_failure("“{kept.name}” wasn't kept. This browser wouldn't store it, and may be full.")

@@ -1,0 +1,100 @@
+// The wardrobe's button and its dialog, which has a card for each kept dress.
+import browser
+import icons { Icon }
+import widgets/dialog
+import ./keepsake { Keepsake }
+import ./outlook { specks }
+import ./paint/likeness { paint_likeness }
+import ./studio
+import ./wardrobe { Card }
+
+pub view Wardrobe() {
+  <button data-tip="Browse the dresses that you've kept" on.click={wardrobe.open()}>
+    <Icon name={icons.shirt}/>"Wardrobe"
+  </button>
+  if wardrobe.is_open {
+    <dialog.Dialog class="wardrobe" aria-label="Wardrobe" on.close={wardrobe.close()}>
+      <header>
+        <h2 tabindex="-1" autofocus>"Wardrobe"</h2>
+        <button class="ghost icon" aria-label="Close" on.click={wardrobe.close()}>
+          <Icon name={icons.x}/>
+        </button>
+      </header>
+      <Rail/>
+    </dialog.Dialog>
+  }
+}
+
+view Rail() {
+  if wardrobe.is_unavailable {
+    <p class="empty" role="alert">"This browser won't let the page look in the wardrobe."</p>
+    return
+  }
+
+  cards = wardrobe.cards else return
+
+  if cards.is_empty() {
+    <p class="empty">
+      "Nothing hangs here yet. Lift a dress out of the lake and press Keep, or add one from a file."
+    </p>
+    return
+  }
+
+  if not studio.is_dry {
+    <p class="muted">"Lift your dress all the way out before you hang up another."</p>
+  }
+  <ul class="rail">
+    for card in cards { <DressCard card={card}/> }
+  </ul>
+}
+
+view DressCard(card: Card) {
+  <li class="kept" aria-busy={card.contents is :unread}>
+    match card.contents {
+      :unread => <div class="likeness skeleton"></div>
+      :unreadable => {
+        <div class="likeness"><Icon name={icons.file_x}/></div>
+        <h3>"This dress can't be read."</h3>
+      }
+      :readable(kept) => {
+        <Likeness kept={kept}/>
+        <hgroup>
+          <h3>{kept.name}</h3>
+          <p>{specks(kept.dress.salt)}</p>
+        </hgroup>
+        <div class="choices">
+          <button
+            class="hang"
+            disabled={not studio.is_dry}
+            on.click={
+              studio.hang_up(kept.value)
+              wardrobe.close()
+            }
+          >
+            "Hang it up"
+          </button>
+        </div>
+      }
+    }
+  </li>
+}
+
+// Painting takes a while, so it waits until the card is about to be seen.
+view Likeness(kept: Frozen<Keepsake>) {
+  fn paint_when_near(canvas: HTMLCanvasElement) {
+    IntersectionObserver(
+      entries => if canvas.width == 0 and entries.any(entry => entry.is_intersecting) {
+        paint_likeness(canvas, kept.dress)
+      },
+      scroll_margin: "300px",
+    ).observe(canvas)
+  }
+
+  <canvas
+    class="likeness"
+    width="0"
+    role="img"
+    aria-label="A picture of {kept.name}"
+    on.mount={paint_when_near(element)}
+  ></canvas>
+}

@@ -1,0 +1,22 @@
+// A still picture of a kept dress on its hanger, for its card.
+import browser
+import ../dress { Dress }
+import ../grid { cell_count, cell_size, columns, rows }
+import ./garment { Garment }
+import ./glitter { paint_glitter }
+import ./threads { paint_hanger }
+
+pub fn paint_likeness(canvas: HTMLCanvasElement, dress: Dress) {
+  pixels_across = F64(canvas.client_width) * min(window.device_pixel_ratio, 2.0)
+  detail = (pixels_across / F64(columns)).ceil().to_int_clamped(2, cell_size)
+  canvas.width = columns * detail
+  canvas.height = rows * detail
+  pen = canvas.get_context("2d") else return
+  pen.scale(F64(detail) / F64(cell_size), F64(detail) / F64(cell_size))
+
+  var garment = Garment(detail)
+  garment.update(dress.cells, List.filled(cell_count, false))
+  garment.paint(pen)
+  paint_hanger(pen, 0.0)
+  paint_glitter(pen, dress.cells, rows, 0.0)
+}
