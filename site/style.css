@@ -160,12 +160,20 @@ button.primary { min-height: 2.9rem; font-size: 1rem }
 .likeness svg { width: 3rem; height: 3rem; color: var(--muted-foreground) }
 .kept h3 { margin: 0; overflow: hidden; font: 500 1.15rem / 1.3 var(--font-heading); overflow-wrap: anywhere }
 .kept hgroup p { margin-top: 0.1rem }
-.choices { display: flex; gap: 0.15rem; margin-top: auto }
-.choices .hang { flex: 1; margin-right: 0.25rem }
+.choices { display: flex; flex-wrap: wrap; row-gap: 0.3rem; margin-top: auto }
+.choices .hang { width: 100% }
+.choices .ghost { flex: auto; padding-inline: 0.3rem; font-size: 0.8rem }
 
-/* Asking for a name */
+/* Its questions */
+:is(.wardrobe, .naming, .confirm) h2 {
+  color: var(--foreground);
+  font: italic 500 1.5rem var(--font-heading);
+  letter-spacing: 0;
+  text-transform: none;
+  overflow-wrap: anywhere;
+}
+
 .naming { width: 24rem }
-.naming h2, .wardrobe > header h2 { color: var(--foreground); font: italic 500 1.5rem var(--font-heading); letter-spacing: 0; text-transform: none }
 .naming p { margin: 0; font-size: 0.85rem }
 .naming button.primary { min-height: 0; font-size: inherit }
 

@@ -1,3 +1,4 @@
+import widgets/dialog
 import widgets/shortcuts
 import widgets/toasts
 import widgets/tooltips
@@ -20,8 +21,14 @@ claim never uses Lake.set_depth except [studio.turn_winch]
 claim never uses Lake.tick except [studio.pass_time]
 
 // Only the first two save the drawing, and each first looks for another tab's.
-claim never uses Storage.set except [studio.note_edit, studio.go_to, wardrobe.store_new]
-claim never uses Storage.set_file except [wardrobe.store_new]
+claim never uses Storage.set except [
+  studio.note_edit, studio.go_to, wardrobe.store_new, wardrobe.store_name, wardrobe.erase,
+]
+
+// Only Keep adds to the wardrobe, only Rename changes a dress, and only Remove takes one out.
+claim never uses Storage.set_file except [wardrobe.store_new, wardrobe.store_name, wardrobe.erase]
+claim never uses wardrobe.store_name except [wardrobe.rename]
+claim before wardrobe.erase(_) { dialog.confirm returned true }
 
 view Page() {
   var keys = shortcuts.Listener()
@@ -37,6 +44,7 @@ view Page() {
     <Stage/>
     <SewingPanel/>
     <LakePanel/>
+    <dialog.ConfirmDialog/>
     <toasts.ToastList/>
     <tooltips.Tooltips/>
   </main>

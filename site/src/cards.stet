@@ -3,6 +3,8 @@ import browser
 import icons { Icon }
 import widgets/dialog
 import ./keepsake { Keepsake }
+import ./name { Name }
+import ./naming { NameDialog }
 import ./outlook { specks }
 import ./paint/likeness { paint_likeness }
 import ./studio
@@ -55,6 +57,7 @@ view DressCard(card: Card) {
       :unreadable => {
         <div class="likeness"><Icon name={icons.file_x}/></div>
         <h3>"This dress can't be read."</h3>
+        <div class="choices"><Remove id={card.id} title="the dress that can't be read"/></div>
       }
       :readable(kept) => {
         <Likeness kept={kept}/>
@@ -62,21 +65,43 @@ view DressCard(card: Card) {
           <h3>{kept.name}</h3>
           <p>{specks(kept.dress.salt)}</p>
         </hgroup>
-        <div class="choices">
-          <button
-            class="hang"
-            disabled={not studio.is_dry}
-            on.click={
-              studio.hang_up(kept.value)
-              wardrobe.close()
-            }
-          >
-            "Hang it up"
-          </button>
-        </div>
+        <Choices id={card.id} kept={kept}/>
       }
     }
   </li>
+}
+
+view Choices(id: Text, kept: Frozen<Keepsake>) {
+  var is_renaming = false
+
+  fn hang_up() {
+    studio.hang_up(kept.value)
+    wardrobe.close()
+  }
+
+  fn rename(title: Name) {
+    @is_renaming = false
+    wardrobe.rename(id, kept, title)
+  }
+
+  <div class="choices">
+    <button class="hang" disabled={not studio.is_dry} on.click={hang_up()}>"Hang it up"</button>
+    <button class="ghost" on.click={@is_renaming = true}>"Rename"</button>
+    <Remove id={id} title="“{kept.name}”"/>
+  </div>
+  if @is_renaming {
+    <NameDialog
+      title="Rename this dress"
+      accept="Rename it"
+      offered={kept.name}
+      on.name={rename(value)}
+      on.close={@is_renaming = false}
+    />
+  }
+}
+
+view Remove(id: Text, title: Text) {
+  <button class="ghost" on.click={wardrobe.remove(id, title)}>"Remove"</button>
 }
 
 // Painting takes a while, so it waits until the card is about to be seen.

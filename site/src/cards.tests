@@ -6,8 +6,8 @@ import ./samples { at }
 import ./sketch { Sketch }
 import ./visitor {
   Counts, advice, card_names, color, counts, dip_until, draw, hang_up, hint, is_loose, is_salt,
-  is_thread, is_wax, keep_as, open_bare_hanger, open_page, open_wardrobe, salt_across, stock,
-  wait_for_paint,
+  is_thread, is_wax, keep_as, open_bare_hanger, open_page, open_wardrobe, salt_across, shows_cards,
+  start_keeping, stock, toast, wait_for_paint,
 }
 
 with test_tabs
@@ -152,9 +152,9 @@ test "a garbled dress says so and stays, and neither it nor a full browser harms
   stock(tab, 2, pendant_file(20, "Second").replace("640", "641"))
   stock(tab, 3, pendant_file(30, "Third"))
   tab.set_storage_full(true)
-  visitor.start_keeping(tab)
+  start_keeping(tab)
   tab.click("Keep it")
-  expect visitor.toast(tab).contains("wasn't kept")
+  expect toast(tab).contains("wasn't kept")
   tab.set_storage_full(false)
 
   tab.reload()
@@ -166,7 +166,10 @@ test "a garbled dress says so and stays, and neither it nor a full browser harms
   keep_as(tab, "Fourth")
   open_wardrobe(tab)
   expect card_names(tab) == ["Fourth", "Third", "This dress can't be read.", "First"]
-  expect tab.count(in_row("This dress can't be read.", "Hang it up")) == 0
+  expect tab.texts(css(".kept:nth-child(3) button")) == ["Remove"]
+  tab.click(in_row("This dress can't be read.", "Remove"))
+  tab.click("Remove it")
+  expect shows_cards(tab, ["Fourth", "Third", "First"])
 }
 
 test "hanging up a dress takes the same care of another tab's drawing as a pattern does" {

@@ -116,11 +116,15 @@ pub fn open_wardrobe(tab: BrowserTab) {
 }
 
 // Stores a dress as another tab would, where a later turn is a later one to be added.
-pub fn stock(tab: BrowserTab, turn: Int, text: Str) {
-  tab.store_file("wardrobe/{turn.zero_pad(12)}-test", text.bytes)
-}
+pub fn stock(tab: BrowserTab, turn: Int, text: Str) { tab.store_file(stock_key(turn), text.bytes) }
+
+pub fn stock_key(turn: Int) -> Text { "wardrobe/{turn.zero_pad(12)}-test" }
 
 pub fn card_names(tab: BrowserTab) -> List<Text> { tab.texts(css(".kept h3")) }
+
+pub fn shows_cards(tab: BrowserTab, names: [Text]) -> Bool {
+  becomes_true(5s, () => card_names(tab) == names)
+}
 
 pub fn hang_up(tab: BrowserTab, name: Str) {
   open_wardrobe(tab)

@@ -3,10 +3,11 @@
 import browser
 import page
 import storage
+import widgets/dialog
 import widgets/toasts
 import ./dress_file
 import ./keepsake { Keepsake }
-import ./name
+import ./name { Name }
 
 // A key is this, the dress's turn in the order of adding, and then a random part.
 const folder = "wardrobe/"
@@ -99,4 +100,40 @@ pub fn name_to_offer() -> Text {
   }
 
   name.first_free(taken)
+}
+
+// Returns true once the new name is on disk. A dress that another tab has removed stays removed.
+fn store_name(id: Str, kept: Keepsake, title: Name) -> Bool {
+  var renamed = copy kept
+  renamed.rename(title)
+  file = file_of(renamed)
+  await Storage.get_file(id) is :found(_) and await Storage.set_file(id, file)
+}
+
+pub action rename(id: Text, kept: Frozen<Keepsake>, title: Name) {
+  queue if running
+
+  if not await store_name(id, kept.value, title) {
+    report_failure("“{kept.name}” wasn't renamed. It has been removed, or this browser is full.")
+  }
+
+  @changes += 1
+}
+
+fn erase(id: Str) -> Bool { await Storage.set_file(id, none) }
+
+// `title` is what to call the dress in the question.
+pub action remove(id: Text, title: Text) {
+  overlap if running
+
+  detail = "Undo can't bring it back. The dress on the hanger stays."
+  is_sure = await dialog.confirm(
+    "Remove {title}?",
+    detail: detail,
+    accept: "Remove it",
+    is_destructive: true,
+  )
+  if not is_sure { return }
+  if not await erase(id) { report_failure("This browser wouldn't remove {title}.") }
+  @changes += 1
 }
