@@ -25,7 +25,7 @@ claim never uses Storage.set except [
   studio.note_edit, studio.go_to, wardrobe.store_new, wardrobe.store_name, wardrobe.erase,
 ]
 
-// Only Keep adds to the wardrobe, only Rename changes a dress, and only Remove takes one out.
+// Only Keep and a file add to the wardrobe, only Rename changes a dress, and only Remove takes one out.
 claim never uses Storage.set_file except [wardrobe.store_new, wardrobe.store_name, wardrobe.erase]
 claim never uses wardrobe.store_name except [wardrobe.rename]
 claim before wardrobe.erase(_) { dialog.confirm returned true }

@@ -1,6 +1,7 @@
 // The wardrobe's button and its dialog, which has a card for each kept dress.
 import browser
 import icons { Icon }
+import uploads
 import widgets/dialog
 import ./keepsake { Keepsake }
 import ./name { Name }
@@ -18,6 +19,9 @@ pub view Wardrobe() {
     <dialog.Dialog class="wardrobe" aria-label="Wardrobe" on.close={wardrobe.close()}>
       <header>
         <h2 tabindex="-1" autofocus>"Wardrobe"</h2>
+        <uploads.FileButton multiple={false} on.files={for file in value { wardrobe.add_from_file(file) }}>
+          <Icon name={icons.file_plus}/>"Add from a file"
+        </uploads.FileButton>
         <button class="ghost icon" aria-label="Close" on.click={wardrobe.close()}>
           <Icon name={icons.x}/>
         </button>
@@ -87,6 +91,7 @@ view Choices(id: Text, kept: Frozen<Keepsake>) {
   <div class="choices">
     <button class="hang" disabled={not studio.is_dry} on.click={hang_up()}>"Hang it up"</button>
     <button class="ghost" on.click={@is_renaming = true}>"Rename"</button>
+    <button class="ghost" on.click={wardrobe.save_as_file(kept.value)}>"Save as a file"</button>
     <Remove id={id} title="“{kept.name}”"/>
   </div>
   if @is_renaming {

@@ -1,8 +1,8 @@
 // What page tests do and look at. They name a spot on the canvas by its column and row.
 import test_tabs { BrowserTab, TestColor, becomes_true, css, in_row, open_blank_tab, wait }
 
-pub fn open_page() -> BrowserTab {
-  tab = open_blank_tab()
+pub fn open_page(browser: Str = "tab") -> BrowserTab {
+  tab = open_blank_tab(browser: browser)
   tab.resize(1440, 940)
   tab.set_frame_rate(4)
   tab.visit("/")

@@ -6,6 +6,7 @@ import storage
 import widgets/dialog
 import widgets/toasts
 import ./dress_file
+import ./flaw { Flaw }
 import ./keepsake { Keepsake }
 import ./name { Name }
 
@@ -90,6 +91,26 @@ pub action keep(kept: Keepsake) {
   } else {
     report_failure("“{kept.name}” wasn't kept. This browser wouldn't store it, and may be full.")
   }
+}
+
+pub fn save_as_file(kept: Keepsake) { Files.download(file_of(kept)) }
+
+pub action add_from_file(file: File) {
+  queue if running
+
+  kept = await read_file(file) catch flaw {
+    return report_failure("That file wasn't added, because {flaw.reason}.")
+  }
+
+  keep(kept)
+}
+
+// A long film that's chosen by mistake is refused by its first line, without reading the rest.
+fn read_file(file: File) -> Keepsake {
+  // An editor may have put a byte-order mark, of three bytes, in front.
+  start = await Files.read_text(Files.slice(file, 0, dress_file.signature.size + 3))
+  if not (start else "").starts_with(dress_file.signature) { fail Flaw.not_a_dress }
+  dress_file.read(await Files.read_text(file) else fail Flaw.damaged)
 }
 
 pub fn name_to_offer() -> Text {
