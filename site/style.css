@@ -147,6 +147,8 @@ button.primary { min-height: 2.9rem; font-size: 1rem }
   background: var(--night);
 }
 
+.kept:focus-within { border-color: var(--ring) }
+
 .likeness {
   display: grid;
   place-items: center;

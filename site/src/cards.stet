@@ -11,15 +11,35 @@ import ./paint/likeness { paint_likeness }
 import ./studio
 import ./wardrobe { Card }
 
+// The position of the card that last had the focus.
+var current = 0
+
 pub view Wardrobe() {
-  <button data-tip="Browse the dresses that you've kept" on.click={wardrobe.open()}>
+  fn open() {
+    @current = 0
+    wardrobe.open()
+  }
+
+  // Its card will come first.
+  fn add(file: File) {
+    Window.scroll("wardrobe", 0, 0)
+    wardrobe.add_from_file(file)
+  }
+
+  <button data-tip="Browse the dresses that you've kept" on.click={open()}>
     <Icon name={icons.shirt}/>"Wardrobe"
   </button>
   if wardrobe.is_open {
-    <dialog.Dialog class="wardrobe" aria-label="Wardrobe" on.close={wardrobe.close()}>
+    <dialog.Dialog
+      id="wardrobe"
+      class="wardrobe"
+      aria-label="Wardrobe"
+      on.close={wardrobe.close()}
+      on.keydown={browse(event)}
+    >
       <header>
         <h2 tabindex="-1" autofocus>"Wardrobe"</h2>
-        <uploads.FileButton multiple={false} on.files={for file in value { wardrobe.add_from_file(file) }}>
+        <uploads.FileButton multiple={false} on.files={for file in value { add(file) }}>
           <Icon name={icons.file_plus}/>"Add from a file"
         </uploads.FileButton>
         <button class="ghost icon" aria-label="Close" on.click={wardrobe.close()}>
@@ -29,6 +49,30 @@ pub view Wardrobe() {
       <Rail/>
     </dialog.Dialog>
   }
+}
+
+// From anywhere but a card, the first arrow goes to the current one.
+fn browse(event: KeyEvent) {
+  count = Window.find(".kept", "class").size
+  if count == 0 or event.ctrl or event.alt or event.meta { return }
+  step = Window.find(".kept:focus-within", "class").size
+  to = match event.key {
+    "ArrowLeft" => @current - step
+    "ArrowRight" => @current + step
+    "ArrowUp" => @current - step * cards_across()
+    "ArrowDown" => @current + step * cards_across()
+    "Home" => 0
+    "End" => count - 1
+    else => return
+  }
+
+  event.prevent_default()
+  Window.focus_match(".kept", to.clamp(0, count - 1))
+}
+
+fn cards_across() -> Int {
+  style = window.get_computed_style(document.element("ul#rail"))
+  style.get_property_value("grid-template-columns").words().list().size
 }
 
 view Rail() {
@@ -49,24 +93,30 @@ view Rail() {
   if not studio.is_dry {
     <p class="muted">"Lift your dress all the way out before you hang up another."</p>
   }
-  <ul class="rail">
-    for card in cards { <DressCard card={card}/> }
+  <ul id="rail" class="rail">
+    for i, card in cards { <DressCard card={card} on.focusin={@current = i}/> }
   </ul>
 }
 
-view DressCard(card: Card) {
-  <li class="kept" aria-busy={card.contents is :unread}>
+view DressCard(card: Card, ...li) {
+  <li
+    class="kept"
+    tabindex="-1"
+    aria-labelledby="name-{card.id}"
+    aria-busy={card.contents is :unread}
+    ...
+  >
     match card.contents {
       :unread => <div class="likeness skeleton"></div>
       :unreadable => {
         <div class="likeness"><Icon name={icons.file_x}/></div>
-        <h3>"This dress can't be read."</h3>
+        <h3 id="name-{card.id}">"This dress can't be read."</h3>
         <div class="choices"><Remove id={card.id} title="the dress that can't be read"/></div>
       }
       :readable(kept) => {
         <Likeness kept={kept}/>
         <hgroup>
-          <h3>{kept.name}</h3>
+          <h3 id="name-{card.id}">{kept.name}</h3>
           <p>{specks(kept.dress.salt)}</p>
         </hgroup>
         <Choices id={card.id} kept={kept}/>

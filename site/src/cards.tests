@@ -1,5 +1,5 @@
 import json
-import test_tabs { BrowserTab, TestColor, css, in_row, role, wait }
+import test_tabs { BrowserTab, TestColor, becomes_true, css, in_row, role, wait }
 import ./dress_file { pendant_file }
 import ./handwork { Tool }
 import ./samples { at }
@@ -183,4 +183,39 @@ test "hanging up a dress takes the same care of another tab's drawing as a patte
   expect tab.stored(:local, "sketch") != theirs
   tab.click("Undo")
   expect tab.stored(:local, "sketch") == theirs
+}
+
+fn is_on_card(tab: BrowserTab, name: Str) -> Bool {
+  box = tab.bounding_box(css(".kept:focus"))
+  header = tab.bounding_box(css(".wardrobe > header"))
+  tab.texts(css(".kept:focus h3")) == [Text(name)]
+    and not box.overlaps(header)
+    and box.y + box.height <= 940.0
+}
+
+test "the wardrobe can be browsed and used with only a keyboard" {
+  set_time_limit(180s)
+  tab = open_page()
+  for turn in 1..=10 { stock(tab, turn, pendant_file(turn, "No. {turn}")) }
+  tab.press_in("Wardrobe", "enter")
+  expect becomes_true(10s, () => card_names(tab).size == 10)
+
+  // There are four cards to a row.
+  for (key, turn) in [
+    ("down", 10), ("right", 9), ("down", 5), ("down", 1), ("left", 2), ("up", 6), ("end", 1),
+    ("home", 10), ("down", 6),
+  ] {
+    tab.press(key)
+    expect is_on_card(tab, "No. {turn}")
+  }
+
+  // After a card is removed, the keys go on from its place.
+  for key in ["tab", "tab", "tab", "tab", "enter"] { tab.press(key) }
+  tab.press_in("Remove it", "enter")
+  expect becomes_true(5s, () => card_names(tab).size == 9)
+  for key in ["l", "right"] { tab.press(key) }
+  expect is_on_card(tab, "No. 5")
+
+  for key in ["tab", "enter"] { tab.press(key) }
+  expect counts(tab).attached == 5 and tab.is_focused("Wardrobe")
 }

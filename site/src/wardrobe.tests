@@ -99,7 +99,7 @@ test "Remove leaves the dress on the hanger, and Undo doesn't bring its card bac
   tab.click("Remove")
   tab.click("Remove it")
   expect shows_cards(tab, []) and counts(tab).attached == 25
-  tab.press("escape")
+  for key in ["l", "down", "escape"] { tab.press(key) }
   tab.click("Undo")
   open_wardrobe(tab)
   expect tab.has_text(css(".wardrobe"), "Nothing hangs here yet.")
