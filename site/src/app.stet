@@ -22,10 +22,15 @@ claim never uses Lake.tick except [studio.pass_time]
 
 // Only the first two save the drawing, and each first looks for another tab's.
 claim never uses Storage.set except [
-  studio.note_edit, studio.go_to, wardrobe.store_new, wardrobe.store_name, wardrobe.erase,
+  studio.note_edit,
+  studio.go_to,
+  wardrobe.store_new,
+  wardrobe.store_name,
+  wardrobe.erase,
 ]
 
-// Only Keep and a file add to the wardrobe, only Rename changes a dress, and only Remove takes one out.
+// Only Keep and a file add to the wardrobe, only Rename changes a dress, and only Remove takes one
+// out.
 claim never uses Storage.set_file except [wardrobe.store_new, wardrobe.store_name, wardrobe.erase]
 claim never uses wardrobe.store_name except [wardrobe.rename]
 claim before wardrobe.erase(_) { dialog.confirm returned true }

@@ -163,9 +163,7 @@ view Remove(id: Text, title: Text) {
 view Likeness(kept: Frozen<Keepsake>) {
   fn paint_when_near(canvas: HTMLCanvasElement) {
     IntersectionObserver(
-      entries => if canvas.width == 0 and entries.any(entry => entry.is_intersecting) {
-        paint_likeness(canvas, kept.dress)
-      },
+      entries => if entries.any(entry => entry.is_intersecting) { paint_in_turn(canvas, kept) },
       scroll_margin: "300px",
     ).observe(canvas)
   }
@@ -177,4 +175,13 @@ view Likeness(kept: Frozen<Keepsake>) {
     aria-label="A picture of {kept.name}"
     on.mount={paint_when_near(element)}
   ></canvas>
+}
+
+// One picture to a frame lets the page answer in between.
+action paint_in_turn(canvas: HTMLCanvasElement, kept: Frozen<Keepsake>) {
+  queue if running
+
+  if canvas.width > 0 or not canvas.is_connected { return }
+  paint_likeness(canvas, kept.dress)
+  _ = await Window.next_frame()
 }

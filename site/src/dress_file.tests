@@ -1,5 +1,5 @@
 import random
-import ./grid { center_of, frame_width }
+import ./grid { center_of, frame_width, places_where }
 import ./lake { Lake, max_depth }
 import ./patterns { Pattern }
 import ./samples { at, sew_down, waxed_pendant }
@@ -15,6 +15,20 @@ fn forged_file(specks: Int, fallen: Int = 0, extras: [Entry] = [], title: Str = 
 }
 
 fn speck(column: Int, row: Int) -> Entry { :salt(column, row, column, row, 1, none) }
+
+// A kimono that's wearing every speck, with each of these names.
+pub fn heavy_files(titles: [Text]) -> List<Text> {
+  var dress = Pattern.kimono.sketch().to_dress()
+  while dress.salt < 10_000 {
+    for place in places_where(place => dress.can_grow(place)) {
+      crystal = Crystal { left: column_of(place) / 4 * 4, top: row_of(place) / 4 * 4, size: 4 }
+      if dress.salt < 10_000 { expect dress.grow(place, crystal) }
+    }
+  }
+
+  entries = entries_of(dress)
+  titles.map(title => seal(json.encode(Listing { name: title, fallen: 0, entries })))
+}
 
 pub fn fullest_file() -> Text { forged_file(400, fallen: 9600) }
 

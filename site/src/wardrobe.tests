@@ -1,9 +1,9 @@
 // All of a browser's tabs share one wardrobe.
-import test_tabs { BrowserTab, css, in_row, role, wait }
-import ./dress_file { pendant_file }
+import test_tabs { BrowserTab, becomes_true, css, in_row, role, wait }
+import ./dress_file { heavy_files, pendant_file }
 import ./visitor {
-  counts, hang_up, keep_as, open_page, open_wardrobe, shows_cards, start_keeping, stock, stock_key,
-  toast,
+  card_names, counts, hang_up, keep_as, open_page, open_wardrobe, shows_cards, start_keeping, stock,
+  stock_key, toast,
 }
 
 with test_tabs
@@ -103,4 +103,26 @@ test "Remove leaves the dress on the hanger, and Undo doesn't bring its card bac
   tab.click("Undo")
   open_wardrobe(tab)
   expect tab.has_text(css(".wardrobe"), "Nothing hangs here yet.")
+}
+
+test "thirty heavily salted dresses aren't held in memory until the wardrobe is opened" {
+  set_time_limit(300s)
+  tab = open_page()
+  when_empty = tab.memory()
+  titles = List.filled_by(30, i => "Dress {i + 1}")
+  for turn, text in heavy_files(titles) { stock(tab, turn, text) }
+  tab.reload()
+  wait(500ms)
+  expect tab.memory() < when_empty + 1_000_000
+
+  open_wardrobe(tab)
+  expect card_names(tab) == titles.reversed()
+
+  // Nor is a picture painted until its card is near.
+  last_picture = role(:img, "A picture of Dress 1")
+  expect tab.attribute(last_picture, "width") == "0"
+  tab.press("end")
+  expect becomes_true(10s, () => tab.attribute(last_picture, "width") != "0")
+  tab.click(in_row("Dress 1", "Hang it up"))
+  expect counts(tab).attached == 10_000
 }

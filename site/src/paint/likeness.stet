@@ -1,10 +1,10 @@
 // A still picture of a kept dress on its hanger, for its card.
 import browser
 import ../dress { Dress }
-import ../grid { cell_count, cell_size, columns, rows }
-import ./garment { Garment }
+import ../grid { cell_size, columns, places_where, rows }
+import ./crystals { Stamps }
 import ./glitter { paint_glitter }
-import ./threads { paint_hanger }
+import ./threads { paint_hanger, paint_threads }
 
 pub fn paint_likeness(canvas: HTMLCanvasElement, dress: Dress) {
   pixels_across = F64(canvas.client_width) * min(window.device_pixel_ratio, 2.0)
@@ -14,9 +14,10 @@ pub fn paint_likeness(canvas: HTMLCanvasElement, dress: Dress) {
   pen = canvas.get_context("2d") else return
   pen.scale(F64(detail) / F64(cell_size), F64(detail) / F64(cell_size))
 
-  var garment = Garment(detail)
-  garment.update(dress.cells, List.filled(cell_count, false))
-  garment.paint(pen)
+  stamps = Stamps(detail)
+  places = places_where(place => dress.cells[place].is_solid())
+  paint_threads(pen, dress.cells, places)
+  for place in places { stamps.paint(pen, dress.cells, place) }
   paint_hanger(pen, 0.0)
   paint_glitter(pen, dress.cells, rows, 0.0)
 }
