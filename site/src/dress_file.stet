@@ -21,8 +21,6 @@ data Listing { name: Text, fallen: Int, entries: List<Entry> }
 
 Listing is Json { is_saved = true }
 
-data Label is Json { name: Text }
-
 fn Entry.of(place: Place, cell: Cell) -> Entry? {
   match cell {
     :empty | :hanger => none
@@ -93,10 +91,4 @@ pub fn read(text: Str) -> Keepsake {
   listing = json.try_decode<Listing>(unseal(text)) else fail Flaw.damaged
   title = Name.of(listing.name) else fail Flaw.damaged
   Keepsake(title, Dress.of(lay_out(listing.entries)), listing.fallen)
-}
-
-// This is far quicker than `read`, since it doesn't weigh the dress.
-pub fn name_in(text: Str) -> Text? {
-  body = unseal(text) catch _ { return none }
-  json.try_decode<Label>(body)?.name
 }

@@ -113,14 +113,10 @@ fn read_file(file: File) -> Keepsake {
   dress_file.read(await Files.read_text(file) else fail Flaw.damaged)
 }
 
+// Each stored file is named after its dress, so none has to be read.
 pub fn name_to_offer() -> Text {
-  var taken = List<Text>()
-  for (_, file) in await Storage.files(folder) else [] {
-    text = await Files.read_text(file) else continue
-    if dress_file.name_in(text) is some(found) { taken.push(found) }
-  }
-
-  name.first_free(taken)
+  stored = await Storage.files(folder) else []
+  name.first_free(stored.map(((_, file)) => Text(Files.name(file).cut_last('.').0)))
 }
 
 // Returns true once the new name is on disk. A dress that another tab has removed stays removed.

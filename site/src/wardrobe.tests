@@ -88,6 +88,13 @@ test "Rename changes only the name, by the rules for names, and says if it can't
   rename_card(tab, "Drop", "  Salt lily ")
   expect shows_cards(tab, ["Salt lily"])
   expect tab.stored_file(stock_key(1))?.text() == pendant_file(25, "Salt lily")
+
+  // Keep goes by the new name.
+  rename_card(tab, "Salt lily", "Dress 1")
+  expect shows_cards(tab, ["Dress 1"])
+  tab.press("escape")
+  start_keeping(tab)
+  expect tab.value("Name") == "Dress 2"
 }
 
 test "Remove leaves the dress on the hanger, and Undo doesn't bring its card back" {
