@@ -79,6 +79,12 @@ test "the hint and the help say what a snip drops" {
   expect tab.has_text(css(".help"), "A snip drops only what it cuts loose")
 }
 
+test "the help says how to keep a dress" {
+  tab = open_page()
+  tab.click("How it works")
+  expect tab.is_visible("Keep puts a copy in the wardrobe, salt and all.")
+}
+
 test "on a small screen, the help opens at its top" {
   tab = open_page()
   for (width, height) in [(700, 340), (360, 640)] {

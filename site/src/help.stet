@@ -15,7 +15,8 @@ pub view Help() {
       <h2 tabindex="-1" autofocus>"How it works"</h2>
       <p>
         <strong>"Salt sticks under water, and never to wax. "</strong>
-        "It grows fastest on tips and outer edges, and starves in the folds."
+        "It grows fastest on tips and outer edges, and starves in the folds. Wax doesn't take on "
+        "thread that's already salted."
       </p>
       <p>
         <strong>"A thread carries {thread_strength} specks. "</strong>
@@ -25,11 +26,18 @@ pub view Help() {
       <p>
         <strong>"A piece falls when nothing connects it to the hanger. "</strong>
         "The brine holds everything up, so that waits until you lift the dress out. A snip drops "
-        "only what it cuts loose, and thread that was already untied stays until the lift."
+        "only what it cuts loose, and thread that was already untied stays until the lift. "
+        "Scissors don't cut salt."
       </p>
       <p>
         <strong>"There are always {total_specks.with_commas()} specks. "</strong>
         "Rinse dissolves them all again, and keeps your threads."
+      </p>
+      <p>
+        <strong>"Keep puts a copy in the wardrobe, salt and all. "</strong>
+        "A reload brings back only your latest threads and wax, so keep a soak that you like. From "
+        "the wardrobe you can hang it up again, or save it as a file for a friend to add to theirs. "
+        "The arrow keys move from card to card."
       </p>
       <p>
         <strong>"To draw with the keyboard, Tab to the dress. "</strong>
