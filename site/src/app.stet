@@ -32,7 +32,9 @@ claim never uses Storage.set except [
 // Only Keep and a file add to the wardrobe, only Rename changes a dress, and only Remove takes one
 // out.
 claim never uses Storage.set_file except [wardrobe.store_new, wardrobe.store_name, wardrobe.erase]
+claim never uses wardrobe.store_new except [wardrobe.keep]
 claim never uses wardrobe.store_name except [wardrobe.rename]
+claim never uses wardrobe.erase except [wardrobe.remove]
 claim before wardrobe.erase(_) { dialog.confirm returned true }
 
 view Page() {

@@ -1,11 +1,12 @@
 // A finished dress, as the wardrobe keeps it. There's no way to make one that couldn't be hung up.
+import random { Rng }
 import ./cell { Cells, Crystal }
 import ./chains { hangs }
 import ./dress { Dress }
 import ./flaw { Flaw }
 import ./grid { Place, cell_count, column_of, row_of }
 import ./growth { largest_crystal }
-import ./lake { total_specks }
+import ./lake { Lake, total_specks }
 import ./name { Name }
 import ./strain { carries_at_most, strained }
 
@@ -69,4 +70,20 @@ pub fn Keepsake.rename(edit self, take name: Name) {
   claim @name == name and @dress == old @dress and @fallen == old @fallen
 
   @name = name
+}
+
+pub fn Keepsake.to_lake(self, edit rng: Rng) -> Lake {
+  claim result.dress == @dress and result.fallen == @fallen and result.depth == 0
+  claim result.dissolved.size == 10_000 - @dress.salt - @fallen
+
+  Lake(@dress, edit rng, fallen: @fallen)
+}
+
+// Whichever file a dress came from, a lift straight after hanging it up takes none of its salt.
+pub proof fn a_lift_takes_no_salt(kept: Keepsake, lifted: Dress) {
+  claim if strained(kept.dress) returns weakened and lake.keeps_what_hangs(weakened, lifted) {
+    every at: Place {
+      if kept.dress.cells[at].is_salt() { lifted.cells[at] == kept.dress.cells[at] }
+    }
+  }
 }

@@ -1,7 +1,6 @@
-import random
 import ./grid { Point, frame_height, frame_width }
 import ./handwork { Gesture, Tool }
-import ./lake { Lake, max_depth }
+import ./lake { max_depth }
 import ./patterns { Pattern }
 import ./samples { at, plumb_line, sew_down, waxed_pendant }
 
@@ -46,7 +45,7 @@ test "each of its specks lies in a crystal that could have grown" {
 
 test "a lake for a kept dress dissolves just the specks that are left" {
   var rng = random.new(1)
-  lake = Lake(waxed_pendant(400), edit rng, fallen: 250)
+  lake = keep(waxed_pendant(400), 250).to_lake(edit rng)
   expect (lake.dissolved.size, lake.dress.salt, lake.fallen) == (9350, 400, 250)
 }
 

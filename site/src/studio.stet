@@ -128,12 +128,16 @@ pub fn abandon_gesture() {
 }
 
 pub fn undo() {
+  claim never uses Storage.set_file
+
   release()
   var step = Step { lake: @lake, drawing: @drawing }
   if @is_dry and @history.undo(edit step) { go_to(step) }
 }
 
 pub fn redo() {
+  claim never uses Storage.set_file
+
   release()
   var step = Step { lake: @lake, drawing: @drawing }
   if @is_dry and @history.redo(edit step) { go_to(step) }
@@ -153,7 +157,7 @@ pub fn start_from(sketch: Sketch) { change_dress(fresh_lake(sketch)) }
 
 pub fn hang_up(kept: Keepsake) {
   var rng = new_rng()
-  change_dress(Lake(kept.dress, edit rng, fallen: kept.fallen))
+  change_dress(kept.to_lake(edit rng))
 }
 
 fn change_dress(take next: Lake) {

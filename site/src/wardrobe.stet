@@ -73,6 +73,12 @@ fn turn_of(key: Str) -> Int? {
 
 // Returns true once the dress is on disk.
 fn store_new(kept: Keepsake) -> Bool {
+  claim never uses Storage.set except [Storage.set_file]
+  claim result == Storage.set_file returned true
+  claim before Storage.set_file(_, file) {
+    last file_of(stored) returned made and stored == kept and file == made
+  }
+
   stored = await Storage.files(folder) else return false
   turn = (stored.filter_map(((key, _)) => turn_of(key)).max() else 0) + 1
   await Storage.set_file("{folder}{turn.zero_pad(turn_digits)}-{page.uuid()}", file_of(kept))
@@ -84,6 +90,8 @@ pub fn report_failure(text: Str) { toasts.show(text, kind: :error, duration: 15s
 
 pub action keep(kept: Keepsake) {
   queue if running
+
+  claim before toasts.show(_, kind, _) { kind == :error or last store_new(kept) returned true }
 
   if await store_new(kept) {
     @changes += 1
@@ -121,6 +129,13 @@ pub fn name_to_offer() -> Text {
 
 // Returns true once the new name is on disk. A dress that another tab has removed stays removed.
 fn store_name(id: Str, kept: Keepsake, title: Name) -> Bool {
+  claim never uses Storage.set except [Storage.set_file]
+  claim before Storage.set_file(key, file) {
+    key == id and file is not none and last Storage.get_file(id) returned :found(_)
+  }
+
+  claim before file_of(stored) { stored.dress == kept.dress and stored.fallen == kept.fallen }
+
   var renamed = copy kept
   renamed.rename(title)
   file = file_of(renamed)
@@ -137,7 +152,11 @@ pub action rename(id: Text, kept: Frozen<Keepsake>, title: Name) {
   @changes += 1
 }
 
-fn erase(id: Str) -> Bool { await Storage.set_file(id, none) }
+fn erase(id: Str) -> Bool {
+  claim never uses Storage.set except [Storage.set_file]
+
+  await Storage.set_file(id, none)
+}
 
 // `title` is what to call the dress in the question.
 pub action remove(id: Text, title: Text) {
