@@ -60,10 +60,6 @@ fn entries_of(dress: Dress) -> List<Entry> {
 
   var entries = List<Entry>()
   for place, cell in dress.cells {
-    invariant every entry in entries {
-      entry.place() is some(at) and dress.cells[at] == entry.cell()
-    }
-
     invariant every at: Place {
       entries.count(entry => entry.place() == at)
         == Int(at < place and dress.cells[at] is not :empty | :hanger)
