@@ -175,6 +175,7 @@ button.primary { min-height: 2.9rem; font-size: 1rem }
   overflow-wrap: anywhere;
 }
 
+.confirm h2 { margin-bottom: 0.6rem }
 .naming { width: 24rem }
 .naming p { margin: 0; font-size: 0.85rem }
 .naming button.primary { min-height: 0; font-size: inherit }
@@ -190,6 +191,7 @@ button.primary { min-height: 2.9rem; font-size: 1rem }
 /* On a phone they go below it, and the main button stays within reach. */
 @media (width < 44rem) and (orientation: portrait) {
   .toasts { --toasts-inset: auto 1rem 5.5rem auto }
+  :root:has(.wardrobe) .toasts { --toasts-inset: auto 1rem 1rem auto }
   main { display: block; padding-bottom: 7rem }
   #scene { position: static; height: min(62svh, 144vw) }
 
@@ -207,4 +209,12 @@ button.primary { min-height: 2.9rem; font-size: 1rem }
   .outlook { font-size: 0.8rem }
   .panel { gap: 1rem }
   .wardrobe[open] { width: 100vw; max-width: none; height: 100dvh; max-height: none; margin: 0; border: 0; border-radius: 0 }
+}
+
+/* On a phone that's held sideways, a card's words go beside its picture. */
+@media (height < 30rem) and (width >= 32rem) {
+  .rail { grid-template-columns: repeat(auto-fill, minmax(26rem, 1fr)) }
+  .kept { display: grid; grid-template: auto 1fr / 14rem minmax(0, 1fr) }
+  .likeness { grid-row: span 2 }
+  .choices { margin: 0 0 auto }
 }

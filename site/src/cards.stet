@@ -131,6 +131,9 @@ view Choices(id: Text, kept: Frozen<Keepsake>) {
   fn hang_up() {
     studio.hang_up(kept.value)
     wardrobe.close()
+
+    // On a phone, the wardrobe's button is far below the dress.
+    Window.scroll_into_view("scene")
   }
 
   fn rename(title: Name) {

@@ -219,3 +219,15 @@ test "the wardrobe can be browsed and used with only a keyboard" {
   for key in ["tab", "enter"] { tab.press(key) }
   expect counts(tab).attached == 5 and tab.is_focused("Wardrobe")
 }
+
+test "on a phone, a dress that's hung up is brought into view" {
+  set_time_limit(120s)
+  tab = open_page()
+  tab.resize(390, 700)
+  stock(tab, 1, pendant_file(10, "Drop"))
+  open_wardrobe(tab)
+  expect tab.bounding_box(css("#scene")).y < -100.0
+  tab.tap("Hang it up")
+  wait_for_paint()
+  expect tab.bounding_box(css("#scene")).y.abs() < 1.0
+}
