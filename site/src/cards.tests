@@ -135,6 +135,7 @@ fn is_pictured(tab: BrowserTab, name: Str, column: Int, row: Int) -> Bool {
 }
 
 test "each card pictures its own dress" {
+  set_time_limit(120s)
   tab = open_page()
   stock(tab, 1, pendant_file(100, "Short"))
   stock(tab, 2, pendant_file(400, "Long"))

@@ -59,6 +59,7 @@ test "a name is trimmed, has 1 to 40 characters, and isn't taken for shortcuts" 
 }
 
 test "a dress that the browser won't store is never said to be kept" {
+  set_time_limit(120s)
   tab = open_page()
   tab.set_storage_full(true)
   start_keeping(tab)

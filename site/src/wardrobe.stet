@@ -131,10 +131,16 @@ pub fn name_to_offer() -> Text {
 fn store_name(id: Str, kept: Keepsake, title: Name) -> Bool {
   claim never uses Storage.set except [Storage.set_file]
   claim before Storage.set_file(key, file) {
-    key == id and file is not none and last Storage.get_file(id) returned :found(_)
+    key == id and last Storage.get_file(id) returned :found(_)
   }
 
-  claim before file_of(stored) { stored.dress == kept.dress and stored.fallen == kept.fallen }
+  claim before Storage.set_file(_, file) {
+    last file_of(stored) returned made
+      and file == made
+      and stored.name == title
+      and stored.dress == kept.dress
+      and stored.fallen == kept.fallen
+  }
 
   var renamed = copy kept
   renamed.rename(title)
