@@ -130,7 +130,7 @@ pub fn name_to_offer() -> Text {
 // Returns true once the new name is on disk. A dress that another tab has removed stays removed.
 fn store_name(id: Str, kept: Keepsake, title: Name) -> Bool {
   claim never uses Storage.set except [Storage.set_file]
-  claim before Storage.set_file(key, file) {
+  claim before Storage.set_file(key, _) {
     key == id and last Storage.get_file(id) returned :found(_)
   }
 
