@@ -120,6 +120,27 @@ pub fn Dress.cut(edit self, place: Place) {
   if @cells[place].is_thread() { @cells[place] = :empty }
 }
 
+pub spec fn is_wiped_at(place: Place, before: Cells, after: Cells) -> Bool {
+  every at: Place {
+    after[at] == match before[at] {
+      :salt(_, some(point)) if at == place => :thread(point)
+      :salt(_, none) if at == place => :empty
+      else => before[at]
+    }
+  }
+}
+
+// Takes off one speck of salt, and returns false if there's none there.
+pub fn Dress.wipe(edit self, place: Place) -> Bool {
+  claim result == old @cells[place].is_salt() and is_wiped_at(place, old @cells, @cells)
+  claim @salt == old @salt - if result { 1 } else { 0 }
+
+  if not @cells[place].is_salt() { return false }
+  @cells[place] = @cells[place].rinsed()
+  @salt -= 1
+  true
+}
+
 pub fn Dress.can_grow(self, place: Place) -> Bool {
   if @cells[place].is_solid() { return false }
   around = neighbors(place)
@@ -194,7 +215,7 @@ pub fn Dress.shed_since(edit self, earlier: Dress) -> List<Scrap> {
   @keep_only(List.filled_by(cell_count, place => held[place] or not was_held[place]))
 }
 
-// Empties the other cells, and returns what was in them. Salt leaves in no other way.
+// Empties the other cells, and returns what was in them. Nothing falls in any other way.
 fn Dress.keep_only(edit self, stays: [Bool]) -> List<Scrap> {
   proved require stays.size == cell_count
   proved require every at: Place { stays[at] or @cells[at] is not :hanger }

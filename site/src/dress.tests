@@ -37,6 +37,20 @@ test "cutting leaves salt and the hanger alone" {
   expect dress.cells[at(81, 50)].is_salt() and dress.cells[at(80, 10)] is :hanger
 }
 
+test "wiping takes off one speck, shows any thread behind it, and leaves all else alone" {
+  var dress = plumb_line(100)
+  dress.wax(at(80, 30))
+  var expected = copy dress
+  for row in 50..=52 { expect dress.grow(at(81, row), grain) }
+  sew_down(edit dress, 81, 51, 51)
+
+  for place in [at(80, 10), at(80, 30), at(80, 50), at(82, 50)] { expect not dress.wipe(place) }
+  expect dress.wipe(at(81, 50)) and dress.wipe(at(81, 51)) and not dress.wipe(at(81, 51))
+
+  sew_down(edit expected, 81, 51, 51)
+  expect expected.grow(at(81, 52), grain) and dress == expected
+}
+
 test "what's below a cut falls, with its salt" {
   var dress = plumb_line(100)
   expect dress.grow(at(81, 30), grain) and dress.grow(at(81, 70), grain)

@@ -2,7 +2,7 @@
 import random { Rng }
 import ./chains { find_held, hangs, is_all_tied_on }
 import ./dress {
-  Dress, Scrap, drops_what_came_loose, is_cut_at, is_sewn_at, is_waxed_at, only_cuts,
+  Dress, Scrap, drops_what_came_loose, is_cut_at, is_sewn_at, is_waxed_at, is_wiped_at, only_cuts,
 }
 import ./grid { Place, Point, Region, cell_size, row_of, rows, touches }
 import ./growth
@@ -33,8 +33,8 @@ pub type Lake {
   claim @dissolved.size + @dress.salt + @fallen == total_specks
   claim @fallen >= 0
   claim if @load is :light(salt) { was_light_with(@dress, salt) }
-  // Only soaking adds salt, and only a lift or a snip takes any off.
-  claim every method except [tick, drain, drop_cut_pieces] {
+  // Only soaking adds salt, and it comes off only by being wiped or by falling.
+  claim every method except [tick, wipe, drain, drop_cut_pieces] {
     @fallen == old @fallen
       and identical(@dissolved, old @dissolved)
       and every at: Place { @dress.cells[at].is_salt() == old @dress.cells[at].is_salt() }
@@ -80,6 +80,18 @@ pub fn Lake.cut(edit self, place: Place) {
   claim is_cut_at(place, old @dress.cells, @dress.cells)
 
   @dress.cut(place)
+  @load = :unknown
+}
+
+// Dissolves the speck that's in this cell, if there is one.
+pub fn Lake.wipe(edit self, place: Place) {
+  claim is_wiped_at(place, old @dress.cells, @dress.cells) and @fallen == old @fallen
+
+  if not @dress.wipe(place) { return }
+
+  // Seeding by the cell is enough to spread a stroke's specks all through the lake.
+  var rng = random.new(place)
+  @dissolved.push(Speck.anywhere(edit rng))
   @load = :unknown
 }
 

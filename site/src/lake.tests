@@ -1,6 +1,6 @@
 import ./cell { Crystal }
-import ./grid { column_of }
-import ./samples { at, plumb_line, sew_down }
+import ./grid { cell_count, column_of }
+import ./samples { at, plumb_line, sew_down, waxed_pendant }
 
 fn soaked(dress: Dress, depth: Depth, ticks: Int, seed: Int = 1) -> Lake {
   var rng = random.new(seed)
@@ -78,6 +78,24 @@ test "a lone thread that's left too long loses its salt when it's drained" {
   expect lake.drain().count(scrap => scrap.cell.is_salt()) == grown
   expect (lake.dissolved.size, lake.dress.salt, lake.fallen) == (10_000 - grown, 0, grown)
   expect lake.dress.cells[at(80, 60)].is_thread()
+}
+
+test "wiped specks are spread through a lake that had none left, and stick again" {
+  var rng = random.new(1)
+  var lake = Lake(waxed_pendant(400), edit rng, fallen: 9600)
+  for row in 61..=180 { lake.sew(Point { x: 80 * cell_size, y: row * cell_size }) }
+  for place in 0..cell_count { lake.wipe(place) }
+  expect (lake.dissolved.size, lake.dress.salt, lake.fallen) == (400, 0, 9600)
+  for is_left in [true, false] {
+    for is_high in [true, false] {
+      expect lake.dissolved.count(speck => (speck.x < 1040, speck.y < 820) == (is_left, is_high))
+        > 70
+    }
+  }
+
+  lake.set_depth(max_depth)
+  for _ in 0..900 { lake.tick(edit rng) }
+  expect lake.dress.salt > 20
 }
 
 // A thread that's tied on, and beside it one of 31 cells that isn't.
