@@ -56,7 +56,7 @@ button.primary { min-height: 2.9rem; font-size: 1rem }
 .pairs { display: grid; grid-template-columns: 1fr 1fr; gap: 0.4rem }
 .history { display: flex; margin-block: -0.5rem }
 
-.tools { display: grid; grid-template-columns: repeat(4, 1fr); gap: 0.4rem }
+.tools { display: grid; grid-template-columns: repeat(5, 1fr); gap: 0.4rem }
 .tools button { flex-direction: column; gap: 0.25rem; height: auto; padding: 0.6rem 0; font-size: 0.8rem }
 .tools svg { width: 1.3rem; height: 1.3rem; color: var(--tool) }
 .tools [aria-pressed="true"] { border-color: var(--tool); background: color-mix(in srgb, var(--tool) 20%, transparent) }
@@ -64,6 +64,7 @@ button.primary { min-height: 2.9rem; font-size: 1rem }
 .tool-drape svg { rotate: -135deg }
 .tool-wax { --tool: #ffc445 }
 .tool-snip { --tool: #c9d4ee }
+.tool-sponge { --tool: #7fe3d4 }
 
 .winch { display: grid; gap: 0.7rem }
 .outlook { min-height: 3lh; margin: 0; font-size: 0.9rem; line-height: 1.4; align-content: center }

@@ -15,6 +15,7 @@ import ./wardrobe
 claim never uses Lake.sew except [Gesture.move_to, Gesture.finish]
 claim never uses Lake.wax except [Gesture.move_to]
 claim never uses Lake.cut except [Gesture.move_to]
+claim never uses Lake.wipe except [Gesture.move_to]
 claim never uses Lake.drop_cut_pieces except [Gesture.finish]
 claim never uses Lake.drain except [studio.turn_winch]
 claim never uses Lake.set_depth except [studio.turn_winch]

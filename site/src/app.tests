@@ -97,7 +97,7 @@ test "on a small screen, the help opens at its top" {
 
 test "keys pick the tools, flip the switches and work the winch" {
   tab = open_page()
-  for (key, tool) in [("d", "Drape"), ("w", "Wax"), ("s", "Snip"), ("t", "Thread")] {
+  for (key, tool) in [("d", "Drape"), ("w", "Wax"), ("s", "Snip"), ("e", "Sponge"), ("t", "Thread")] {
     tab.press(key)
     expect tab.attribute(tool, "aria-pressed") == "true"
   }

@@ -10,6 +10,7 @@ pub const all: List<Command<Action>> = [
   Command { id: :pick(:drape), label: "Drape", keys: "d" },
   Command { id: :pick(:wax), label: "Wax", keys: "w" },
   Command { id: :pick(:snip), label: "Snip", keys: "s" },
+  Command { id: :pick(:sponge), label: "Sponge", keys: "e" },
   Command { id: :mirror, label: "Mirror", keys: "m" },
   Command { id: :dip, label: "Lower or lift", keys: "l" },
   Command { id: :hurry, label: "Hurry", keys: "h" },

@@ -67,6 +67,10 @@ pub spec fn only_cuts(before: Cells, after: Cells) -> Bool {
   }
 }
 
+pub spec fn only_wipes(before: Cells, after: Cells) -> Bool {
+  every at: Place { after[at] == before[at] or after[at] == before[at].rinsed() }
+}
+
 pub spec fn is_sewn_at(point: Point, before: Cells, after: Cells) -> Bool {
   every at: Place {
     after[at] == match before[at] {

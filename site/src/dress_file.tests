@@ -4,9 +4,11 @@ import ./lake { Lake, max_depth }
 import ./patterns { Pattern }
 import ./samples { at, sew_down, waxed_pendant }
 
-pub fn pendant_file(specks: Int, title: Str) -> Text {
-  write(Keepsake(Name(title), waxed_pendant(specks), 0))
+pub fn dress_text(title: Str, dress: Dress, fallen: Int = 0) -> Text {
+  write(Keepsake(Name(title), dress, fallen))
 }
+
+pub fn pendant_file(specks: Int, title: Str) -> Text { dress_text(title, waxed_pendant(specks)) }
 
 // A well-formed file of a waxed pendant, with any other entries, which needn't make sense.
 fn forged_file(specks: Int, fallen: Int = 0, extras: [Entry] = [], title: Str = "Drop") -> Text {

@@ -1,6 +1,6 @@
 // What each tool does to a dress, from the press of the pointer to its release.
 import ./chains { hangs }
-import ./dress { Scrap, drops_what_came_loose, only_cuts, only_sews, only_waxes }
+import ./dress { Scrap, drops_what_came_loose, only_cuts, only_sews, only_waxes, only_wipes }
 import ./grid { Place, Point, center_of }
 import ./lake { Lake }
 import ./strain { strained }
@@ -11,13 +11,14 @@ pub table Tool | label: Str | hint: Str {
   drape        | "Drape"    | "Drag from one spot to another, and a slack thread hangs between them."
   wax          | "Wax"      | "Brush along a thread, and that stretch stays bare in the brine."
   snip         | "Snip"     | "Drag across a thread to cut it. Only what you cut loose falls."
+  sponge       | "Sponge"   | "Rub salt away, and it dissolves back into the lake."
 }
 
 // What to say once a stroke has passed over salt, which these two leave as it is.
 pub table hint_on_salt(tool: Tool) -> Str? {
-  :snip             => "Scissors don't cut salt."
-  :wax              => "Wax doesn't take on salted thread."
-  :thread or :drape => none
+  :snip                        => "Scissors don't cut salt."
+  :wax                         => "Wax doesn't take on salted thread."
+  :thread or :drape or :sponge => none
 }
 
 // These are in dots. A thread's end is tied to anything within reach, so that a near miss holds.
@@ -27,13 +28,16 @@ const tying_reach = 36
 // `before` is the lake as it was at the press.
 pub data Gesture { tool: Tool, is_mirrored: Bool, before: Lake, start: Point, tip: Point }
 
-// The tool has changed no cell except in its own way, and has moved no speck.
+// The tool has changed no cell except in its own way, and only the sponge has moved any specks.
 spec fn does_only_its_job(tool: Tool, before: Lake, after: Lake) -> Bool {
-  after.fallen == before.fallen and identical(after.dissolved, before.dissolved) and match tool {
-    :thread | :drape => only_sews(before.dress.cells, after.dress.cells)
-    :wax => only_waxes(before.dress.cells, after.dress.cells)
-    :snip => only_cuts(before.dress.cells, after.dress.cells)
-  }
+  after.fallen == before.fallen
+    and (tool == :sponge or identical(after.dissolved, before.dissolved))
+    and match tool {
+      :thread | :drape => only_sews(before.dress.cells, after.dress.cells)
+      :wax => only_waxes(before.dress.cells, after.dress.cells)
+      :snip => only_cuts(before.dress.cells, after.dress.cells)
+      :sponge => only_wipes(before.dress.cells, after.dress.cells)
+    }
 }
 
 pub fn Gesture.move_to(edit self, edit lake: Lake, point: Point) {
@@ -55,6 +59,7 @@ fn touch(edit lake: Lake, tool: Tool, dot: Point) {
     :thread => lake.sew(dot)
     :wax => for place in stroke.disc(dot, brush_radius) { lake.wax(place) }
     :snip => for place in stroke.disc(dot, brush_radius) { lake.cut(place) }
+    :sponge => for place in stroke.disc(dot, brush_radius) { lake.wipe(place) }
     :drape => {}
   }
 }
@@ -68,8 +73,8 @@ pub fn Gesture.meets_salt(self, point: Point) -> Bool {
 
 // Returns what falls.
 pub fn Gesture.finish(self, edit lake: Lake) -> List<Scrap> {
-  // A snip drops just what it has cut loose, and no other stroke drops anything.
-  claim if @tool == :snip and old lake.dress != @before.dress {
+  // A snip or the sponge drops just what it has set loose, and no other stroke drops anything.
+  claim if @tool is :snip | :sponge and old lake.dress != @before.dress {
     drops_what_came_loose(@before.dress.cells, strained(old lake.dress).cells, lake.dress.cells)
   } else {
     does_only_its_job(@tool, old lake, lake) and result.is_empty()
@@ -91,7 +96,7 @@ pub fn Gesture.finish(self, edit lake: Lake) -> List<Scrap> {
         @tie(edit lake, to)
       }
     }
-    :snip => if lake.dress != @before.dress { return lake.drop_cut_pieces(@before.dress) }
+    :snip | :sponge => if lake.dress != @before.dress { return lake.drop_cut_pieces(@before.dress) }
     :wax => {}
   }
 

@@ -235,8 +235,8 @@ pub fn Lake.drain(edit self) -> List<Scrap> {
   scraps
 }
 
-// After a cut, the threads that are left take the weight. Returns what falls, which is only what
-// hung from the `uncut` dress.
+// After a cut through thread or salt, the threads that are left take the weight. Returns what falls,
+// which is only what hung from the `uncut` dress.
 pub fn Lake.drop_cut_pieces(edit self, uncut: Dress) -> List<Scrap> {
   claim drops_what_came_loose(uncut.cells, strained(old @dress).cells, @dress.cells)
   claim if only_cuts(uncut.cells, old @dress.cells) { tears_off_no_salt(old @dress, @dress) }

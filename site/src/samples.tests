@@ -42,3 +42,15 @@ pub fn waxed_pendant(specks: Int) -> Dress {
 
   dress
 }
+
+// This many specks in crystals of two by two, ten wide, which hang by one waxed thread.
+pub fn waxed_slab(specks: Int) -> Dress {
+  var dress = waxed_pendant(0)
+  for i in 0..specks {
+    (across, down) = (i % 10, i / 10)
+    crystal = Crystal { left: 80 + across / 2 * 2, top: 61 + down / 2 * 2, size: 2 }
+    expect dress.grow(at(80 + across, 61 + down), crystal)
+  }
+
+  dress
+}

@@ -76,6 +76,7 @@ view ToolIcon(tool: Tool) {
     :drape => <Icon name={icons.spline}/>
     :wax => <Icon name={icons.brush}/>
     :snip => <Icon name={icons.scissors}/>
+    :sponge => <Icon name={icons.bubbles}/>
   }
 }
 

@@ -132,7 +132,7 @@ fn paint_guides(pen: Pen) {
 
   if studio.gesture is some(gesture) { guides.paint_preview(pen, gesture.slack_threads()) }
   point = @hover else return
-  radius = if studio.tool is :wax | :snip { brush_radius } else { 8 }
+  radius = if studio.tool is :wax | :snip | :sponge { brush_radius } else { 8 }
   guides.paint_frame(pen)
   guides.paint_ring(pen, point, radius)
   if studio.is_mirrored { guides.paint_ring(pen, stroke.mirrored(point), radius) }

@@ -1,8 +1,12 @@
-import test_tabs { css, wait }
+import test_tabs { BrowserTab, css, wait }
+import ./cell { Crystal }
+import ./dress_file { dress_text }
+import ./grid { column_of, places_where, row_of }
 import ./handwork { Tool }
+import ./patterns { Pattern }
 import ./visitor {
-  color, draw, hint, is_loose, is_thread, is_wax, open_bare_hanger, open_page, pixel, point,
-  start_stroke, wait_for_paint,
+  Counts, color, counts, draw, hang_up, hint, is_loose, is_thread, is_wax, open_bare_hanger,
+  open_page, pixel, point, start_stroke, stock, wait_for_paint,
 }
 
 with test_tabs
@@ -189,17 +193,34 @@ test "a thread can be drawn from the hanger with only a keyboard" {
   expect not is_thread(color(tab, 95, 27))
 }
 
+// The gown with one row of it frosted, so that every tool has work to do there.
+fn open_frosted_gown(row: Int) -> BrowserTab {
+  var dress = Pattern.gown.sketch().to_dress()
+  for place in places_where(place => row_of(place) == row and dress.can_grow(place)) {
+    expect dress.grow(place, Crystal { left: column_of(place), top: row, size: 1 })
+  }
+
+  tab = open_page()
+  stock(tab, 1, dress_text("Gown", dress))
+  hang_up(tab, "Gown")
+  tab
+}
+
+fn drawing_and_counts(tab: BrowserTab) -> (Text?, Counts) {
+  (tab.stored(:local, "sketch"), counts(tab))
+}
+
 test "every tool does the same by keyboard as by mouse" {
   set_time_limit(120s)
-  tab = open_page()
+  tab = open_frosted_gown(30)
   for tool in Tool.all {
     tab.press_in(tool.label, "enter")
     start_stroke(tab, (90, 30), (105, 30))
     point(tab, 105, 32)
     tab.pointer_up()
-    by_mouse = tab.stored(:local, "sketch")
+    by_mouse = drawing_and_counts(tab)
     tab.press("ctrl+z")
-    expect tab.stored(:local, "sketch") != by_mouse
+    expect drawing_and_counts(tab) != by_mouse
 
     // The keys carry on from where the mouse is.
     for key in ["up", "up", "shift+left", "shift+left", "shift+left", "space"] { tab.press(key) }
@@ -207,7 +228,7 @@ test "every tool does the same by keyboard as by mouse" {
       tab.press(key)
     }
 
-    expect tab.stored(:local, "sketch") == by_mouse
+    expect drawing_and_counts(tab) == by_mouse
     tab.press("ctrl+z")
   }
 }

@@ -1,0 +1,167 @@
+// The sponge, as someone uses it on the page.
+import test_tabs { BrowserTab, TestColor, becomes_true, css, wait }
+import ./dress_file { dress_text }
+import ./samples { waxed_slab }
+import ./visitor {
+  Counts, advice, color, counts, draw, hang_up, hint, is_salt, is_thread, is_wax, open_page,
+  open_wardrobe, pixel, point, start_stroke, stock, wait_for_paint,
+}
+
+with test_tabs
+
+const whole = Counts { dissolved: 9750, attached: 200, fallen: 50 }
+const trimmed = Counts { dissolved: 9780, attached: 170, fallen: 50 }
+
+// Its 200 specks fill columns 80 to 89 of rows 61 to 80. Mirror is off, and Sponge is picked.
+fn open_slab(fallen: Int = 50) -> BrowserTab {
+  tab = open_page()
+  tab.set_reduced_motion(true)
+  stock(tab, 1, dress_text("Slab", waxed_slab(200), fallen: fallen))
+  hang_up(tab, "Slab")
+  tab.click("Mirror left and right")
+  tab.click("Sponge")
+  tab
+}
+
+// The middle of a cell can miss a thread that runs along its side, or fall on a crystal's shaded
+// edge.
+fn color_above_middle(tab: BrowserTab, column: Int, row: Int) -> TestColor {
+  (x, y) = pixel(column, row)
+  tab.color_at(css("canvas"), x - 1.0, y - 2.0)
+}
+
+// How many specks show in each of rows 77 to 80.
+fn hem(tab: BrowserTab) -> List<Int> {
+  wait_for_paint()
+  [77, 78, 79, 80].map(row => {
+    List.filled_by(10, i => color_above_middle(tab, 80 + i, row)).count(is_salt)
+  })
+}
+
+fn is_whole(tab: BrowserTab) -> Bool { counts(tab) == whole and hem(tab) == [10, 10, 10, 10] }
+
+fn is_trimmed(tab: BrowserTab) -> Bool { counts(tab) == trimmed and hem(tab) == [10, 0, 0, 0] }
+
+fn trim_hem(tab: BrowserTab) { draw(tab, (75, 80), (95, 80)) }
+
+test "salt dissolves as the sponge passes, in one step of Undo, and the kept copy stays whole" {
+  set_time_limit(120s)
+  tab = open_slab()
+  expect is_whole(tab)
+  start_stroke(tab, (75, 80), (95, 80))
+  expect is_trimmed(tab)
+  tab.pointer_up()
+  expect is_trimmed(tab)
+  tab.click("Undo")
+  expect is_whole(tab)
+  tab.click("Redo")
+  expect is_trimmed(tab)
+  open_wardrobe(tab)
+  expect tab.texts(css(".kept hgroup")) == ["Slab 200 specks"]
+}
+
+test "a stroke that meets no salt changes nothing, and isn't a step of Undo" {
+  set_time_limit(120s)
+  tab = open_slab()
+  saved = tab.stored(:local, "sketch")
+  draw(tab, (65, 80), (75, 80))
+  draw(tab, (80, 30), (80, 40))
+  expect is_whole(tab) and is_wax(color_above_middle(tab, 80, 35))
+  expect tab.stored(:local, "sketch") == saved
+  tab.click("Undo")
+  wait_for_paint()
+  expect counts(tab).dissolved == 10_000 and is_wax(color(tab, 146, 162))
+  expect tab.is_disabled("Undo")
+}
+
+test "the sponge follows Mirror" {
+  set_time_limit(120s)
+  tab = open_slab()
+  tab.click("Mirror left and right")
+  draw(tab, (65, 80), (79, 80))
+  expect is_trimmed(tab)
+}
+
+test "Escape puts back every speck" {
+  set_time_limit(120s)
+  tab = open_slab()
+  start_stroke(tab, (75, 80), (95, 80))
+  expect is_trimmed(tab)
+  tab.press("escape")
+  expect is_whole(tab)
+  tab.pointer_up()
+  expect is_whole(tab)
+}
+
+test "thread that lay behind the salt shows again, and takes wax" {
+  set_time_limit(120s)
+  tab = open_slab()
+  tab.click("Thread")
+  draw(tab, (80, 60), (80, 90))
+  tab.click("Sponge")
+  trim_hem(tab)
+  expect counts(tab) == trimmed
+
+  // Row 78 is against the salt that's left, and so is frosted.
+  expect color(tab, 80, 78).r > color(tab, 80, 78).g + 15
+  for row in 79..=90 { expect is_thread(color_above_middle(tab, 80, row)) }
+  expect advice(tab) == "The dress is wearing 170 specks. Add to it, or dip it again."
+
+  tab.click("Wax")
+  draw(tab, (80, 80), (80, 85))
+  expect is_wax(color(tab, 80, 80))
+}
+
+test "E picks the sponge, which works by keyboard, and only while the dress is all the way out" {
+  set_time_limit(120s)
+  tab = open_slab()
+  tab.click("Thread")
+  tab.press("e")
+  expect tab.attribute("Sponge", "aria-pressed") == "true"
+  expect hint(tab) == "Rub salt away, and it dissolves back into the lake."
+
+  point(tab, 75, 80)
+  tab.press_in(css("canvas"), "space")
+  for _ in 0..4 { tab.press("shift+right") }
+  tab.press("space")
+  expect is_trimmed(tab) and hint(tab) == "Rub salt away, and it dissolves back into the lake."
+
+  tab.type("Depth", "50")
+  for button in ["Lower it in", "Lift it out"] {
+    tab.click(button)
+    start_stroke(tab, (75, 70), (95, 70))
+    tab.pointer_up()
+    expect tab.is_disabled("Sponge") and counts(tab) == trimmed
+    wait(2s)
+  }
+
+  expect becomes_true(5s, () => tab.is_enabled("Sponge"))
+}
+
+test "the sponge works by touch, and an interrupted touch puts the salt back" {
+  set_time_limit(120s)
+  tab = open_slab()
+  for is_interrupted in [true, false] {
+    tab.finger_down(css("canvas"), pixel(75, 80).0, pixel(75, 80).1)
+    tab.finger_move(css("canvas"), pixel(95, 80).0, pixel(95, 80).1)
+    if is_interrupted { tab.cancel_touch() } else { tab.finger_up() }
+    expect if is_interrupted { is_whole(tab) } else { is_trimmed(tab) }
+  }
+}
+
+test "a lake that had no salt left has some to give after a stroke of the sponge" {
+  set_time_limit(120s)
+  tab = open_slab(fallen: 9800)
+  tab.click("Lower it in")
+  expect advice(tab).starts_with("The lake has no salt left to give.")
+  tab.click("Lift it out")
+  expect becomes_true(5s, () => tab.is_enabled("Sponge"))
+
+  trim_hem(tab)
+  expect counts(tab) == Counts { dissolved: 30, attached: 170, fallen: 9800 }
+  tab.click("Lower it in")
+  for _ in 0..4 {
+    expect advice(tab).starts_with("Salt is settling.")
+    wait(500ms)
+  }
+}
