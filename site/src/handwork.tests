@@ -1,9 +1,10 @@
 import random
 import ./dress { Dress }
-import ./grid { frame_height, frame_width, places_where }
-import ./lake { lake_around }
+import ./grid { column_of, frame_height, frame_width, places_where, row_of }
+import ./keepsake { Keepsake }
+import ./lake { lake_around, max_depth }
 import ./patterns { Pattern }
-import ./samples { at, grain, grow_slab, plumb_line, sew_across, sew_down }
+import ./samples { at, grain, grow_slab, plumb_line, sew_across, sew_down, waxed_slab }
 import ./sketch { Sketch }
 
 test "cutting one of two threads snaps the other, if it can't carry the load alone" {
@@ -103,4 +104,89 @@ test "a dab of wax or a snip takes in five cells of a thread, on both sides" {
   expect places_where(place => waxed.cells[place].is_waxed()) == under_the_brush
   snipped = after_stroke(dress, :snip, [center_of(at(100, 80))])
   expect places_where(place => snipped.cells[place] != dress.cells[place]) == under_the_brush
+}
+
+// How many dots lie between a cell's middle and the nearest spot on a straight stroke.
+fn distance_to(place: Place, from: Point, to: Point) -> F64 {
+  (x, y) = (F64(center_of(place).x - from.x), F64(center_of(place).y - from.y))
+  (across, down) = (F64(to.x - from.x), F64(to.y - from.y))
+  along = if from == to { 0.0 } else { (x * across + y * down) / (across * across + down * down) }
+  (gap_x, gap_y) = (x - across * along.clamp(0.0, 1.0), y - down * along.clamp(0.0, 1.0))
+  (gap_x * gap_x + gap_y * gap_y).sqrt()
+}
+
+test "however far the sponge jumps, it clears a band as wide as its ring, and nothing beyond" {
+  set_time_limit(120s)
+  var dress = plumb_line(199)
+  while dress.salt < 9000 {
+    for place in places_where(place => dress.can_grow(place)) { expect dress.grow(place, grain) }
+  }
+
+  var rng = random.new(1)
+  for _ in 0..20 {
+    from = Point { x: rng.between(300, 980), y: rng.between(-99, 1699) }
+    to = Point { x: rng.between(300, 980), y: rng.between(-99, 1699) }
+    var lake = lake_around(dress)
+    is_mirrored = rng.chance(0.5)
+    var sponge = Gesture { tool: :sponge, is_mirrored, before: lake, start: from, tip: from }
+    sponge.move_to(edit lake, to)
+
+    // The ring's middle moves by whole dots, and a mirrored cell's middle is one dot off.
+    for place, cell in dress.cells {
+      twin = if is_mirrored { at(159 - column_of(place), row_of(place)) } else { place }
+      distance = min(distance_to(place, from, to), distance_to(twin, from, to))
+      if distance < 20.0 { expect lake.dress.cells[place] == cell.rinsed() }
+      if distance > 24.0 { expect lake.dress.cells[place] == cell }
+    }
+  }
+}
+
+// One stroke of the sponge between two cells, with the mirror off.
+fn sponged(dress: Dress, from: Place, to: Place) -> Lake {
+  var lake = lake_around(dress)
+  start = center_of(from)
+  var sponge = Gesture { tool: :sponge, is_mirrored: false, before: lake, start, tip: start }
+  sponge.move_to(edit lake, center_of(to))
+  _ = sponge.finish(edit lake)
+  lake
+}
+
+test "what hung by the wiped salt falls, and a thread that was already untied stays" {
+  var dress = waxed_slab(200)
+  sew_down(edit dress, 85, 81, 90)
+  sew_down(edit dress, 93, 50, 100)
+  lake = sponged(dress, at(75, 70), at(95, 70))
+  expect (lake.dissolved.size, lake.dress.salt, lake.fallen) == (9850, 70, 80)
+  expect lake.dress.cells[at(85, 85)] is :empty
+  for row in 50..=100 { expect lake.dress.cells[at(93, row)].is_thread() }
+}
+
+test "a thread that's wiped bare carries 400 specks, like any other, but not 401" {
+  below = each(400, 401)
+  var dress = plumb_line(30)
+  sew_down(edit dress, 89, 14, 30)
+  grow_slab(edit dress, 80, 31, 100 + below)
+  sew_down(edit dress, 85, 31, 45)
+  lake = sponged(dress, at(75, 38), at(95, 38))
+  expect (lake.dress.salt, lake.fallen) == if below == 400 { (450, 0) } else { (50, 401) }
+}
+
+test "after any strokes of the sponge across a soaked pattern, the dress can be kept" {
+  set_time_limit(180s)
+  var rng = random.new(1)
+  var lake = Lake(each(Pattern.gown, Pattern.flapper, Pattern.kimono).sketch().to_dress(), edit rng)
+  lake.set_depth(max_depth)
+  for _ in 0..1200 { lake.tick(edit rng) }
+  _ = lake.drain()
+
+  var dress = copy lake.dress
+  var fallen = 0
+  for _ in 0..12 {
+    salt = places_where(place => dress.cells[place].is_salt())
+    after = sponged(dress, salt[rng.below(salt.size)], salt[rng.below(salt.size)])
+    expect Keepsake("Trimmed", after.dress, after.fallen).dress == after.dress
+    (dress, fallen) = (after.dress, fallen + after.fallen)
+  }
+
+  expect fallen > 0
 }

@@ -3,8 +3,8 @@ import test_tabs { BrowserTab, TestColor, becomes_true, css, wait }
 import ./dress_file { dress_text }
 import ./samples { waxed_slab }
 import ./visitor {
-  Counts, advice, color, counts, draw, hang_up, hint, is_salt, is_thread, is_wax, open_page,
-  open_wardrobe, pixel, point, start_stroke, stock, wait_for_paint,
+  Counts, advice, color, counts, draw, hang_up, hint, is_salt, is_thread, is_wax, keep_as,
+  open_page, open_wardrobe, pixel, point, start_stroke, stock, wait_for_paint,
 }
 
 with test_tabs
@@ -164,4 +164,23 @@ test "a lake that had no salt left has some to give after a stroke of the sponge
     expect advice(tab).starts_with("Salt is settling.")
     wait(500ms)
   }
+}
+
+test "what the sponge sets loose falls at the release, and the rest can be kept, or all undone" {
+  set_time_limit(120s)
+  tab = open_slab()
+  start_stroke(tab, (75, 70), (95, 70))
+  expect counts(tab) == Counts { dissolved: 9800, attached: 150, fallen: 50 }
+  tab.pointer_up()
+  parted = Counts { dissolved: 9800, attached: 70, fallen: 130 }
+  expect counts(tab) == parted and advice(tab) == "The dress lost 80 specks, and kept 70."
+  wait(2s)
+  expect hem(tab) == [0, 0, 0, 0]
+  keep_as(tab, "Stub")
+
+  tab.click("Undo")
+  expect is_whole(tab)
+  tab.reload()
+  hang_up(tab, "Stub")
+  expect counts(tab) == parted
 }
