@@ -184,3 +184,29 @@ test "what the sponge sets loose falls at the release, and the rest can be kept,
   hang_up(tab, "Stub")
   expect counts(tab) == parted
 }
+
+// Whether the top of a ring as wide as the sponge's shows around this cell.
+fn has_ring(tab: BrowserTab, column: Int, row: Int) -> Bool {
+  wait_for_paint()
+  (x, y) = pixel(column, row)
+  tab.color_at(css("canvas"), x, y - 11.0).g > 100
+}
+
+test "the ring shows just where a stroke is wiping, whichever keys are pressed on the way" {
+  set_time_limit(120s)
+  tab = open_slab()
+  point(tab, 60, 80)
+  expect has_ring(tab, 60, 80)
+  tab.pointer_down()
+  for key in ["m", "t"] { tab.press(key) }
+  point(tab, 65, 80)
+  expect has_ring(tab, 65, 80) and not has_ring(tab, 94, 80)
+  tab.pointer_up()
+  tab.press("e")
+  expect has_ring(tab, 94, 80)
+
+  // Nor does the mouse lead it away from a stroke that's made with the keys.
+  tab.press_in(css("canvas"), "space")
+  point(tab, 40, 40)
+  expect has_ring(tab, 65, 80) and not has_ring(tab, 40, 40)
+}

@@ -4,7 +4,7 @@ import ./camera { Camera }
 import ./grid { Point, cell_size, frame_height, frame_width }
 import ./paint/scene { Scene }
 import ./paint/tools { Pen }
-import ./handwork { brush_radius }
+import ./handwork { Tool, brush_radius }
 import ./lake { waterline }
 import ./paint/guides
 import ./stroke
@@ -130,10 +130,18 @@ fn paint_guides(pen: Pen) {
     guides.paint_dip_mark(pen, waterline(studio.dip_depth) * cell_size)
   }
 
-  if studio.gesture is some(gesture) { guides.paint_preview(pen, gesture.slack_threads()) }
-  point = @hover else return
-  radius = if studio.tool is :wax | :snip | :sponge { brush_radius } else { 8 }
+  // A stroke keeps the tool and the mirror that it began with, and so does its ring.
+  if studio.gesture is some(gesture) {
+    guides.paint_preview(pen, gesture.slack_threads())
+    paint_rings(pen, gesture.tool, gesture.is_mirrored, gesture.tip)
+  } else if @hover is some(point) {
+    paint_rings(pen, studio.tool, studio.is_mirrored, point)
+  }
+}
+
+fn paint_rings(pen: Pen, tool: Tool, is_mirrored: Bool, point: Point) {
+  radius = if tool is :wax | :snip | :sponge { brush_radius } else { 8 }
   guides.paint_frame(pen)
   guides.paint_ring(pen, point, radius)
-  if studio.is_mirrored { guides.paint_ring(pen, stroke.mirrored(point), radius) }
+  if is_mirrored { guides.paint_ring(pen, stroke.mirrored(point), radius) }
 }
