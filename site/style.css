@@ -56,8 +56,8 @@ button.primary { min-height: 2.9rem; font-size: 1rem }
 .pairs { display: grid; grid-template-columns: 1fr 1fr; gap: 0.4rem }
 .history { display: flex; margin-block: -0.5rem }
 
-.tools { display: grid; grid-template-columns: repeat(5, 1fr); gap: 0.4rem }
-.tools button { flex-direction: column; gap: 0.25rem; height: auto; padding: 0.6rem 0; font-size: 0.8rem }
+.tools { display: grid; grid-template-columns: repeat(5, 1fr); gap: 0.2rem }
+.tools button { flex-direction: column; gap: 0.25rem; height: auto; padding: 0.6rem 0.1rem; font-size: 0.72rem }
 .tools svg { width: 1.3rem; height: 1.3rem; color: var(--tool) }
 .tools [aria-pressed="true"] { border-color: var(--tool); background: color-mix(in srgb, var(--tool) 20%, transparent) }
 .tool-thread, .tool-drape { --tool: #ff8fa8 }

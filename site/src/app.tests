@@ -85,6 +85,28 @@ test "the help says how to keep a dress" {
   expect tab.is_visible("Keep puts a copy in the wardrobe, salt and all.")
 }
 
+test "the help explains the sponge, and lists its key" {
+  tab = open_page()
+  tab.click("How it works")
+  expect tab.is_visible("Sponge rubs salt away, and leaves thread and wax.")
+  expect tab.texts(css(".help .shortcuts"))[0].contains("Sponge E ")
+}
+
+test "on any screen, the five tools are one even row, and each is wide enough for a finger" {
+  set_time_limit(120s)
+  tab = open_page()
+  for (width, height) in [(1440, 940), (1024, 768), (700, 340), (390, 800), (320, 640)] {
+    tab.resize(width, height)
+    expect not tab.overflows_horizontally(css("html, .sewing, .tools, .tools button"))
+    buttons = tab.bounding_boxes(css(".tools button"))
+    expect buttons.size == 5
+    for button in buttons {
+      expect button.y == buttons[0].y and button.width >= 44.0
+      expect (button.width - buttons[0].width).abs() < 1.0
+    }
+  }
+}
+
 test "on a small screen, the help opens at its top" {
   tab = open_page()
   for (width, height) in [(700, 340), (360, 640)] {
@@ -97,7 +119,9 @@ test "on a small screen, the help opens at its top" {
 
 test "keys pick the tools, flip the switches and work the winch" {
   tab = open_page()
-  for (key, tool) in [("d", "Drape"), ("w", "Wax"), ("s", "Snip"), ("e", "Sponge"), ("t", "Thread")] {
+  for (key, tool) in [
+    ("d", "Drape"), ("w", "Wax"), ("s", "Snip"), ("e", "Sponge"), ("t", "Thread"),
+  ] {
     tab.press(key)
     expect tab.attribute(tool, "aria-pressed") == "true"
   }

@@ -21,13 +21,18 @@ pub view Help() {
       <p>
         <strong>"A thread carries {thread_strength} specks. "</strong>
         "Threads share a load, and salted thread can't snap. So the weak spots are wax, and "
-        "whatever stayed above the water."
+        "whatever stayed above the water or was sponged bare."
       </p>
       <p>
         <strong>"A piece falls when nothing connects it to the hanger. "</strong>
         "The brine holds everything up, so that waits until you lift the dress out. A snip drops "
         "only what it cuts loose, and thread that was already untied stays until the lift. "
         "Scissors don't cut salt."
+      </p>
+      <p>
+        <strong>"Sponge rubs salt away, and leaves thread and wax. "</strong>
+        "What it wipes dissolves, and can stick again in a later dip. Whatever was hanging by that "
+        "salt falls when you let go."
       </p>
       <p>
         <strong>"There are always {total_specks.with_commas()} specks. "</strong>
