@@ -1,6 +1,6 @@
 // The sponge, as someone uses it on the page.
 import test_tabs { BrowserTab, TestColor, becomes_true, css, wait }
-import ./dress_file { dress_text }
+import ./dress_file { dress_text, heavy_files }
 import ./samples { waxed_slab }
 import ./visitor {
   Counts, advice, color, counts, draw, hang_up, hint, is_salt, is_thread, is_wax, keep_as,
@@ -209,4 +209,59 @@ test "the ring shows just where a stroke is wiping, whichever keys are pressed o
   tab.press_in(css("canvas"), "space")
   point(tab, 40, 40)
   expect has_ring(tab, 65, 80) and not has_ring(tab, 40, 40)
+}
+
+// The file of the dress that's on the hanger, which lists its every cell and its Fallen count.
+fn file_of_dress(tab: BrowserTab, name: Str) -> List<u8> {
+  keep_as(tab, name)
+  open_wardrobe(tab)
+  tab.click(css(".kept:first-child button", text: "Save as a file"))
+  wait(500ms)
+  tab.click("Close")
+  tab.downloads().last()?.body else panic("there should be a download")
+}
+
+test "one Undo brings back every cell of the heaviest dress, after a stroke that brings it down" {
+  set_time_limit(180s)
+  tab = open_page()
+  heavy = heavy_files(["Heavy"])[0]
+  stock(tab, 1, heavy)
+  hang_up(tab, "Heavy")
+  tab.click("Sponge")
+  start_stroke(tab, (0, 30), (80, 30))
+  for row in 60..200 by 30 {
+    point(tab, if row % 60 == 0 { 0 } else { 80 }, row)
+  }
+
+  tab.pointer_up()
+  expect counts(tab).dissolved > 1000 and counts(tab).fallen > 1000
+
+  tab.click("Undo")
+  expect counts(tab) == Counts { dissolved: 0, attached: 10_000, fallen: 0 }
+  expect file_of_dress(tab, "Heavy") == heavy.bytes
+}
+
+test "if another tab has saved a drawing, the sponge leaves it, and one Undo brings back the dress" {
+  set_time_limit(120s)
+  tab = open_slab()
+  theirs = `{"bare":[{"x":4,"y":4}],"waxed":[]}`
+  tab.store(:local, "sketch", theirs)
+  trim_hem(tab)
+  expect is_trimmed(tab)
+  tab.click("Undo")
+  expect is_whole(tab) and tab.stored(:local, "sketch") == theirs
+}
+
+test "thread that falls with the salt that held it is gone from the saved drawing, until an Undo" {
+  set_time_limit(120s)
+  tab = open_slab()
+  without_tassel = tab.stored(:local, "sketch")
+  tab.click("Thread")
+  draw(tab, (85, 82), (85, 95))
+  with_tassel = tab.stored(:local, "sketch")
+  tab.click("Sponge")
+  draw(tab, (75, 70), (95, 70))
+  expect with_tassel != without_tassel and tab.stored(:local, "sketch") == without_tassel
+  tab.click("Undo")
+  expect tab.stored(:local, "sketch") == with_tassel
 }

@@ -112,7 +112,13 @@ pub fn release() {
   scraps = finished.finish(edit @lake)
   if @lake.dress == finished.before.dress { return }
   record_step(finished.before)
-  note_edit(scraps)
+
+  // Saving over another tab's drawing adds a step, and one Undo has to bring back the wiped salt.
+  if finished.tool == :sponge and drawing_from_another_tab() is not none {
+    note_change(scraps)
+  } else {
+    note_edit(scraps)
+  }
 }
 
 // A stroke that's made with the keys may still be going when the page is closed.
