@@ -71,6 +71,10 @@ pub spec fn only_wipes(before: Cells, after: Cells) -> Bool {
   every at: Place { after[at] == before[at] or after[at] == before[at].rinsed() }
 }
 
+pub spec fn only_takes_away(before: Cells, after: Cells) -> Bool {
+  only_cuts(before, after) or only_wipes(before, after)
+}
+
 pub spec fn is_sewn_at(point: Point, before: Cells, after: Cells) -> Bool {
   every at: Place {
     after[at] == match before[at] {

@@ -1,7 +1,10 @@
 // What each tool does to a dress, from the press of the pointer to its release.
 import ./chains { hangs }
-import ./dress { Scrap, drops_what_came_loose, only_cuts, only_sews, only_waxes, only_wipes }
+import ./dress {
+  Scrap, drops_what_came_loose, only_cuts, only_sews, only_takes_away, only_waxes, only_wipes,
+}
 import ./grid { Place, Point, center_of }
+import ./keepsake { holds_its_salt }
 import ./lake { Lake }
 import ./strain { strained }
 import ./stroke
@@ -40,20 +43,46 @@ spec fn does_only_its_job(tool: Tool, before: Lake, after: Lake) -> Bool {
     }
 }
 
+// The salt is gone from every cell that a ring at one of these dots takes in, and from no other.
+spec fn wipes_around(dots: [Point], before: Lake, after: Lake) -> Bool {
+  every at: Place {
+    is_taken_in = any dot in dots { stroke.is_within(dot, 22, at) }
+    after.dress.cells[at]
+      == if is_taken_in { before.dress.cells[at].rinsed() } else { before.dress.cells[at] }
+  }
+}
+
 pub fn Gesture.move_to(edit self, edit lake: Lake, point: Point) {
   claim does_only_its_job(@tool, old lake, lake)
+  claim if @tool == :sponge { wipes_around((old self).path_to(point), old lake, lake) }
   claim identical(self, Gesture { ..old self, tip: point })
   claim terminates
 
-  for (from, to) in @sides(@tip, point) {
-    for dot in stroke.line(from, to) { touch(edit lake, @tool, dot) }
+  dots = @path_to(point)
+  for done, dot in dots {
+    invariant does_only_its_job(@tool, old lake, lake)
+    invariant if @tool == :sponge { wipes_around(dots[..done], old lake, lake) }
+
+    touch(edit lake, @tool, dot)
   }
 
   @tip = point
 }
 
+// Every dot that the tool passes on its way to this point, on either side.
+fn Gesture.path_to(self, point: Point) -> List<Point> {
+  claim every dot: Point {
+    result.has(dot)
+      == (stroke.line(@tip, point).has(dot)
+        or (@is_mirrored and stroke.line(stroke.mirrored(@tip), stroke.mirrored(point)).has(dot)))
+  }
+
+  @sides(@tip, point).flat_map(((from, to)) => stroke.line(from, to))
+}
+
 fn touch(edit lake: Lake, tool: Tool, dot: Point) {
   claim does_only_its_job(tool, old lake, lake)
+  claim if tool == :sponge { wipes_around([dot], old lake, lake) }
 
   match tool {
     :thread => lake.sew(dot)
@@ -67,8 +96,7 @@ fn touch(edit lake: Lake, tool: Tool, dot: Point) {
 // Whether a brush would pass over salt, on either side, if it were moved to this point.
 pub fn Gesture.meets_salt(self, point: Point) -> Bool {
   cells = @before.dress.cells
-  dots = @sides(@tip, point).flat_map(((from, to)) => stroke.line(from, to))
-  dots.any(dot => stroke.disc(dot, brush_radius).any(place => cells[place].is_salt()))
+  @path_to(point).any(dot => stroke.disc(dot, brush_radius).any(place => cells[place].is_salt()))
 }
 
 // Returns what falls.
@@ -80,12 +108,18 @@ pub fn Gesture.finish(self, edit lake: Lake) -> List<Scrap> {
     does_only_its_job(@tool, old lake, lake) and result.is_empty()
   }
 
-  // Whatever else snaps or falls, a piece that was already untied loses only what the scissors
-  // took.
-  claim if @tool == :snip and only_cuts(@before.dress.cells, old lake.dress.cells) {
+  // Whatever else snaps or falls, a piece that was already untied loses only what the tool took.
+  claim if @tool is :snip | :sponge and only_takes_away(@before.dress.cells, old lake.dress.cells) {
     every at: Place {
       hangs(@before.dress.cells, at) or lake.dress.cells[at] == old lake.dress.cells[at]
     }
+  }
+
+  // The release dissolves nothing, and neither tool leaves salt hanging in the air, or on a thread
+  // that can't carry it.
+  claim identical(lake.dissolved, old lake.dissolved)
+  claim if @tool is :snip | :sponge and only_takes_away(@before.dress.cells, old lake.dress.cells) {
+    if holds_its_salt(@before.dress.cells) { holds_its_salt(lake.dress.cells) }
   }
 
   match @tool {

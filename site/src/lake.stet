@@ -2,10 +2,12 @@
 import random { Rng }
 import ./chains { find_held, hangs, is_all_tied_on }
 import ./dress {
-  Dress, Scrap, drops_what_came_loose, is_cut_at, is_sewn_at, is_waxed_at, is_wiped_at, only_cuts,
+  Dress, Scrap, drops_what_came_loose, is_cut_at, is_sewn_at, is_waxed_at, is_wiped_at,
+  only_takes_away,
 }
 import ./grid { Place, Point, Region, cell_size, row_of, rows, touches }
 import ./growth
+import ./keepsake { holds_its_salt }
 import ./speck { Speck, lake_left }
 import ./strain { carries_at_most, easy_load, is_heavy, strained, thread_strength, was_light_with }
 
@@ -235,17 +237,27 @@ pub fn Lake.drain(edit self) -> List<Scrap> {
   scraps
 }
 
-// After a cut through thread or salt, the threads that are left take the weight. Returns what falls,
-// which is only what hung from the `uncut` dress.
+// After a cut through thread or salt, the threads that are left take the weight. Returns what
+// falls, which is only what hung from the `uncut` dress.
 pub fn Lake.drop_cut_pieces(edit self, uncut: Dress) -> List<Scrap> {
   claim drops_what_came_loose(uncut.cells, strained(old @dress).cells, @dress.cells)
-  claim if only_cuts(uncut.cells, old @dress.cells) { tears_off_no_salt(old @dress, @dress) }
+  claim if only_takes_away(uncut.cells, old @dress.cells) and holds_its_salt(uncut.cells) {
+    holds_its_salt(@dress.cells)
+  }
+
+  claim if only_takes_away(uncut.cells, old @dress.cells) { tears_off_no_salt(old @dress, @dress) }
   claim identical(@dissolved, old @dissolved) and @fallen >= old @fallen
   claim result.count(scrap => scrap.cell.is_salt()) == @fallen - old @fallen
 
   @dress = strained(@dress)
   proof chains.solid_neighbors_hang_together(uncut.cells)
+  spec weakened = @dress
   scraps = @dress.shed_since(uncut)
+  proof strain.what_hung_still_hangs(weakened.cells, @dress.cells)
+  proof if only_takes_away(uncut.cells, old @dress.cells) {
+    strain.shedding_overloads_nothing(weakened.cells, @dress.cells, 400)
+  }
+
   @load = :unknown
   @fallen += scraps.count(scrap => scrap.cell.is_salt())
   scraps

@@ -61,7 +61,8 @@ fn is_rough_below(dress: Dress, row: Int) -> Bool {
   dress.cells.find_last_where(cell => cell.is_rough()) is some(lowest) and row_of(lowest) >= row
 }
 
-// `lake` is as it is now, and `just_fell` is how many specks were lost by the latest lift or stroke.
+// `lake` is as it is now, and `just_fell` is how many specks were lost by the latest lift or
+// stroke.
 pub fn Outlook.describe(self, lake: Lake, phase: Phase, just_fell: Int) -> Text {
   // However old this outlook is, those words mean that a lift would leave the dress as it is.
   claim if strained(lake.dress) returns weakened {

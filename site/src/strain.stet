@@ -5,7 +5,7 @@ import ./dress { Dress }
 import ./grid { Place, Region, are_joined, cell_count, is_piece, neighbors, pieces, touches }
 import ./network { Network, Part, anchor }
 
-part proofs/layout, proofs/margin, proofs/overload
+part proofs/layout, proofs/margin, proofs/overload, proofs/shedding
 
 // How many specks one bare thread can carry. Thread itself weighs nothing.
 pub const thread_strength = 400

@@ -1,5 +1,5 @@
 // The shapes that a pen or a brush makes.
-import ./grid { Place, Point, cell_size, center_of, frame_width, place_at }
+import ./grid { Place, Point, cell_size, center_of, column_of, frame_width, place_at, row_of }
 
 // Every dot from one point to the other. No step is diagonal, so a thread that's sewn along them
 // has no gaps.
@@ -38,11 +38,41 @@ pub fn sag(from: Point, to: Point) -> List<Point> {
   curve(from, pull, to)
 }
 
+// A ring takes in a cell if the cell's middle is inside it.
+pub spec fn is_within(center: Point, radius: Int, at: Place) -> Bool {
+  opaque
+
+  claim if result and radius >= 0 {
+    (center_of(at).x - center.x).abs() <= radius and (center_of(at).y - center.y).abs() <= radius
+  }
+
+  (across, down) = (center_of(at).x - center.x, center_of(at).y - center.y)
+  across * across + down * down <= radius * radius
+}
+
 // The cells under a round brush.
 pub fn disc(center: Point, radius: Int) -> List<Place> {
+  claim if radius >= 0 {
+    every at: Place { result.has(at) == is_within(center, radius, at) }
+  }
+
   var places = List<Place>()
   for row in (center.y - radius) / cell_size..=(center.y + radius) / cell_size {
+    invariant if radius >= 0 {
+      every at: Place {
+        places.has(at) == (row_of(at) < row and is_within(center, radius, at))
+      }
+    }
+
     for column in (center.x - radius) / cell_size..=(center.x + radius) / cell_size {
+      invariant if radius >= 0 {
+        every at: Place {
+          places.has(at)
+            == ((row_of(at) < row or (row_of(at) == row and column_of(at) < column))
+              and is_within(center, radius, at))
+        }
+      }
+
       place = place_at(column, row) else continue
       if squared_distance(center_of(place), center) <= radius * radius { places.push(place) }
     }
