@@ -58,10 +58,8 @@ pub fn Gesture.move_to(edit self, edit lake: Lake, point: Point) {
   claim identical(self, Gesture { ..old self, tip: point })
   claim terminates
 
-  dots = @path_to(point)
-  for done, dot in dots {
+  for dot in @path_to(point) {
     invariant does_only_its_job(@tool, old lake, lake)
-    invariant if @tool == :sponge { wipes_around(dots[..done], old lake, lake) }
 
     touch(edit lake, @tool, dot)
   }

@@ -14,9 +14,7 @@ pub proof fn what_hung_still_hangs(before: Cells, after: Cells) {
   claim every at: Place { hangs(after, at) == hangs(before, at) }
 
   chains.hanger_hangs_and_air_does_not(before)
-  chains.hanger_hangs_and_air_does_not(after)
   chains.chains_carry_over(before, after)
-  chains.chains_carry_over(after, before)
 }
 
 pub proof fn shedding_overloads_nothing(before: Cells, after: Cells, strength: Strength) {
@@ -44,7 +42,6 @@ proof fn same_snaps_drop_as_much(before: Cells, after: Cells, unshed: Cells, lat
   claim only_snaps(before, unshed) and snap_count(before, unshed) == snap_count(after, later)
   claim loose_salt(unshed) - loose_salt(before) == loose_salt(later) - loose_salt(after)
 
-  chains.hanger_hangs_and_air_does_not(unshed)
   chains.chains_carry_over(unshed, before)
   what_hung_still_hangs(before, after)
   what_hung_still_hangs(unshed, later)
