@@ -4,7 +4,8 @@ import ./dress_file { dress_text, heavy_files }
 import ./samples { waxed_slab }
 import ./visitor {
   Counts, advice, color, counts, draw, hang_up, hint, is_salt, is_thread, is_wax, keep_as,
-  open_page, open_wardrobe, pixel, point, start_stroke, stock, wait_for_paint,
+  has_bare_crescent, open_gown_without_crescent, open_page, open_wardrobe, pixel, point,
+  reloads_whole_gown, soak, start_stroke, stock, wait_for_paint,
 }
 
 with test_tabs
@@ -264,4 +265,46 @@ test "thread that falls with the salt that held it is gone from the saved drawin
   expect with_tassel != without_tassel and tab.stored(:local, "sketch") == without_tassel
   tab.click("Undo")
   expect tab.stored(:local, "sketch") == with_tassel
+}
+
+fn open_gown_without_skirt() -> BrowserTab {
+  tab = open_page()
+  soak(tab)
+  worn = counts(tab).attached
+  tab.click("Sponge")
+  draw(tab, (55, 59), (66, 59))
+  expect counts(tab).attached < worn / 2
+  tab
+}
+
+test "a skirt that the sponge brings down is back after a reload, even if that was redone" {
+  set_time_limit(180s)
+  tab = open_gown_without_skirt()
+  if each(false, true) {
+    tab.click("Undo")
+    tab.click("Redo")
+  }
+
+  expect reloads_whole_gown(tab)
+}
+
+test "a thread that's drawn after the sponge saves the dress as it then is, for the next reload" {
+  set_time_limit(180s)
+  tab = open_gown_without_skirt()
+  tab.click("Thread")
+  draw(tab, (108, 20), (140, 20))
+  tab.reload()
+  wait(1s)
+  expect is_thread(color(tab, 130, 20))
+  expect not is_wax(color(tab, 146, 162)) and not has_bare_crescent(tab)
+}
+
+test "what a lift dropped is back after a wipe and a reload" {
+  set_time_limit(180s)
+  tab = open_gown_without_crescent()
+  before = counts(tab)
+  tab.click("Sponge")
+  draw(tab, (54, 55), (58, 62))
+  expect counts(tab).dissolved > before.dissolved
+  expect reloads_whole_gown(tab)
 }

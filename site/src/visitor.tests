@@ -1,5 +1,8 @@
 // What page tests do and look at. They name a spot on the canvas by its column and row.
+import json
 import test_tabs { BrowserTab, TestColor, becomes_true, css, in_row, open_blank_tab, wait }
+import ./patterns { Pattern }
+import ./sketch { Sketch }
 
 pub fn open_page(browser: Str = "tab") -> BrowserTab {
   tab = open_blank_tab(browser: browser)
@@ -138,4 +141,34 @@ pub fn dip_until(tab: BrowserTab, condition: fn() -> Bool) {
   expect becomes_true(60s, condition)
   tab.click("Lift it out")
   expect becomes_true(5s, () => tab.is_enabled("Undo"))
+}
+
+// Ten hurried seconds in the water, and then a lift.
+pub fn soak(tab: BrowserTab) {
+  if not tab.is_checked("Hurry the salt") { tab.click("Hurry the salt") }
+  tab.click("Lower it in")
+  wait(10s)
+  tab.click("Lift it out")
+  expect becomes_true(5s, () => tab.is_enabled("Undo"))
+  wait_for_paint()
+}
+
+// Lifts the gown as soon as its crescent is orange, since a longer soak may bridge that to the hem.
+pub fn open_gown_without_crescent() -> BrowserTab {
+  tab = open_page()
+  tab.click("Hurry the salt")
+  dip_until(tab, () => counts(tab).attached > 3000 and advice(tab).starts_with("The orange part"))
+  expect counts(tab).attached > 0 and counts(tab).fallen > 400
+  tab
+}
+
+pub fn has_bare_crescent(tab: BrowserTab) -> Bool { is_thread(color(tab, 80, 192)) }
+
+// Reloads, and says whether that brings back the gown just as its pattern gives it.
+pub fn reloads_whole_gown(tab: BrowserTab) -> Bool {
+  tab.reload()
+  wait(1s)
+  gown = Pattern.gown.sketch()
+  saved = tab.stored(:local, "sketch").map(text => json.decode<Sketch>(text)) else gown
+  saved.to_dress() == gown.to_dress() and has_bare_crescent(tab) and counts(tab).dissolved == 10_000
 }
