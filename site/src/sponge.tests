@@ -1,4 +1,5 @@
 // The sponge, as someone uses it on the page.
+import random
 import test_tabs { BrowserTab, TestColor, becomes_true, css, wait }
 import ./dress_file { dress_text, heavy_files }
 import ./samples { waxed_slab }
@@ -307,4 +308,40 @@ test "what a lift dropped is back after a wipe and a reload" {
   draw(tab, (54, 55), (58, 62))
   expect counts(tab).dissolved > before.dissolved
   expect reloads_whole_gown(tab)
+}
+
+// Why the saved drawing may not be the dress that's on the hanger.
+type Past = nothing | lift | failed_save | other_tab | damage
+
+test "whatever came before, no stroke of the sponge, Undo of it or Redo of it changes what's saved" {
+  set_time_limit(300s)
+  tab = open_slab()
+  past = each(Past.nothing, :lift, :failed_save, :other_tab, :damage)
+  tab.click("Thread")
+  draw(tab, (30, 50), (30, 70))
+  tab.set_storage_full(past == :failed_save)
+  draw(tab, (85, 82), (85, 95))
+  tab.set_storage_full(false)
+  match past {
+    :nothing | :failed_save => {}
+    :lift => {
+      for _ in 0..2 { tab.press("l") }
+      wait(1s)
+    }
+    :other_tab => tab.store(:local, "sketch", `{"bare":[{"x":4,"y":4}],"waxed":[]}`)
+    :damage => tab.store(:local, "sketch", "nonsense")
+  }
+
+  saved = tab.stored(:local, "sketch")
+  tab.press("e")
+  var rng = random.new(Int(past))
+  for _ in 0..4 {
+    before = counts(tab)
+    draw(tab, (75, rng.between(61, 80)), (rng.between(82, 95), rng.between(61, 80)))
+    expect counts(tab) != before and tab.stored(:local, "sketch") == saved
+    for key in ["ctrl+z", "ctrl+shift+z", "ctrl+z"] {
+      tab.press(key)
+      expect tab.stored(:local, "sketch") == saved
+    }
+  }
 }
