@@ -32,7 +32,7 @@ pub view Help() {
       <p>
         <strong>"Sponge rubs salt away, and leaves thread and wax. "</strong>
         "What it wipes dissolves, and can stick again in a later dip. Whatever was hanging by that "
-        "salt falls when you let go."
+        "salt falls when you let go, but a reload brings back any thread that fell."
       </p>
       <p>
         <strong>"There are always {total_specks.with_commas()} specks. "</strong>

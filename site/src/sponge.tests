@@ -254,7 +254,7 @@ test "if another tab has saved a drawing, the sponge leaves it, and one Undo bri
   expect is_whole(tab) and tab.stored(:local, "sketch") == theirs
 }
 
-test "thread that falls with the salt that held it is gone from the saved drawing, until an Undo" {
+test "thread that falls with the salt that held it stays in the saved drawing" {
   set_time_limit(120s)
   tab = open_slab()
   without_tassel = tab.stored(:local, "sketch")
@@ -263,7 +263,8 @@ test "thread that falls with the salt that held it is gone from the saved drawin
   with_tassel = tab.stored(:local, "sketch")
   tab.click("Sponge")
   draw(tab, (75, 70), (95, 70))
-  expect with_tassel != without_tassel and tab.stored(:local, "sketch") == without_tassel
+  expect with_tassel != without_tassel and tab.stored(:local, "sketch") == with_tassel
+  expect counts(tab).fallen == 130
   tab.click("Undo")
   expect tab.stored(:local, "sketch") == with_tassel
 }

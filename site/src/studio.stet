@@ -44,7 +44,7 @@ var just_fell = 0
 var unshown_scraps: List<Scrap> = []
 
 // The threads as the latest stroke or change of dress left them, which is what a reload shows. A
-// lift doesn't change this, so that one collapse doesn't cost someone their drawing.
+// lift or the sponge doesn't change this, so that one collapse doesn't cost someone their drawing.
 var drawing = @saved.value
 
 // Each step is a whole lake, so going back can't gain or lose a speck.
@@ -112,13 +112,7 @@ pub fn release() {
   scraps = finished.finish(edit @lake)
   if @lake.dress == finished.before.dress { return }
   record_step(finished.before)
-
-  // Saving over another tab's drawing adds a step, and one Undo has to bring back the wiped salt.
-  if finished.tool == :sponge and drawing_from_another_tab() is not none {
-    note_change(scraps)
-  } else {
-    note_edit(scraps)
-  }
+  if finished.tool == :sponge { note_change(scraps) } else { note_edit(scraps) }
 }
 
 // A stroke that's made with the keys may still be going when the page is closed.
@@ -152,7 +146,7 @@ pub fn redo() {
 fn record_step(take before: Lake) { @history.record(Step { lake: before, drawing: @drawing }) }
 
 fn go_to(step: Step) {
-  if drawing_from_another_tab() is none { @saved.set(step.drawing) }
+  if step.drawing != @drawing and drawing_from_another_tab() is none { @saved.set(step.drawing) }
   @lake = step.lake
   @drawing = step.drawing
   note_change()
