@@ -1,8 +1,8 @@
 // A double click or tap on something that closes a dialog or a message.
-import test_tabs { BrowserTab, becomes_true, css, role, wait }
+import test_tabs { BrowserTab, css, wait }
 import ./visitor {
   card_names, color, draw, is_thread, keep_as, open_gown_without_crescent, open_page, open_wardrobe,
-  reloads_whole_gown, start_keeping, toast,
+  pixel, reloads_whole_gown, start_keeping, toast,
 }
 
 with test_tabs
@@ -78,4 +78,113 @@ test "a double click or tap on Keep it adds one card, and doesn't save a lift's 
   expect reloads_whole_gown(tab)
   open_wardrobe(tab)
   expect card_names(tab) == ["Dress 1"]
+}
+
+// Each way to close a dialog or a message by a click.
+type Exit =
+  | keep_it
+  | cancel_keep
+  | outside_keep
+  | close_help
+  | outside_help
+  | hang_it_up
+  | close_wardrobe
+  | outside_wardrobe
+  | rename_it
+  | cancel_rename
+  | outside_rename
+  | remove_it
+  | cancel_remove
+  | dismiss_toast
+  | dismiss_notice
+
+// Opens what it closes, and returns the spot to click.
+fn approach(tab: BrowserTab, exit: Exit) -> (F64, F64) {
+  match exit {
+    :keep_it | :cancel_keep | :outside_keep => start_keeping(tab)
+    :close_help | :outside_help => tab.click("How it works")
+    :hang_it_up | :close_wardrobe | :outside_wardrobe => open_wardrobe(tab)
+    :rename_it | :cancel_rename | :outside_rename | :remove_it | :cancel_remove => {
+      open_wardrobe(tab)
+      choice = if exit is :remove_it | :cancel_remove { "Remove" } else { "Rename" }
+      tab.click(css(".kept:first-child button", text: choice))
+    }
+    :dismiss_toast => {
+      start_keeping(tab)
+      tab.click("Keep it")
+    }
+    :dismiss_notice => {
+      tab.set_storage_full(true)
+      tab.click("Flapper")
+      tab.set_storage_full(false)
+    }
+  }
+
+  wait(1s)
+  middle_of(tab, match exit {
+    :keep_it => "Keep it"
+    :rename_it => "Rename it"
+    :remove_it => "Remove it"
+    :hang_it_up => css(".kept:nth-child(2) .hang")
+    :cancel_keep | :cancel_rename | :cancel_remove => "Cancel"
+    :close_help | :close_wardrobe => "Close"
+    :dismiss_toast | :dismiss_notice => "Dismiss"
+    :outside_keep | :outside_help | :outside_wardrobe | :outside_rename => return (720.0, 9.0)
+  })
+}
+
+// What shows, what's saved, and whether the dress was touched at all.
+fn outcome(tab: BrowserTab) -> (Text, Text?, Bool) {
+  wait(1s)
+  (tab.screen(), tab.stored(:local, "sketch"), tab.is_focused(css("#scene")))
+}
+
+test "whatever closes a dialog or a message, a double click or tap does just what one does" {
+  set_time_limit(600s)
+  pointer = each(Pointer.mouse, :finger)
+  (once, twice) = (open_page(browser: "once"), open_page(browser: "twice"))
+  for tab in [once, twice] {
+    tab.set_frame_rate(1)
+    for name in ["First", "Second"] { keep_as(tab, name) }
+  }
+
+  for exit in Exit.all {
+    outcomes = [once, twice].map(tab => {
+      spot = approach(tab, exit)
+      if tab == once { click_at(tab, pointer, spot) } else { double_click_at(tab, pointer, spot) }
+      found = outcome(tab)
+      if tab.count(css(".wardrobe")) > 0 { tab.press("escape") }
+      if tab.count(css(".toast")) > 0 { _ = toast(tab) }
+      found
+    })
+
+    expect (exit, outcomes[1]) == (exit, outcomes[0])
+  }
+}
+
+test "a double click or tap outside a dialog does nothing to whichever control is beneath" {
+  set_time_limit(600s)
+  pointer = each(Pointer.mouse, :finger)
+  tab = open_page()
+  tab.set_frame_rate(1)
+  tab.click("Kimono")
+  before = (outcome(tab), tab.value("Depth"))
+  for box in tab.bounding_boxes(css(".panel button, .panel input")) {
+    tab.click("How it works")
+    double_click_at(tab, pointer, (box.x + box.width / 2.0, box.y + box.height / 2.0))
+    expect (outcome(tab), tab.value("Depth")) == before and tab.is_focused("How it works")
+  }
+}
+
+test "a stroke elsewhere needn't wait after a dialog closes, and quick dabs on one spot all count" {
+  set_time_limit(120s)
+  tab = open_page()
+  tab.click("How it works")
+  click_at(tab, :mouse, pixel(80, 0))
+  draw(tab, (108, 20), (140, 20))
+  expect is_thread(color(tab, 130, 20))
+
+  double_click_at(tab, :finger, pixel(140, 60))
+  for _ in 0..3 { tab.click("Undo") }
+  expect tab.is_disabled("Undo")
 }
