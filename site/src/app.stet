@@ -3,6 +3,7 @@ import widgets/shortcuts
 import widgets/toasts
 import widgets/tooltips
 import ./commands
+import ./double_clicks
 import ./handwork { Gesture }
 import ./lake { Lake }
 import ./lake_panel { LakePanel }
@@ -48,7 +49,7 @@ view Page() {
     }
   }
 
-  <main class="dark" on.keydown={press(event)}>
+  <main class="dark" on.keydown={press(event)} on.mount={double_clicks.watch()}>
     <Stage/>
     <SewingPanel/>
     <LakePanel/>

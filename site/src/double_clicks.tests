@@ -135,6 +135,8 @@ fn approach(tab: BrowserTab, exit: Exit) -> (F64, F64) {
 
 // What shows, what's saved, and whether the dress was touched at all.
 fn outcome(tab: BrowserTab) -> (Text, Text?, Bool) {
+  // A mouse that's left on a control would bring up its tooltip.
+  tab.hover(css(if tab.count(css(".wardrobe")) > 0 { ".wardrobe > header h2" } else { "h1" }))
   wait(1s)
   (tab.screen(), tab.stored(:local, "sketch"), tab.is_focused(css("#scene")))
 }
@@ -170,7 +172,7 @@ test "a double click or tap outside a dialog does nothing to whichever control i
   tab.click("Kimono")
   before = (outcome(tab), tab.value("Depth"))
   for box in tab.bounding_boxes(css(".panel button, .panel input")) {
-    tab.click("How it works")
+    tab.press_in("How it works", "enter")
     double_click_at(tab, pointer, (box.x + box.width / 2.0, box.y + box.height / 2.0))
     expect (outcome(tab), tab.value("Depth")) == before and tab.is_focused("How it works")
   }
