@@ -86,3 +86,34 @@ test "a hurried pattern gains salt in every frame, and is never left without a v
     expect said == all_clear or said == near_limit or said.starts_with("The orange part")
   }
 }
+
+fn open_flapper_at_its_limit(is_hurried: Bool) -> BrowserTab {
+  tab = open_page()
+  tab.click("Flapper")
+  tab.type("Depth", "70")
+  if is_hurried { tab.click("Hurry the salt") }
+  soak_until(tab, () => advice(tab) != all_clear)
+  expect advice(tab) == near_limit
+  tab
+}
+
+test "the flapper keeps its salt if it's lifted two seconds after the yellow notice" {
+  set_time_limit(180s)
+  tab = open_flapper_at_its_limit(each(true, false))
+  noticed = counts(tab)
+  wait(2s)
+  lift(tab)
+  expect advice(tab).starts_with("The dress is wearing")
+  expect counts(tab) == noticed and noticed.fallen == 0
+}
+
+test "the flapper gathers salt again three seconds after the yellow notice, and turns orange" {
+  set_time_limit(180s)
+  tab = open_flapper_at_its_limit(each(true, false))
+  noticed = counts(tab)
+  wait(2900ms)
+  expect counts(tab) == noticed
+  wait(700ms)
+  expect counts(tab).attached > noticed.attached
+  expect becomes_true(10s, () => advice(tab).starts_with("The orange part"))
+}
