@@ -1,6 +1,8 @@
 // What the page says while a dress soaks, and what a lift at that moment does.
+import random
 import test_tabs { BrowserTab, becomes_true, css, wait }
-import ./visitor { advice, counts, draw, open_bare_hanger, open_page }
+import ./dress_file { pendant_file }
+import ./visitor { advice, counts, draw, hang_up, open_bare_hanger, open_page, stock }
 
 with test_tabs
 
@@ -116,4 +118,76 @@ test "the flapper gathers salt again three seconds after the yellow notice, and 
   wait(700ms)
   expect counts(tab).attached > noticed.attached
   expect becomes_true(10s, () => advice(tab).starts_with("The orange part"))
+}
+
+type Deed = look_on | turn_back | dip_shallow | flip_hurry
+
+// Returns true if the notice wasn't showing at some point, and is now.
+fn brings_up_notice(tab: BrowserTab, deed: Deed) -> Bool {
+  match deed {
+    :look_on | :flip_hurry => {}
+    :turn_back => tab.press("l")
+    :dip_shallow => {
+      tab.type("Depth", "10")
+      wait(500ms)
+    }
+  }
+
+  was_showing = advice(tab) == near_limit
+  match deed {
+    :look_on => wait(125ms)
+    :flip_hurry => tab.press("h")
+    :turn_back => tab.press("l")
+    :dip_shallow => {
+      tab.type("Depth", "80")
+      while advice(tab).starts_with("No bare thread") { wait(50ms) }
+    }
+  }
+
+  advice(tab) == near_limit and not was_showing
+}
+
+test "however the notice comes up, no salt sticks for three seconds, and none would fall" {
+  set_time_limit(600s)
+  specks = each(295, 385)
+  tab = open_page()
+  stock(tab, 1, pendant_file(specks, "Drop"))
+  hang_up(tab, "Drop")
+  tab.type("Depth", "80")
+  tab.click("Hurry the salt")
+  soak_until(tab, () => advice(tab) != all_clear)
+
+  var rng = random.new(specks)
+  var is_new = advice(tab) == near_limit, appearances = 0
+  for _ in 0..16 {
+    if is_new {
+      appearances += 1
+      noticed = counts(tab)
+      for _ in 0..4 {
+        wait(735ms)
+        expect counts(tab) == noticed and advice(tab) == near_limit
+      }
+
+      // The next deed may come before the new salt has been weighed.
+      wait(Duration.from_ms(rng.between(300, 800)))
+    }
+
+    is_new = brings_up_notice(tab, Deed.all[rng.below(Deed.all.size)])
+  }
+
+  expect appearances >= 2
+}
+
+test "a lift that's turned back doesn't bring back the notice for salt that's since grown too heavy" {
+  set_time_limit(180s)
+  tab = open_page()
+  stock(tab, 1, pendant_file(400, "Drop"))
+  hang_up(tab, "Drop")
+  tab.set_frame_rate(20)
+  tab.click("Lower it in")
+  while counts(tab).attached == 400 { wait(50ms) }
+  expect advice(tab) == near_limit
+  tab.press("l")
+  always(() => advice(tab) != near_limit, () => tab.press("l"))
+  expect advice(tab).starts_with("The orange part")
 }
