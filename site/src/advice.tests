@@ -74,18 +74,21 @@ test "a deeper dip takes the notice away" {
   expect advice(tab).starts_with("The dress is wearing") and counts(tab).attached > 300
 }
 
-test "a hurried pattern gains salt in every frame, and is never left without a verdict" {
+test "a hurried pattern gains salt in every frame but a pause's, and always has a verdict" {
   set_time_limit(180s)
   tab = open_page()
   tab.click(each("Ball gown", "Flapper", "Kimono"))
   tab.click("Hurry the salt")
   soak_until(tab, () => counts(tab).attached > 0)
+  var said = Text(all_clear)
   for _ in 0..8 {
-    before = counts(tab).attached
-    wait(250ms)
-    expect counts(tab).attached > before
+    is_pausing = advice(tab) == near_limit and said != near_limit
     said = advice(tab)
-    expect said == all_clear or said == near_limit or said.starts_with("The orange part")
+    before = counts(tab).attached
+    wait(if is_pausing { 3500ms } else { 250ms })
+    expect counts(tab).attached > before
+    now = advice(tab)
+    expect now == all_clear or now == near_limit or now.starts_with("The orange part")
   }
 }
 
@@ -149,12 +152,12 @@ fn brings_up_notice(tab: BrowserTab, deed: Deed) -> Bool {
 
 test "however the notice comes up, no salt sticks for three seconds, and none would fall" {
   set_time_limit(600s)
-  specks = each(295, 385)
+  (specks, is_hurried) = each((295, true), (305, false))
   tab = open_page()
   stock(tab, 1, pendant_file(specks, "Drop"))
   hang_up(tab, "Drop")
   tab.type("Depth", "80")
-  tab.click("Hurry the salt")
+  if is_hurried { tab.click("Hurry the salt") }
   soak_until(tab, () => advice(tab) != all_clear)
 
   var rng = random.new(specks)

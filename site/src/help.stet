@@ -21,7 +21,8 @@ pub view Help() {
       <p>
         <strong>"A thread carries {thread_strength} specks. "</strong>
         "Threads share a load, and salted thread can't snap. So the weak spots are wax, and "
-        "whatever stayed above the water or was sponged bare."
+        "whatever stayed above the water or was sponged bare. When a yellow notice says that the "
+        "threads are near their limit, the salt waits three seconds, so that you can lift it out."
       </p>
       <p>
         <strong>"A piece falls when nothing connects it to the hanger. "</strong>

@@ -41,6 +41,15 @@ pub fn Outlook.of(lake: Lake, dip: Depth) -> Outlook {
     }
   }
 
+  // Until more salt sticks, a dress that's only near its limit would lose none in a lift.
+  claim if strained(lake.dress) returns weakened {
+    if result.is_near_limit(lake) {
+      every at: Place {
+        if lake.dress.cells[at].is_salt() { hangs(weakened.cells, at) }
+      }
+    }
+  }
+
   // Straining is the slow part, so it's left out where the lake knows that nothing would snap.
   var lifted = if lake.is_sure_to_hold() { lake.dress } else { strained(lake.dress) }
   scraps = lifted.shed()

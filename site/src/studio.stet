@@ -16,11 +16,15 @@ import ./winch { Phase, Winch }
 
 // The lake waits while the dress rises, or salt that stuck on the way up could bring down a piece
 // that was safe when the lift began.
-table ticks_per_second(phase: Phase, is_fast: Bool) -> F64 {
-  :rising  | _    => 0.0
-  :lowered | true => 240.0
-  _        | _    => 60.0
+table ticks_per_second(phase: Phase, is_fast: Bool, is_paused: Bool) -> F64 {
+  _        | _    | true => 0.0
+  :rising  | _    | _    => 0.0
+  :lowered | true | _    => 240.0
+  _        | _    | _    => 60.0
 }
+
+// How long the salt waits, each time that the notice says that the threads are near their limit.
+const time_to_act = 3s
 
 pub type Percent = Int where 10 <= it <= 100
 
@@ -229,10 +233,27 @@ fn weigh() {
 task watch_the_strain {
   run while not @is_dry
 
+  // Otherwise a lift that's turned back could bring up the notice from an old weighing.
+  restart on @winch.phase
+
   loop {
     weigh()
     await sleep(400ms)
   }
+}
+
+task pause_at_the_notice {
+  run while @is_near_limit
+
+  pause_the_salt()
+}
+
+// The time counts from the first frame that shows the notice, and runs on if the notice goes.
+action pause_the_salt() {
+  restart if running
+
+  _ = await Window.next_frame()
+  await sleep(time_to_act)
 }
 
 // A hidden tab gets no frames, so a long gap counts as a short one.
@@ -241,9 +262,10 @@ pub fn seconds_between(last_frame: F64, now: F64) -> F64 {
 }
 
 task pass_time {
-  // No salt sticks during a lift, so the dress that comes out is the one that the advice was about.
+  // No salt sticks during a lift or a pause, so the dress that comes out is the one that the advice
+  // was about.
   claim before Lake.tick(_, _) {
-    last ticks_per_second(phase, _) returned _ and phase != :rising
+    last ticks_per_second(phase, _, is_paused) returned _ and phase != :rising and not is_paused
   }
 
   var rng = new_rng()
@@ -257,7 +279,7 @@ task pass_time {
     last_frame = now
     turn_winch(seconds)
 
-    ticks_due += seconds * ticks_per_second(@winch.phase, @is_hurried)
+    ticks_due += seconds * ticks_per_second(@winch.phase, @is_hurried, pause_the_salt.running)
     while ticks_due >= 1.0 {
       @lake.tick(edit rng)
       ticks_due -= 1.0
