@@ -161,6 +161,7 @@ class Page {
 
   async restartGraphics() {
     const [before, counts] = [await this.picture(), await this.counts()];
+    await this.run(() => (restarts = 0));
     await this.sendToBrowser("Browser.crashGpuProcess");
     await until("the graphics restart", () => this.run(() => restarts > 0));
     await until("the picture is back", async () => {
@@ -191,6 +192,29 @@ const scenes = {
     assert.notEqual((await page.counts())[1], "0");
     await page.click("Undo");
     assert.deepEqual(await page.counts(), ["10,000", "0", "0", "10,000"]);
+  },
+
+  async "in mid-soak the old crystals come back, and new ones show"(page) {
+    await soakGown(page, 1);
+    await page.restartGraphics();
+    const earlier = await page.counts();
+    await page.play(1);
+    assert.notDeepEqual(await page.counts(), earlier);
+
+    // This restart paints everything afresh, so it would change the picture if any were missing.
+    await page.restartGraphics();
+  },
+
+  async "a piece that's falling comes back"(page) {
+    await page.click("Snip");
+    await page.draw([700, 727], [740, 727]);
+    await page.restartGraphics();
+  },
+
+  async "the pictures in an open wardrobe come back"(page) {
+    for (const label of ["Keep", "Keep it", "Dismiss", "Wardrobe"]) await page.click(label);
+    await until("the card is painted", () => page.run(() => document.querySelector("canvas.likeness")?.width > 0));
+    await page.restartGraphics();
   },
 };
 
