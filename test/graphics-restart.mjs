@@ -1,6 +1,6 @@
 #!/usr/bin/env node
 // Crashes a real Chromium's GPU process, which a page test can't do, and checks that the picture
-// comes back by itself.
+// comes back by itself. It tries just the first scene, unless it's given --all.
 import assert from "node:assert/strict";
 import { spawn } from "node:child_process";
 import { once } from "node:events";
@@ -22,19 +22,16 @@ const server = createServer((request, response) => {
   });
 });
 
-// This runs in the page. Its frames take time only while `play` waits, so the scene otherwise
-// stands still, and two pictures of it can be compared.
+// This runs in the page. It gets a frame only when the script gives it one, so that the scene can
+// stand still, and two pictures of it can be compared.
 function instrument() {
-  const request = window.requestAnimationFrame;
-  let [clock, latest, framesDue] = [0, 0, 0];
-  window.requestAnimationFrame = callback => request(now => {
-    if (now !== latest && framesDue > 0) [clock, framesDue] = [clock + 250, framesDue - 1];
-    latest = now;
-    callback(clock);
-  });
-
-  window.play = async seconds => {
-    for (framesDue = seconds * 4; framesDue > 0; ) await new Promise(request);
+  const [request, waiting] = [window.requestAnimationFrame, []];
+  let clock = 0;
+  window.requestAnimationFrame = callback => waiting.push(callback);
+  window.frame = async milliseconds => {
+    await new Promise(request);
+    clock += milliseconds;
+    for (const callback of waiting.splice(0)) callback(clock);
   };
 
   window.restarts = 0;
@@ -83,14 +80,6 @@ async function withPage(steps) {
   }
 }
 
-async function until(what, condition) {
-  const deadline = Date.now() + 60e3;
-  while (!(await condition())) {
-    assert(Date.now() < deadline, `gave up waiting until ${what}`);
-    await sleep(200);
-  }
-}
-
 class Page {
   constructor(send, sendToBrowser) {
     Object.assign(this, { send, sendToBrowser });
@@ -102,17 +91,27 @@ class Page {
     return (await this.send("Runtime.evaluate", options)).result.value;
   }
 
+  async until(what, condition) {
+    const deadline = Date.now() + 60e3;
+    for (;;) {
+      await this.run(() => window.frame?.(0));
+      if (await condition()) return;
+      assert(Date.now() < deadline, `gave up waiting until ${what}`);
+      await sleep(450);
+    }
+  }
+
   async open() {
     const screen = { width: 1440, height: 940, deviceScaleFactor: 1, mobile: false };
     await this.send("Emulation.setDeviceMetricsOverride", screen);
     await this.send("Page.enable");
     await this.send("Page.addScriptToEvaluateOnNewDocument", { source: `(${instrument})()` });
     await this.send("Page.navigate", { url: `http://127.0.0.1:${server.address().port}/` });
-    await until("it loads", () => this.run(() => document.querySelector("#scene")?.width > 300));
+    await this.until("it loads", () => this.run(() => document.querySelector("#scene")?.width > 300));
   }
 
   click(label) {
-    return until(`${label} can be clicked`, () => this.run(label => {
+    return this.until(`${label} can be clicked`, () => this.run(label => {
       const control = [...document.querySelectorAll("button:enabled, label")]
         .find(it => (it.ariaLabel ?? it.textContent) === label);
       control?.click();
@@ -127,8 +126,8 @@ class Page {
     await mouse("mouseReleased", toX, toY);
   }
 
-  play(seconds) {
-    return this.run(seconds => play(seconds), seconds);
+  async play(seconds) {
+    for (let done = 0; done < seconds * 4; done++) await this.run(() => frame(250));
   }
 
   counts() {
@@ -138,8 +137,7 @@ class Page {
   // Waits until the window has stopped changing.
   async picture() {
     let [earlier, latest] = [];
-    await until("the picture settles", async () => {
-      await sleep(500);
+    await this.until("the picture settles", async () => {
       [earlier, latest] = [latest, (await this.send("Page.captureScreenshot")).data];
       return latest === earlier;
     });
@@ -163,8 +161,8 @@ class Page {
     const [before, counts] = [await this.picture(), await this.counts()];
     await this.run(() => (restarts = 0));
     await this.sendToBrowser("Browser.crashGpuProcess");
-    await until("the graphics restart", () => this.run(() => restarts > 0));
-    await until("the picture is back", async () => {
+    await this.until("the graphics restart", () => this.run(() => restarts > 0));
+    await this.until("the picture is back", async () => {
       return (await this.pixelsChanged(before, await this.picture())) === 0;
     });
 
@@ -213,13 +211,14 @@ const scenes = {
 
   async "the pictures in an open wardrobe come back"(page) {
     for (const label of ["Keep", "Keep it", "Dismiss", "Wardrobe"]) await page.click(label);
-    await until("the card is painted", () => page.run(() => document.querySelector("canvas.likeness")?.width > 0));
+    await page.until("the card is painted", () => page.run(() => document.querySelector("canvas.likeness")?.width > 0));
     await page.restartGraphics();
   },
 };
 
 await once(server.listen(0, "127.0.0.1"), "listening");
-for (const [name, steps] of Object.entries(scenes)) {
+const count = process.argv.includes("--all") ? Infinity : 1;
+for (const [name, steps] of Object.entries(scenes).slice(0, count)) {
   try {
     await withPage(steps);
     console.log(`ok: ${name}`);

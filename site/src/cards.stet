@@ -169,6 +169,12 @@ view Likeness(kept: Frozen<Keepsake>) {
       entries => if entries.any(entry => entry.is_intersecting) { paint_in_turn(canvas, kept) },
       scroll_margin: "300px",
     ).observe(canvas)
+
+    // A restart of the browser's graphics leaves it blank. A width of 0 marks it as unpainted.
+    canvas.on_contextrestored(_ => {
+      canvas.width = 0
+      paint_in_turn(canvas, kept)
+    })
   }
 
   <canvas

@@ -4,7 +4,7 @@ import browser
 import ../cell { Cells, Crystal, touches_salt }
 import ../grid { Place, cell_size, column_of, row_of }
 import ../growth { largest_crystal }
-import ./tools { Pen, new_layer }
+import ./tools { Pen, new_layer, was_wiped }
 
 // The hue and saturation of each tint that a crystal may have.
 const tints = [(195, 55), (215, 60), (180, 35), (335, 35), (250, 50), (200, 20)]
@@ -26,6 +26,8 @@ pub fn Stamps.new(detail: Int) -> Stamps {
 
   Stamps { sheet, detail }
 }
+
+pub fn Stamps.were_wiped(self) -> Bool { was_wiped(@sheet) }
 
 // Paints whatever salt shows in one cell. A thread that's beside salt shows through a frosting.
 pub fn Stamps.paint(self, pen: Pen, cells: Cells, place: Place) {

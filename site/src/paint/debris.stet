@@ -13,6 +13,7 @@ const sinking_speed = 120.0
 const seconds_to_fade = 3.5
 
 pub type Debris {
+  scraps: List<Scrap>,
   picture: Pen,
   pub readonly width: F64,
   height: F64,
@@ -35,19 +36,35 @@ pub fn from_scraps(scraps: [Scrap], stamps: Stamps) -> List<Debris> {
 fn Debris.new(cells: Cells, places: [Place], stamps: Stamps) -> Debris {
   (left, columns) = extent(places.map(column_of))
   (top, rows) = extent(places.map(row_of))
-  picture = new_layer(columns, rows, stamps.detail)
-  picture.translate(-left * cell_size, -top * cell_size)
-  paint_threads(picture, cells, places)
-  for place in places { stamps.paint(picture, cells, place) }
-
   (width, height) = (F64(columns * cell_size), F64(rows * cell_size))
   Debris {
-    picture,
+    scraps: places.map(place => Scrap { place, cell: cells[place] }),
+    picture: picture_of(cells, places, stamps),
     width,
     height,
     x: F64(left * cell_size) + width / 2.0,
     y: F64(top * cell_size - frame_height) + height / 2.0,
     spin: (scatter(left, top) - 0.5) * 500.0 / (200.0 + width + height),
+  }
+}
+
+fn picture_of(cells: Cells, places: [Place], stamps: Stamps) -> Pen {
+  (left, columns) = extent(places.map(column_of))
+  (top, rows) = extent(places.map(row_of))
+  picture = new_layer(columns, rows, stamps.detail)
+  picture.translate(-left * cell_size, -top * cell_size)
+  paint_threads(picture, cells, places)
+  for place in places { stamps.paint(picture, cells, place) }
+
+  picture
+}
+
+pub fn repaint(edit falling: List<Debris>, stamps: Stamps) {
+  var cells: Cells = List.filled(cell_count, Cell.empty)
+  for edit piece in falling {
+    for scrap in piece.scraps { cells[scrap.place] = scrap.cell }
+    piece.picture = picture_of(cells, piece.scraps.map(scrap => scrap.place), stamps)
+    for scrap in piece.scraps { cells[scrap.place] = :empty }
   }
 }
 

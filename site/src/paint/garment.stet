@@ -7,7 +7,7 @@ import ../grid {
 }
 import ./crystals { Stamps }
 import ./threads { paint_loose_threads, paint_threads }
-import ./tools { Pen, new_layer }
+import ./tools { Pen, new_layer, was_wiped }
 
 pub type Garment {
   pub readonly stamps: Stamps,
@@ -26,6 +26,10 @@ pub fn Garment.new(detail: Int) -> Garment {
     cells: List.filled(cell_count, Cell.empty),
     doomed: List.filled(cell_count, false),
   }
+}
+
+pub fn Garment.was_wiped(self) -> Bool {
+  was_wiped(@threads) or was_wiped(@salt) or @stamps.were_wiped()
 }
 
 pub fn Garment.update(edit self, cells: Cells, doomed: [Bool]) {

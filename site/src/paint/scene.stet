@@ -19,7 +19,11 @@ pub fn Scene.new() -> Scene { Scene { garment: Garment(1), falling: [], drops: D
 
 // `detail` is the number of the screen's pixels across a cell.
 pub fn Scene.show_dress(edit self, lake: Lake, doomed: [Bool], detail: Int) {
-  if detail != @garment.stamps.detail { @garment = Garment(detail) }
+  if detail != @garment.stamps.detail or @garment.was_wiped() {
+    @garment = Garment(detail)
+    debris.repaint(edit @falling, @garment.stamps)
+  }
+
   @garment.update(lake.dress.cells, doomed)
 }
 
