@@ -190,3 +190,17 @@ test "after any strokes of the sponge across a soaked pattern, the dress can be 
 
   expect fallen > 0
 }
+
+test "a dab of the sponge clears the same cells on both sides of a block" {
+  var dress = Dress()
+  for column in [70, 89] { sew_down(edit dress, column, 14, 60) }
+  for left in [70, 80] { grow_slab(edit dress, left, 61, 200) }
+
+  after = after_stroke(dress, :sponge, [center_of(at(74, 70))])
+  expect after.salt == 400 - 2 * 21
+  for row in 61..=80 {
+    for column in 70..=79 {
+      expect after.cells[at(column, row)] == after.cells[at(159 - column, row)]
+    }
+  }
+}
