@@ -1,4 +1,4 @@
-import random
+import random { Rng }
 import ./dress { Dress }
 import ./grid { column_of, frame_height, frame_width, places_where, row_of }
 import ./keepsake { Keepsake }
@@ -202,5 +202,62 @@ test "a dab of the sponge clears the same cells on both sides of a block" {
     for column in 70..=79 {
       expect after.cells[at(column, row)] == after.cells[at(159 - column, row)]
     }
+  }
+}
+
+// What a cell holds, apart from its crystal and the exact spot of its thread. The hook is ignored.
+fn look(dress: Dress, column: Int, row: Int) -> Str {
+  match dress.cells[at(column, row)] {
+    :empty | :hanger => "nothing"
+    :thread(_) => "thread"
+    :waxed(_) => "wax"
+    :salt(_, none) => "salt"
+    :salt(_, some(_)) => "salt over thread"
+  }
+}
+
+fn unmatched_cells(dress: Dress) -> List<Place> {
+  places_where(place => {
+    look(dress, column_of(place), row_of(place))
+      != look(dress, 159 - column_of(place), row_of(place))
+  })
+}
+
+// Pairs of threads that carry a block of salt, which is often near what they can bear.
+fn symmetric_dress(edit rng: Rng) -> Dress {
+  var dress = Dress()
+  (top, rows) = (rng.between(50, 120), rng.between(0, 50))
+  for column in [51, 65, rng.between(52, 79)] {
+    for twin in [column, 159 - column] { sew_down(edit dress, twin, 13, top - 1) }
+  }
+
+  for row in top..top + rows {
+    for column in 51..=108 { expect dress.grow(at(column, row), grain) }
+  }
+
+  dress
+}
+
+test "away from the hook, mirrored strokes of any tools leave a symmetric dress symmetric" (
+  seed: u16,
+) {
+  set_time_limit(180s)
+  var rng = random.new(seed)
+  var dress = symmetric_dress(edit rng)
+  for _ in 0..12 {
+    // Half of the points are near the dress, where a ring's rim or a knot's reach can matter.
+    solid = places_where(place => row_of(place) > 18 and dress.cells[place].is_solid())
+    path = List.filled_by(rng.between(1, 3), _ => {
+      near = center_of(solid[rng.below(solid.size)])
+      if rng.chance(0.5) {
+        Point { x: near.x + rng.between(-40, 40), y: near.y + rng.between(-40, 40) }
+      } else {
+        Point { x: rng.between(-99, 1379), y: rng.between(100, 1699) }
+      }
+    })
+
+    tool = Tool.all[rng.below(Tool.all.size)]
+    dress = after_stroke(dress, tool, path)
+    expect (tool, unmatched_cells(dress)) == (tool, [])
   }
 }
