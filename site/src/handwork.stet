@@ -1,9 +1,10 @@
 // What each tool does to a dress, from the press of the pointer to its release.
+import ./cell { Cells }
 import ./chains { hangs }
 import ./dress {
   Scrap, drops_what_came_loose, only_cuts, only_sews, only_takes_away, only_waxes, only_wipes,
 }
-import ./grid { Place, Point, center_of }
+import ./grid { Place, Point, cell_count, center_of, twin }
 import ./keepsake { holds_its_salt }
 import ./lake { Lake }
 import ./strain { strained }
@@ -43,10 +44,15 @@ spec fn does_only_its_job(tool: Tool, before: Lake, after: Lake) -> Bool {
     }
 }
 
+// A ring at this dot takes in the cell, or its twin if the stroke is mirrored.
+spec fn takes_in(dot: Point, is_mirrored: Bool, at: Place) -> Bool {
+  stroke.is_within(dot, 22, at) or (is_mirrored and stroke.is_within(dot, 22, twin(at)))
+}
+
 // The salt is gone from every cell that a ring at one of these dots takes in, and from no other.
-spec fn wipes_around(dots: [Point], before: Lake, after: Lake) -> Bool {
+spec fn wipes_around(dots: [Point], is_mirrored: Bool, before: Lake, after: Lake) -> Bool {
   every at: Place {
-    is_taken_in = any dot in dots { stroke.is_within(dot, 22, at) }
+    is_taken_in = any dot in dots { takes_in(dot, is_mirrored, at) }
     after.dress.cells[at]
       == if is_taken_in { before.dress.cells[at].rinsed() } else { before.dress.cells[at] }
   }
@@ -54,47 +60,52 @@ spec fn wipes_around(dots: [Point], before: Lake, after: Lake) -> Bool {
 
 pub fn Gesture.move_to(edit self, edit lake: Lake, point: Point) {
   claim does_only_its_job(@tool, old lake, lake)
-  claim if @tool == :sponge { wipes_around((old self).path_to(point), old lake, lake) }
+  claim if @tool == :sponge {
+    wipes_around(stroke.line(old @tip, point), @is_mirrored, old lake, lake)
+  }
+
   claim identical(self, Gesture { ..old self, tip: point })
   claim terminates
 
-  for dot in @path_to(point) {
+  for dot in stroke.line(@tip, point) {
     invariant does_only_its_job(@tool, old lake, lake)
 
-    touch(edit lake, @tool, dot)
+    @touch(edit lake, dot)
   }
 
   @tip = point
 }
 
-// Every dot that the tool passes on its way to this point, on either side.
-fn Gesture.path_to(self, point: Point) -> List<Point> {
-  claim every dot: Point {
-    result.has(dot)
-      == (stroke.line(@tip, point).has(dot)
-        or (@is_mirrored and stroke.line(stroke.mirrored(@tip), stroke.mirrored(point)).has(dot)))
-  }
+fn Gesture.touch(self, edit lake: Lake, dot: Point) {
+  claim does_only_its_job(@tool, old lake, lake)
+  claim if @tool == :sponge { wipes_around([dot], @is_mirrored, old lake, lake) }
 
-  @sides(@tip, point).flat_map(((from, to)) => stroke.line(from, to))
-}
-
-fn touch(edit lake: Lake, tool: Tool, dot: Point) {
-  claim does_only_its_job(tool, old lake, lake)
-  claim if tool == :sponge { wipes_around([dot], old lake, lake) }
-
-  match tool {
-    :thread => lake.sew(dot)
-    :wax => for place in stroke.disc(dot, brush_radius) { lake.wax(place) }
-    :snip => for place in stroke.disc(dot, brush_radius) { lake.cut(place) }
-    :sponge => for place in stroke.disc(dot, brush_radius) { lake.wipe(place) }
+  match @tool {
+    :thread => for stitch in @stitches(dot) { lake.sew(stitch) }
+    :wax => for place in @brushed(dot) { lake.wax(place) }
+    :snip => for place in @brushed(dot) { lake.cut(place) }
+    :sponge => for place in @brushed(dot) { lake.wipe(place) }
     :drape => {}
   }
+}
+
+// A shape is worked out for one side and then mirrored, since it might round differently if it were
+// worked out again for the other.
+fn Gesture.stitches(self, dot: Point) -> List<Point> {
+  if @is_mirrored { [dot, stroke.mirrored(dot)] } else { [dot] }
+}
+
+fn Gesture.brushed(self, dot: Point) -> List<Place> {
+  claim every at: Place { result.has(at) == takes_in(dot, @is_mirrored, at) }
+
+  places = stroke.disc(dot, brush_radius)
+  if @is_mirrored { places + places.map(twin) } else { places }
 }
 
 // Whether a brush would pass over salt, on either side, if it were moved to this point.
 pub fn Gesture.meets_salt(self, point: Point) -> Bool {
   cells = @before.dress.cells
-  @path_to(point).any(dot => stroke.disc(dot, brush_radius).any(place => cells[place].is_salt()))
+  stroke.line(@tip, point).any(dot => @brushed(dot).any(place => cells[place].is_salt()))
 }
 
 // Returns what falls.
@@ -123,10 +134,8 @@ pub fn Gesture.finish(self, edit lake: Lake) -> List<Scrap> {
   match @tool {
     :thread | :drape => {
       for dot in @slack_threads() { lake.sew(dot) }
-      for (from, to) in @sides(@start, @tip) {
-        @tie(edit lake, from)
-        @tie(edit lake, to)
-      }
+      @tie(edit lake, @start)
+      @tie(edit lake, @tip)
     }
     :snip | :sponge => if lake.dress != @before.dress { return lake.drop_cut_pieces(@before.dress) }
     :wax => {}
@@ -138,27 +147,29 @@ pub fn Gesture.finish(self, edit lake: Lake) -> List<Scrap> {
 // The dots that a drape would sew if it were let go now.
 pub fn Gesture.slack_threads(self) -> List<Point> {
   if @tool != :drape { return [] }
-  @sides(@start, @tip).flat_map(((from, to)) => stroke.sag(from, to))
-}
-
-fn Gesture.sides(self, from: Point, to: Point) -> List<(Point, Point)> {
-  if @is_mirrored {
-    [(from, to), (stroke.mirrored(from), stroke.mirrored(to))]
-  } else {
-    [(from, to)]
-  }
+  stroke.sag(@start, @tip).flat_map(dot => @stitches(dot))
 }
 
 fn Gesture.tie(self, edit lake: Lake, end: Point) {
   claim does_only_its_job(:thread, old lake, lake)
 
   cells = @before.dress.cells
+  for dot in knot(cells, end) { lake.sew(dot) }
+  if not @is_mirrored { return }
+
+  // The two sides of the dress may differ, so the other knot is found in its mirror image.
+  image: Cells = List.filled_by(cell_count, place => cells[twin(place)])
+  for dot in knot(image, end) { lake.sew(stroke.mirrored(dot)) }
+}
+
+// The dots from a thread's end to whatever it's tied to, or none if nothing is in reach.
+fn knot(cells: Cells, end: Point) -> List<Point> {
   in_reach = stroke.disc(end, tying_reach).filter(place => cells[place].is_solid())
 
   // Salt is the last choice, since a rinse would undo that knot.
-  knot = in_reach.min_by(place => {
+  nearest = in_reach.min_by(place => {
     (cells[place].rinsed() is :empty, stroke.squared_distance(center_of(place), end))
-  }) else return
+  }) else return []
 
-  for dot in stroke.line(end, center_of(knot)) { lake.sew(dot) }
+  stroke.line(end, center_of(nearest))
 }

@@ -131,12 +131,12 @@ test "however far the sponge jumps, it clears a band as wide as its ring, and no
     var sponge = Gesture { tool: :sponge, is_mirrored, before: lake, start: from, tip: from }
     sponge.move_to(edit lake, to)
 
-    // The ring's middle moves by whole dots, and a mirrored cell's middle is one dot off.
+    // The ring's middle moves by whole dots.
     for place, cell in dress.cells {
-      twin = if is_mirrored { at(159 - column_of(place), row_of(place)) } else { place }
-      distance = min(distance_to(place, from, to), distance_to(twin, from, to))
-      if distance < 20.0 { expect lake.dress.cells[place] == cell.rinsed() }
-      if distance > 24.0 { expect lake.dress.cells[place] == cell }
+      other = if is_mirrored { at(159 - column_of(place), row_of(place)) } else { place }
+      distance = min(distance_to(place, from, to), distance_to(other, from, to))
+      if distance < 21.0 { expect lake.dress.cells[place] == cell.rinsed() }
+      if distance > 23.0 { expect lake.dress.cells[place] == cell }
     }
   }
 }
@@ -228,7 +228,7 @@ fn symmetric_dress(edit rng: Rng) -> Dress {
   var dress = Dress()
   (top, rows) = (rng.between(50, 120), rng.between(0, 50))
   for column in [51, 65, rng.between(52, 79)] {
-    for twin in [column, 159 - column] { sew_down(edit dress, twin, 13, top - 1) }
+    for side in [column, 159 - column] { sew_down(edit dress, side, 13, top - 1) }
   }
 
   for row in top..top + rows {
@@ -260,4 +260,13 @@ test "away from the hook, mirrored strokes of any tools leave a symmetric dress 
     dress = after_stroke(dress, tool, path)
     expect (tool, unmatched_cells(dress)) == (tool, [])
   }
+}
+
+test "on a lopsided dress, each side's knot goes to what's in reach on that side" {
+  var dress = Dress()
+  for column in [57, 100] { sew_down(edit dress, column, 16, 150) }
+
+  var sewn = after_stroke(dress, :thread, [center_of(at(104, 80)), center_of(at(140, 80))])
+  expect sewn.shed().is_empty()
+  expect sewn.cells[at(101, 80)].is_thread() and sewn.cells[at(58, 80)] is :empty
 }

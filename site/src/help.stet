@@ -36,6 +36,10 @@ pub view Help() {
         "salt falls when you let go, but a reload brings back any thread that fell."
       </p>
       <p>
+        <strong>"Mirror does the same on both sides. "</strong>
+        "Two sides that match will go on matching, except at the hanger's hook, which is lopsided."
+      </p>
+      <p>
         <strong>"There are always {total_specks.with_commas()} specks. "</strong>
         "Rinse dissolves them all again, and keeps your threads."
       </p>

@@ -7,7 +7,6 @@ import ./paint/tools { Pen }
 import ./handwork { Tool, brush_radius }
 import ./lake { waterline }
 import ./paint/guides
-import ./stroke
 import ./studio
 
 // The keys start here, unless a mouse is over the canvas.
@@ -143,5 +142,7 @@ fn paint_rings(pen: Pen, tool: Tool, is_mirrored: Bool, point: Point) {
   radius = if tool is :wax | :snip | :sponge { brush_radius } else { 8 }
   guides.paint_frame(pen)
   guides.paint_ring(pen, point, radius)
-  if is_mirrored { guides.paint_ring(pen, stroke.mirrored(point), radius) }
+  if is_mirrored {
+    guides.paint_ring(pen, Point { ..point, x: frame_width - point.x }, radius)
+  }
 }

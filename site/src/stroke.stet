@@ -83,7 +83,8 @@ pub fn disc(center: Point, radius: Int) -> List<Place> {
 
 pub fn squared_distance(a: Point, b: Point) -> Int { (a.x - b.x).pow(2) + (a.y - b.y).pow(2) }
 
-// The same point on the other side of the dress.
+// The same dot on the other side of the dress, for a stitch. It won't do for the middle of a ring,
+// since the middles of two twin cells are one dot off being mirrored.
 pub fn mirrored(point: Point) -> Point { Point { x: frame_width - 1 - point.x, y: point.y } }
 
 test "a line joins its ends in single steps" (x: i8, y: i8) {
