@@ -1,14 +1,17 @@
 // What each tool does to a dress, from the press of the pointer to its release.
-import ./cell { Cells }
+import ./cell { Cell, Cells, is_salted }
 import ./chains { hangs }
 import ./dress {
-  Scrap, drops_what_came_loose, only_cuts, only_sews, only_takes_away, only_waxes, only_wipes,
+  Dress, Scrap, drops_what_came_loose, only_cuts, only_sews, only_takes_away, only_waxes,
+  only_wipes,
 }
-import ./grid { Place, Point, cell_count, center_of, twin }
+import ./grid { Place, Point, cell_count, center_of, touches, twin }
 import ./keepsake { holds_its_salt }
 import ./lake { Lake }
 import ./strain { strained }
 import ./stroke
+
+part proofs/symmetry
 
 pub table Tool | label: Str | hint: Str {
   thread       | "Thread"   | "Draw freely. Start or end on the hanger or the dress, to tie the thread on."
@@ -64,6 +67,7 @@ pub fn Gesture.move_to(edit self, edit lake: Lake, point: Point) {
     wipes_around(stroke.line(old @tip, point), @is_mirrored, old lake, lake)
   }
 
+  claim @keeps_symmetry(old lake, lake)
   claim identical(self, Gesture { ..old self, tip: point })
   claim terminates
 
@@ -79,13 +83,48 @@ pub fn Gesture.move_to(edit self, edit lake: Lake, point: Point) {
 fn Gesture.touch(self, edit lake: Lake, dot: Point) {
   claim does_only_its_job(@tool, old lake, lake)
   claim if @tool == :sponge { wipes_around([dot], @is_mirrored, old lake, lake) }
+  claim @keeps_symmetry(old lake, lake)
 
   match @tool {
-    :thread => for stitch in @stitches(dot) { lake.sew(stitch) }
-    :wax => for place in @brushed(dot) { lake.wax(place) }
-    :snip => for place in @brushed(dot) { lake.cut(place) }
-    :sponge => for place in @brushed(dot) { lake.wipe(place) }
+    :thread => sew(edit lake, @stitches(dot))
+    :wax | :snip | :sponge => {
+      proof twins_are_salted_alike(lake.dress.cells)
+      brush(edit lake, @tool, @brushed(dot))
+    }
     :drape => {}
+  }
+}
+
+fn sew(edit lake: Lake, dots: [Point]) {
+  claim does_only_its_job(:thread, old lake, lake)
+  claim if are_paired(dots) and is_symmetric(old lake.dress.cells) {
+    is_symmetric(lake.dress.cells)
+  }
+
+  for done, dot in dots {
+    invariant does_only_its_job(:thread, old lake, lake)
+    invariant is_sewn_along(dots[..done], old lake.dress.cells, lake.dress.cells)
+
+    lake.sew(dot)
+  }
+
+  proof pairs_cross_twins(dots)
+}
+
+fn brush(edit lake: Lake, tool: Tool, places: [Place]) {
+  claim does_only_its_job(tool, old lake, lake)
+  claim is_brushed(tool, places, old lake.dress.cells, lake.dress.cells)
+
+  for done, place in places {
+    invariant does_only_its_job(tool, old lake, lake)
+    invariant is_brushed(tool, places[..done], old lake.dress.cells, lake.dress.cells)
+
+    match tool {
+      :wax => lake.wax(place)
+      :snip => lake.cut(place)
+      :sponge => lake.wipe(place)
+      :thread | :drape => {}
+    }
   }
 }
 
@@ -124,6 +163,11 @@ pub fn Gesture.finish(self, edit lake: Lake) -> List<Scrap> {
     }
   }
 
+  // Away from the hook, a drape and the knots are the same on both sides.
+  claim if @tool is :thread | :drape | :wax and @knots_alike(@start) and @knots_alike(@tip) {
+    @keeps_symmetry(old lake, lake)
+  }
+
   // The release dissolves nothing, and neither tool leaves salt hanging in the air, or on a thread
   // that can't carry it.
   claim identical(lake.dissolved, old lake.dissolved)
@@ -132,11 +176,7 @@ pub fn Gesture.finish(self, edit lake: Lake) -> List<Scrap> {
   }
 
   match @tool {
-    :thread | :drape => {
-      for dot in @slack_threads() { lake.sew(dot) }
-      @tie(edit lake, @start)
-      @tie(edit lake, @tip)
-    }
+    :thread | :drape => sew(edit lake, @slack_threads() + @knots(@start) + @knots(@tip))
     :snip | :sponge => if lake.dress != @before.dress { return lake.drop_cut_pieces(@before.dress) }
     :wax => {}
   }
@@ -146,20 +186,22 @@ pub fn Gesture.finish(self, edit lake: Lake) -> List<Scrap> {
 
 // The dots that a drape would sew if it were let go now.
 pub fn Gesture.slack_threads(self) -> List<Point> {
+  claim if @is_mirrored { are_paired(result) }
+
   if @tool != :drape { return [] }
   stroke.sag(@start, @tip).flat_map(dot => @stitches(dot))
 }
 
-fn Gesture.tie(self, edit lake: Lake, end: Point) {
-  claim does_only_its_job(:thread, old lake, lake)
+fn Gesture.knots(self, end: Point) -> List<Point> {
+  claim if @is_mirrored and @knots_alike(end) { are_paired(result) }
 
   cells = @before.dress.cells
-  for dot in knot(cells, end) { lake.sew(dot) }
-  if not @is_mirrored { return }
+  if not @is_mirrored { return knot(cells, end) }
 
   // The two sides of the dress may differ, so the other knot is found in its mirror image.
   image: Cells = List.filled_by(cell_count, place => cells[twin(place)])
-  for dot in knot(image, end) { lake.sew(stroke.mirrored(dot)) }
+  proof if @knots_alike(end) { same_knot(cells, image, end) }
+  knot(cells, end) + knot(image, end).map(stroke.mirrored)
 }
 
 // The dots from a thread's end to whatever it's tied to, or none if nothing is in reach.
