@@ -116,7 +116,6 @@ fn brush(edit lake: Lake, tool: Tool, places: [Place]) {
   claim is_brushed(tool, places, old lake.dress.cells, lake.dress.cells)
 
   for done, place in places {
-    invariant does_only_its_job(tool, old lake, lake)
     invariant is_brushed(tool, places[..done], old lake.dress.cells, lake.dress.cells)
 
     match tool {

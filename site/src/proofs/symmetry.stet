@@ -47,7 +47,6 @@ proof fn twins_are_salted_alike(cells: Cells) {
     every at: Place { is_salted(cells, at) == is_salted(cells, twin(at)) }
   }
 
-  prove every a: Place { twin(twin(a)) == a }
   prove every a: Place {
     every b: Place { touches(a, b) == touches(twin(a), twin(b)) }
   }
@@ -77,11 +76,6 @@ proof fn pairs_cross_twins(dots: [Point]) {
     every at: Place {
       dots.any(dot => dot.place() == at) == dots.any(dot => dot.place() == twin(at))
     }
-  }
-
-  prove every at: Place { twin(twin(at)) == at }
-  prove every dot in dots {
-    if dot.place() is some(at) { stroke.mirrored(dot).place() == twin(at) }
   }
 }
 
