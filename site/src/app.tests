@@ -92,6 +92,18 @@ test "the help explains the sponge, and lists its key" {
   expect tab.texts(css(".help .shortcuts"))[0].contains("Sponge E ")
 }
 
+test "the help says what a reload brings back, how long the salt waits, and where Mirror stops" {
+  tab = open_page()
+  tab.click("How it works")
+  for words in [
+    "a reload brings back any thread that fell",
+    "waits three seconds",
+    "hanger's hook",
+  ] {
+    expect tab.has_text(css(".help"), words)
+  }
+}
+
 test "on any screen, the five tools are one even row, and each is wide enough for a finger" {
   set_time_limit(120s)
   tab = open_page()
