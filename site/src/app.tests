@@ -42,8 +42,11 @@ test "a hurried second grows as much as four ordinary ones" {
   var grown = List<Int>()
   for is_hurried in [false, true] {
     tab = open_page()
+
+    // Once the kimono is all under, no yellow notice comes to pause its salt.
+    tab.click("Kimono")
     tab.click("Lower it in")
-    wait(2s)
+    wait(8s)
     before = counts(tab).attached
     if is_hurried { tab.click("Hurry the salt") }
     wait(if is_hurried { 1s } else { 4s })

@@ -4,9 +4,9 @@ import test_tabs { BrowserTab, TestColor, becomes_true, css, wait }
 import ./dress_file { dress_text, heavy_files }
 import ./samples { waxed_slab }
 import ./visitor {
-  Counts, advice, color, counts, draw, hang_up, hint, is_salt, is_thread, is_wax, keep_as,
-  has_bare_crescent, open_gown_without_crescent, open_page, open_wardrobe, pixel, point,
-  reloads_whole_gown, soak, start_stroke, stock, wait_for_paint,
+  Counts, advice, color, counts, dip_until, draw, hang_up, hint, is_salt, is_thread, is_wax,
+  keep_as, has_bare_crescent, open_gown_without_crescent, open_page, open_wardrobe, pixel, point,
+  reloads_whole_gown, start_stroke, stock, wait_for_paint,
 }
 
 with test_tabs
@@ -271,7 +271,10 @@ test "thread that falls with the salt that held it stays in the saved drawing" {
 
 fn open_gown_without_skirt() -> BrowserTab {
   tab = open_page()
-  soak(tab)
+  tab.click("Hurry the salt")
+
+  // With the salt's pauses, ten seconds seldom makes the skirt too heavy for its bare threads.
+  dip_until(tab, () => counts(tab).attached > 3500)
   worn = counts(tab).attached
   tab.click("Sponge")
   draw(tab, (55, 59), (66, 59))

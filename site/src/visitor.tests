@@ -143,16 +143,6 @@ pub fn dip_until(tab: BrowserTab, condition: fn() -> Bool) {
   expect becomes_true(5s, () => tab.is_enabled("Undo"))
 }
 
-// Ten hurried seconds in the water, and then a lift.
-pub fn soak(tab: BrowserTab) {
-  if not tab.is_checked("Hurry the salt") { tab.click("Hurry the salt") }
-  tab.click("Lower it in")
-  wait(10s)
-  tab.click("Lift it out")
-  expect becomes_true(5s, () => tab.is_enabled("Undo"))
-  wait_for_paint()
-}
-
 // Lifts the gown as soon as its crescent is orange, since a longer soak may bridge that to the hem.
 pub fn open_gown_without_crescent() -> BrowserTab {
   tab = open_page()
