@@ -94,7 +94,7 @@ button.primary { min-height: 2.9rem; font-size: 1rem }
 .ledger .total { padding-top: 0.4rem; border-top: 1px solid var(--line); font-weight: 600 }
 
 /* The help dialog */
-.help[open] { display: grid; gap: 0.8rem; width: 34rem }
+.help[open] { display: grid; gap: 0.8rem; width: 38rem }
 .help > * { margin: 0 }
 .help h2 { outline: none }
 .help p { color: var(--muted-foreground) }

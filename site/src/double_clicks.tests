@@ -182,7 +182,7 @@ test "a stroke elsewhere needn't wait after a dialog closes, and quick dabs on o
   set_time_limit(120s)
   tab = open_page()
   tab.click("How it works")
-  click_at(tab, :mouse, pixel(80, 0))
+  click_at(tab, :mouse, (720.0, 9.0))
   draw(tab, (108, 20), (140, 20))
   expect is_thread(color(tab, 130, 20))
 
