@@ -22,6 +22,9 @@ pub fn watch() {
   window.on_mousedown(event => click(event), capture: true)
   window.on_click(event => click(event), capture: true)
 
+  // A tap also leaves whatever it lands on hovered, which would bring up a control's tooltip.
+  window.on_touchend(event => if goes_through(event) { drop(event) }, capture: true)
+
   // A slider follows a finger by itself. Listening on the whole window would hold up scrolling.
   for slider in document.query_selector_all("input[type=range]") {
     slider.on_touchstart(event => if goes_through(event) { drop(event) }, passive: false)
