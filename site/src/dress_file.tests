@@ -1,8 +1,7 @@
-import random
 import ./grid { center_of, frame_width, places_where }
-import ./lake { Lake, max_depth }
+import ./lake { max_depth }
 import ./patterns { Pattern }
-import ./samples { at, sew_down, waxed_pendant }
+import ./samples { at, sew_down, soaked, waxed_pendant }
 
 pub fn dress_text(title: Str, dress: Dress, fallen: Int = 0) -> Text {
   write(Keepsake(Name(title), dress, fallen))
@@ -45,10 +44,7 @@ pub fn unsound_files() -> List<(Text, Flaw)> {
 }
 
 test "a soaked dress reads back exactly, with its wax, loose thread and thread behind salt" {
-  var rng = random.new(1)
-  var lake = Lake(each(Pattern.gown, Pattern.kimono).sketch().to_dress(), edit rng)
-  lake.set_depth(max_depth)
-  for _ in 0..600 { lake.tick(edit rng) }
+  var lake = soaked(each(Pattern.gown, Pattern.kimono).sketch().to_dress(), max_depth, 600)
   _ = lake.drain()
   var dress = lake.dress
   for x in 0..frame_width { dress.sew(Point { x, y: 803 }) }

@@ -2,9 +2,12 @@ import random { Rng }
 import ./dress { Dress }
 import ./grid { column_of, frame_height, frame_width, places_where, row_of }
 import ./keepsake { Keepsake }
-import ./lake { lake_around, max_depth }
+import ./lake { max_depth }
 import ./patterns { Pattern }
-import ./samples { at, grain, grow_slab, plumb_line, sew_across, sew_down, waxed_slab }
+import ./samples {
+  after_stroke, at, drag_through, grain, grow_slab, lake_around, plumb_line, sew_across, sew_down,
+  soak, soaked, waxed_slab,
+}
 import ./sketch { Sketch }
 
 test "cutting one of two threads snaps the other, if it can't carry the load alone" {
@@ -12,15 +15,11 @@ test "cutting one of two threads snaps the other, if it can't carry the load alo
   sew_down(edit dress, 100, 17, 180)
   sew_across(edit dress, 180, 80, 100)
   var rng = random.new(1)
-  var lake = Lake(dress, edit rng)
-  lake.set_depth(100)
-  while lake.dress.salt < 600 { lake.tick(edit rng) }
+  var lake = lake_around(dress)
+  while lake.dress.salt < 600 { soak(edit lake, 100, 1, edit rng) }
   expect lake.drain().is_empty()
 
-  spot = Point { x: 804, y: 400 }
-  var snip = Gesture { tool: :snip, is_mirrored: false, before: lake, start: spot, tip: spot }
-  snip.move_to(edit lake, spot)
-  _ = snip.finish(edit lake)
+  lake = after_stroke(lake, :snip, [Point { x: 804, y: 400 }], is_mirrored: false)
   expect lake.dress.salt == 0 and lake.fallen >= 600
 }
 
@@ -29,25 +28,10 @@ test "a snip that overloads another thread drops its piece, and leaves an untied
   sew_down(edit dress, 89, 14, 60)
   grow_slab(edit dress, 80, 61, 500)
   sew_down(edit dress, 130, 50, 100)
-  var lake = lake_around(dress)
 
-  spot = center_of(at(89, 40))
-  var snip = Gesture { tool: :snip, is_mirrored: false, before: lake, start: spot, tip: spot }
-  snip.move_to(edit lake, spot)
-  _ = snip.finish(edit lake)
+  lake = after_stroke(lake_around(dress), :snip, [center_of(at(89, 40))], is_mirrored: false)
   expect lake.fallen == 500 and lake.dress.cells[at(80, 59)] is :empty
   for row in 50..=100 { expect lake.dress.cells[at(130, row)].is_thread() }
-}
-
-// Presses at the first point, drags through the others and lets go, with the mirror on.
-fn after_stroke(dress: Dress, tool: Tool, path: [Point]) -> Dress {
-  var rng = random.new(1)
-  var lake = Lake(dress, edit rng)
-  var gesture = Gesture { tool, is_mirrored: true, before: lake, start: path[0], tip: path[0] }
-  for point in path { gesture.move_to(edit lake, point) }
-
-  _ = gesture.finish(edit lake)
-  lake.dress
 }
 
 type Across = Int where 0 <= it < frame_width
@@ -55,7 +39,7 @@ type Down = Int where 0 <= it < frame_height
 
 test "a thread that's drawn from the hanger has no gaps" (spots: List<(Across, Down)>) {
   path = [center_of(at(90, 14))] + spots.map(((x, y)) => Point { x, y })
-  var dress = after_stroke(Dress(), :thread, path)
+  var dress = after_stroke(lake_around(Dress()), :thread, path).dress
   expect dress.shed().is_empty()
   for point in path + path.map(stroke.mirrored) {
     expect point.place() is some(place) and dress.cells[place].is_solid()
@@ -75,8 +59,8 @@ test "after a rinse, a stroke on a salted dress has all the thread of one on a c
 
   tool = if is_draped { Tool.drape } else { Tool.thread }
   path = ([start] + spots).map(((x, y)) => Point { x, y })
-  expected = after_stroke(clean, tool, path)
-  rinsed = Sketch.of(after_stroke(salted, tool, path)).to_dress()
+  expected = after_stroke(lake_around(clean), tool, path).dress
+  rinsed = Sketch.of(after_stroke(lake_around(salted), tool, path).dress).to_dress()
 
   // An end with only salt in reach is tied to that, which adds a little thread.
   expect places_where(place => expected.cells[place].is_solid() and rinsed.cells[place] is :empty)
@@ -89,7 +73,8 @@ test "either end of a thread or a drape is tied on from four cells away, but not
   for column in [59, 100] { sew_down(edit dress, column, 17, 150) }
 
   path = [center_of(at(100 + distance, 80)), center_of(at(140, 80))]
-  var sewn = after_stroke(dress, tool, if each(true, false) { path[..] } else { path.reversed() })
+  either_way = if each(true, false) { path[..] } else { path.reversed() }
+  var sewn = after_stroke(lake_around(dress), tool, either_way).dress
   expect sewn.cells[at(140, 80)].is_thread() and sewn.cells[at(19, 80)].is_thread()
   expect sewn.shed().is_empty() == (distance == 4)
 }
@@ -100,9 +85,9 @@ test "a dab of wax or a snip takes in five cells of a thread, on both sides" {
   sew_across(edit dress, 150, 59, 100)
   under_the_brush = [78, 79, 80, 81, 82].flat_map(row => [at(59, row), at(100, row)])
 
-  waxed = after_stroke(dress, :wax, [center_of(at(100, 80))])
+  waxed = after_stroke(lake_around(dress), :wax, [center_of(at(100, 80))]).dress
   expect places_where(place => waxed.cells[place].is_waxed()) == under_the_brush
-  snipped = after_stroke(dress, :snip, [center_of(at(100, 80))])
+  snipped = after_stroke(lake_around(dress), :snip, [center_of(at(100, 80))]).dress
   expect places_where(place => snipped.cells[place] != dress.cells[place]) == under_the_brush
 }
 
@@ -128,8 +113,7 @@ test "however far the sponge jumps, it clears a band as wide as its ring, and no
     to = Point { x: rng.between(300, 980), y: rng.between(-99, 1699) }
     var lake = lake_around(dress)
     is_mirrored = rng.chance(0.5)
-    var sponge = Gesture { tool: :sponge, is_mirrored, before: lake, start: from, tip: from }
-    sponge.move_to(edit lake, to)
+    _ = drag_through(edit lake, :sponge, [from, to], is_mirrored)
 
     // The ring's middle moves by whole dots.
     for place, cell in dress.cells {
@@ -141,21 +125,12 @@ test "however far the sponge jumps, it clears a band as wide as its ring, and no
   }
 }
 
-// One stroke of the sponge between two cells, with the mirror off.
-fn sponged(dress: Dress, from: Place, to: Place) -> Lake {
-  var lake = lake_around(dress)
-  start = center_of(from)
-  var sponge = Gesture { tool: :sponge, is_mirrored: false, before: lake, start, tip: start }
-  sponge.move_to(edit lake, center_of(to))
-  _ = sponge.finish(edit lake)
-  lake
-}
-
 test "what hung by the wiped salt falls, and a thread that was already untied stays" {
   var dress = waxed_slab(200)
   sew_down(edit dress, 85, 81, 90)
   sew_down(edit dress, 93, 50, 100)
-  lake = sponged(dress, at(75, 70), at(95, 70))
+  path = [at(75, 70), at(95, 70)].map(center_of)
+  lake = after_stroke(lake_around(dress), :sponge, path, is_mirrored: false)
   expect (lake.dissolved.size, lake.dress.salt, lake.fallen) == (9850, 70, 80)
   expect lake.dress.cells[at(85, 85)] is :empty
   for row in 50..=100 { expect lake.dress.cells[at(93, row)].is_thread() }
@@ -167,23 +142,24 @@ test "a thread that's wiped bare carries 400 specks, like any other, but not 401
   sew_down(edit dress, 89, 14, 30)
   grow_slab(edit dress, 80, 31, 100 + below)
   sew_down(edit dress, 85, 31, 45)
-  lake = sponged(dress, at(75, 38), at(95, 38))
+  path = [at(75, 38), at(95, 38)].map(center_of)
+  lake = after_stroke(lake_around(dress), :sponge, path, is_mirrored: false)
   expect (lake.dress.salt, lake.fallen) == if below == 400 { (450, 0) } else { (50, 401) }
 }
 
 test "after any strokes of the sponge across a soaked pattern, the dress can be kept" {
   set_time_limit(180s)
-  var rng = random.new(1)
-  var lake = Lake(each(Pattern.gown, Pattern.flapper, Pattern.kimono).sketch().to_dress(), edit rng)
-  lake.set_depth(max_depth)
-  for _ in 0..1200 { lake.tick(edit rng) }
+  pattern = each(Pattern.gown, Pattern.flapper, Pattern.kimono)
+  var lake = soaked(pattern.sketch().to_dress(), max_depth, 1200)
   _ = lake.drain()
 
+  var rng = random.new(1)
   var dress = copy lake.dress
   var fallen = 0
   for _ in 0..12 {
     salt = places_where(place => dress.cells[place].is_salt())
-    after = sponged(dress, salt[rng.below(salt.size)], salt[rng.below(salt.size)])
+    path = List.filled_by(2, _ => center_of(salt[rng.below(salt.size)]))
+    after = after_stroke(lake_around(dress), :sponge, path, is_mirrored: false)
     expect Keepsake("Trimmed", after.dress, after.fallen).dress == after.dress
     (dress, fallen) = (after.dress, fallen + after.fallen)
   }
@@ -196,7 +172,7 @@ test "a dab of the sponge clears the same cells on both sides of a block" {
   for column in [70, 89] { sew_down(edit dress, column, 14, 60) }
   for left in [70, 80] { grow_slab(edit dress, left, 61, 200) }
 
-  after = after_stroke(dress, :sponge, [center_of(at(74, 70))])
+  after = after_stroke(lake_around(dress), :sponge, [center_of(at(74, 70))]).dress
   expect after.salt == 400 - 2 * 21
   for row in 61..=80 {
     for column in 70..=79 {
@@ -257,7 +233,7 @@ test "away from the hook, mirrored strokes of any tools leave a symmetric dress 
     })
 
     tool = Tool.all[rng.below(Tool.all.size)]
-    dress = after_stroke(dress, tool, path)
+    dress = after_stroke(lake_around(dress), tool, path).dress
     expect (tool, unmatched_cells(dress)) == (tool, [])
   }
 }
@@ -266,7 +242,8 @@ test "on a lopsided dress, each side's knot goes to what's in reach on that side
   var dress = Dress()
   for column in [57, 100] { sew_down(edit dress, column, 16, 150) }
 
-  var sewn = after_stroke(dress, :thread, [center_of(at(104, 80)), center_of(at(140, 80))])
+  path = [at(104, 80), at(140, 80)].map(center_of)
+  var sewn = after_stroke(lake_around(dress), :thread, path).dress
   expect sewn.shed().is_empty()
   expect sewn.cells[at(101, 80)].is_thread() and sewn.cells[at(58, 80)] is :empty
 }

@@ -1,8 +1,8 @@
 import ./grid { Point, frame_height, frame_width }
-import ./handwork { Gesture, Tool }
-import ./lake { max_depth }
+import ./handwork { Tool }
+import ./lake { Depth, max_depth }
 import ./patterns { Pattern }
-import ./samples { at, plumb_line, sew_down, waxed_pendant }
+import ./samples { after_stroke, at, plumb_line, sew_down, soak, waxed_pendant }
 
 fn keep(dress: Dress, fallen: Int = 0) -> Keepsake { Keepsake("Frost", dress, fallen) }
 
@@ -54,16 +54,16 @@ test "whatever is drawn, soaked, lifted or snipped, the dry dress can be kept" {
   var rng = random.new(each(0..6))
   var lake = Lake(Pattern.all[rng.below(3)].sketch().to_dress(), edit rng)
   for _ in 0..3 {
-    lake.set_depth(rng.between(60, max_depth))
-    for _ in 0..300 { lake.tick(edit rng) }
+    depth = Depth(rng.between(60, max_depth))
+    soak(edit lake, depth, 300, edit rng)
     _ = lake.drain()
     expect keep(lake.dress, lake.fallen).dress == lake.dress
 
     for tool in Tool.all {
       start = Point { x: rng.below(frame_width), y: rng.below(frame_height) }
-      var stroke = Gesture { tool, is_mirrored: rng.chance(0.5), before: lake, start, tip: start }
-      stroke.move_to(edit lake, Point { x: rng.below(frame_width), y: rng.below(frame_height) })
-      _ = stroke.finish(edit lake)
+      is_mirrored = rng.chance(0.5)
+      end = Point { x: rng.below(frame_width), y: rng.below(frame_height) }
+      lake = after_stroke(lake, tool, [start, end], is_mirrored: is_mirrored)
       expect keep(lake.dress, lake.fallen).dress == lake.dress
     }
   }

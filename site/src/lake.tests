@@ -1,21 +1,6 @@
 import ./cell { Crystal }
 import ./grid { cell_count, column_of }
-import ./samples { at, plumb_line, sew_down, waxed_pendant }
-
-fn soaked(dress: Dress, depth: Depth, ticks: Int, seed: Int = 1) -> Lake {
-  var rng = random.new(seed)
-  var lake = Lake(dress, edit rng)
-  lake.set_depth(depth)
-  for _ in 0..ticks { lake.tick(edit rng) }
-
-  lake
-}
-
-// A lake for a dress that's been salted by hand.
-pub fn lake_around(dress: Dress) -> Lake {
-  var rng = random.new(1)
-  Lake(dress, edit rng)
-}
+import ./samples { at, lake_around, plumb_line, sew_down, soak, soaked, waxed_pendant }
 
 fn salt_where(lake: Lake, is_inside: fn(Int, Int) -> Bool) -> Int {
   var count = 0
@@ -81,8 +66,7 @@ test "a lone thread that's left too long loses its salt when it's drained" {
 }
 
 test "wiped specks are spread through a lake that had none left, and stick again" {
-  var rng = random.new(1)
-  var lake = Lake(waxed_pendant(400), edit rng, fallen: 9600)
+  var lake = lake_around(waxed_pendant(400), fallen: 9600)
   for row in 61..=180 { lake.sew(Point { x: 80 * cell_size, y: row * cell_size }) }
   for place in 0..cell_count { lake.wipe(place) }
   expect (lake.dissolved.size, lake.dress.salt, lake.fallen) == (400, 0, 9600)
@@ -93,8 +77,8 @@ test "wiped specks are spread through a lake that had none left, and stick again
     }
   }
 
-  lake.set_depth(max_depth)
-  for _ in 0..900 { lake.tick(edit rng) }
+  var rng = random.new(1)
+  soak(edit lake, max_depth, 900, edit rng)
   expect lake.dress.salt > 20
 }
 

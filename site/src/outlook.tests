@@ -1,14 +1,11 @@
 import random
-import ./lake { lake_around }
 import ./patterns { Pattern }
-import ./samples { at, grow_slab, plumb_line, sew_down }
+import ./samples { grow_slab, lake_around, sew_down, soak, soaked, waxed_pendant }
 
 test "the outlook is just what a lift then does, and what's left can bear its weight" {
   depth: Depth = each(60, 130, 192)
-  var rng = random.new(7)
-  var lake = Lake(each(Pattern.gown, Pattern.flapper, Pattern.kimono).sketch().to_dress(), edit rng)
-  lake.set_depth(depth)
-  for _ in 0..1200 { lake.tick(edit rng) }
+  pattern = each(Pattern.gown, Pattern.flapper, Pattern.kimono)
+  var lake = soaked(pattern.sketch().to_dress(), depth, 1200, seed: 7)
 
   outlook = Outlook.of(lake, depth)
   scraps = lake.drain()
@@ -24,7 +21,6 @@ test "in every hurried frame that says that it would all hold, a lift drops noth
   depth = Depth(192 * percent / 100)
   var rng = random.new(7)
   var lake = Lake(each(Pattern.gown, Pattern.flapper, Pattern.kimono).sketch().to_dress(), edit rng)
-  lake.set_depth(depth)
   lake.weigh()
   var outlook = Outlook.of(lake, depth)
   for frame in 0..2 * frames_a_second {
@@ -33,7 +29,7 @@ test "in every hurried frame that says that it would all hold, a lift drops noth
       expect lifted.drain().is_empty()
     }
 
-    for _ in 0..240 / frames_a_second { lake.tick(edit rng) }
+    soak(edit lake, depth, 240 / frames_a_second, edit rng)
     is_due = (frame + 1) % (frames_a_second * 2).ceil_div(5) == 0
     if is_due or lake.has_outgrown_its_weighing() {
       lake.weigh()
@@ -43,8 +39,7 @@ test "in every hurried frame that says that it would all hold, a lift drops noth
 }
 
 test "it says when the lake has run out" {
-  var rng = random.new(7)
-  var lake = Lake(Pattern.gown.sketch().to_dress(), edit rng)
+  var lake = lake_around(Pattern.gown.sketch().to_dress())
   lake.weigh()
   fresh = Outlook.of(lake, 192)
   expect fresh.describe(lake, :lowered, 0).starts_with("Salt is settling.")
@@ -56,26 +51,13 @@ test "each pattern keeps most of its salt after a full dip, whether short or lon
   var rng = random.new(each(1, 2, 3))
   pattern = each(Pattern.gown, Pattern.flapper, Pattern.kimono)
   var lake = Lake(pattern.sketch().to_dress(), edit rng)
-  lake.set_depth(192)
   for ticks in [240, 1500] {
-    for _ in 0..ticks { lake.tick(edit rng) }
+    soak(edit lake, 192, ticks, edit rng)
     expect Outlook.of(lake, 192).doomed_specks * 4 < lake.dress.salt
   }
 }
 
 const near_limit = "The threads are near their limit. Lift it out soon."
-
-// A piece that hangs by one waxed thread or two, whose bare ends it has grown on.
-fn waxed_pendant(threads: Int, specks: Int) -> Dress {
-  var dress = plumb_line(60)
-  if threads == 2 { sew_down(edit dress, 89, 14, 60) }
-  for row in 0..60 {
-    for column in [80, 89] { dress.wax(at(column, row)) }
-  }
-
-  grow_slab(edit dress, 80, 61, specks)
-  dress
-}
 
 fn wet_advice(take lake: Lake, dip: Depth = 192) -> Text {
   lake.weigh()
@@ -96,11 +78,11 @@ test "threads are near their limit with more than 300 specks each, and up to 400
     (2, 800, near_limit),
     (2, 801, "The orange part"),
   )
-  expect wet_advice(lake_around(waxed_pendant(threads, specks))).starts_with(expected)
+  expect wet_advice(lake_around(waxed_pendant(specks, threads: threads))).starts_with(expected)
 }
 
 test "the notice comes after orange salt and a dip that's too shallow, and before the rest" {
-  var dress = waxed_pendant(1, 350)
+  var dress = waxed_pendant(350)
   sew_down(edit dress, 130, 50, 60)
   var lake = lake_around(dress)
   expect wet_advice(lake) == near_limit
