@@ -1,7 +1,7 @@
 // What the page says while a dress soaks, and what a lift at that moment does.
 import random
 import test_tabs { BrowserTab, becomes_true, css, wait }
-import ./dress_file { pendant_file }
+import ./sample_files { pendant_file }
 import ./visitor { advice, counts, draw, hang_up, open_bare_hanger, open_page, stock }
 
 with test_tabs

@@ -1,7 +1,7 @@
 import json
 import test_tabs { BrowserTab, TestColor, becomes_true, css, in_row, role, wait }
-import ./dress_file { pendant_file }
 import ./handwork { Tool }
+import ./sample_files { pendant_file }
 import ./samples { at }
 import ./sketch { Sketch }
 import ./visitor {

@@ -1,47 +1,8 @@
-import ./grid { center_of, frame_width, places_where }
+import ./grid { center_of, frame_width }
 import ./lake { max_depth }
 import ./patterns { Pattern }
+import ./sample_files { forged_file, fullest_file, speck_entry, unsound_files }
 import ./samples { at, sew_down, soaked, waxed_pendant }
-
-pub fn dress_text(title: Str, dress: Dress, fallen: Int = 0) -> Text {
-  write(Keepsake(Name(title), dress, fallen))
-}
-
-pub fn pendant_file(specks: Int, title: Str) -> Text { dress_text(title, waxed_pendant(specks)) }
-
-// A well-formed file of a waxed pendant, with any other entries, which needn't make sense.
-fn forged_file(specks: Int, fallen: Int = 0, extras: [Entry] = [], title: Str = "Drop") -> Text {
-  entries = entries_of(waxed_pendant(specks)) + extras
-  seal(json.encode(Listing { name: title, fallen, entries }))
-}
-
-fn speck(column: Int, row: Int) -> Entry { :salt(column, row, column, row, 1, none) }
-
-// A kimono that's wearing every speck, with each of these names.
-pub fn heavy_files(titles: [Text]) -> List<Text> {
-  var dress = Pattern.kimono.sketch().to_dress()
-  while dress.salt < 10_000 {
-    for place in places_where(place => dress.can_grow(place)) {
-      crystal = Crystal { left: column_of(place) / 4 * 4, top: row_of(place) / 4 * 4, size: 4 }
-      if dress.salt < 10_000 { expect dress.grow(place, crystal) }
-    }
-  }
-
-  entries = entries_of(dress)
-  titles.map(title => seal(json.encode(Listing { name: title, fallen: 0, entries })))
-}
-
-pub fn fullest_file() -> Text { forged_file(400, fallen: 9600) }
-
-pub fn unsound_files() -> List<(Text, Flaw)> {
-  [
-    (forged_file(10, extras: [speck(81, 30)]), :salt_on_wax),
-    (forged_file(10, extras: [speck(20, 150)]), :unheld_salt),
-    (forged_file(401), :unheld_salt),
-    (forged_file(400, fallen: 9601), :bad_counts),
-    (forged_file(10, fallen: -1), :bad_counts),
-  ]
-}
 
 test "a soaked dress reads back exactly, with its wax, loose thread and thread behind salt" {
   var lake = soaked(each(Pattern.gown, Pattern.kimono).sketch().to_dress(), max_depth, 600)
@@ -105,18 +66,20 @@ test "a well-formed file is refused if its salt or its counts break a rule" {
 }
 
 test "nothing is repaired, whether it's out of the frame, on the hanger or listed twice" {
-  extra: Entry = each(
-    :thread(-1, 300),
-    :waxed(300, Int.max_value()),
-    speck(160, 61),
-    speck(80, 11),
-    speck(80, 61),
-    speck(80, 60),
-    :salt(79, 61, 79, 61, 1, Point { x: 4, y: 4 }),
-    :salt(79, 61, 90, 61, 1, none),
+  extra = each(
+    `{"thread":[-1,300]}`,
+    `{"waxed":[300,9223372036854775807]}`,
+    speck_entry(160, 61),
+    speck_entry(80, 11),
+    speck_entry(80, 61),
+    speck_entry(80, 60),
+    `{"salt":[79,61,79,61,1,{"x":4,"y":4}]}`,
+    `{"salt":[79,61,90,61,1,null]}`,
   )
-  expect read(forged_file(10, extras: [speck(79, 61)])).dress.salt == 11
-  expect read(forged_file(10, extras: [extra])) fails :damaged
+  expect read(forged_file(10, extras: [speck_entry(79, 61)])).dress.salt == 11
+  file = forged_file(10, extras: [extra])
+  expect json.try_decode<Listing>(unseal(file)) is not none
+  expect read(file) fails :damaged
 }
 
 test "nor is a name trimmed or shortened" {
@@ -124,7 +87,8 @@ test "nor is a name trimmed or shortened" {
 }
 
 test "any entries are either refused or all there" (extras: List<Entry>, fallen: Int) {
-  kept = read(forged_file(10, fallen: fallen, extras: extras)) catch _ { return }
+  listing = Listing { name: "Drop", fallen, entries: entries_of(waxed_pendant(10)) + extras }
+  kept = read(seal(json.encode(listing))) catch _ { return }
   expect kept.fallen == fallen
   for entry in extras { expect entries_of(kept.dress).has(entry) }
 }

@@ -1,6 +1,6 @@
 // Sending a dress to a friend, as a file.
 import test_tabs { BrowserTab, css, in_row, wait }
-import ./dress_file { fullest_file, pendant_file, unsound_files }
+import ./sample_files { fullest_file, pendant_file, unsound_files }
 import ./visitor {
   Counts, advice, color, counts, dip_until, draw, hang_up, is_wax, keep_as, open_page,
   open_wardrobe, shows_cards, toast,

@@ -1,7 +1,7 @@
 // The sponge, as someone uses it on the page.
 import random
 import test_tabs { BrowserTab, TestColor, becomes_true, css, wait }
-import ./dress_file { dress_text, heavy_files }
+import ./sample_files { dress_text, heavy_files }
 import ./samples { waxed_slab }
 import ./visitor {
   Counts, advice, color, counts, dip_until, draw, hang_up, hint, is_salt, is_thread, is_wax,

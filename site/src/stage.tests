@@ -1,9 +1,9 @@
 import test_tabs { BrowserTab, css, wait }
 import ./cell { Crystal }
-import ./dress_file { dress_text }
 import ./grid { column_of, places_where, row_of }
 import ./handwork { Tool }
 import ./patterns { Pattern }
+import ./sample_files { dress_text }
 import ./visitor {
   Counts, color, counts, draw, hang_up, hint, is_loose, is_thread, is_wax, open_bare_hanger,
   open_page, pixel, point, start_stroke, stock, wait_for_paint,

@@ -1,6 +1,6 @@
 // All of a browser's tabs share one wardrobe.
 import test_tabs { BrowserTab, becomes_true, css, in_row, role, wait }
-import ./dress_file { heavy_files, pendant_file }
+import ./sample_files { heavy_files, pendant_file }
 import ./visitor {
   card_names, counts, hang_up, keep_as, open_page, open_wardrobe, shows_cards, start_keeping, stock,
   stock_key, toast,
