@@ -1,5 +1,7 @@
 import test_tabs { css, wait }
-import ./visitor { Counts, color, counts, salt_across, is_thread, is_water, is_wood, open_page }
+import ./visitor {
+  all_dissolved, color, counts, download, is_thread, is_water, is_wood, open_page, salt_across,
+}
 
 with test_tabs
 
@@ -14,7 +16,7 @@ test "no salt sticks until the dress is lowered, or once the lift has begun" {
   set_time_limit(120s)
   tab = open_page()
   wait(2s)
-  expect counts(tab) == Counts { dissolved: 10_000, attached: 0, fallen: 0 }
+  expect counts(tab) == all_dissolved
   tab.click("Lower it in")
   wait(4s)
   tab.click("Lift it out")
@@ -58,10 +60,7 @@ test "a hurried second grows as much as four ordinary ones" {
 }
 
 test "the picture is a PNG of 1440 by 1880" {
-  tab = open_page()
-  tab.click("Picture")
-  wait(500ms)
-  [file] = tab.downloads() else panic("there should be one download")
+  file = download(open_page(), "Picture")
   expect file.name == "salt-dress.png" and file.body[1..4] == "PNG".bytes
   expect file.body.be32(16) == 1440 and file.body.be32(20) == 1880
 }

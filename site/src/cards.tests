@@ -1,18 +1,15 @@
-import json
 import test_tabs { BrowserTab, TestColor, becomes_true, css, in_row, role, wait }
 import ./handwork { Tool }
 import ./sample_files { pendant_file }
 import ./samples { at }
-import ./sketch { Sketch }
 import ./visitor {
-  Counts, advice, card_names, color, counts, dip_until, draw, hang_up, hint, is_loose, is_salt,
-  is_thread, is_wax, keep_as, open_bare_hanger, open_page, open_wardrobe, salt_across, shows_cards,
-  start_keeping, stock, toast, wait_for_paint,
+  advice, all_dissolved, card_names, color, counts, dip_until, draw, hang_up, hint, is_loose,
+  is_salt, is_thread, is_wax, keep_as, open_bare_hanger, open_page, open_wardrobe, reload,
+  salt_across, save_from_another_tab, saved_drawing, saved_dress, shows_cards, start_keeping, stock,
+  toast, wait_for_paint,
 }
 
 with test_tabs
-
-const all_dissolved = Counts { dissolved: 10_000, attached: 0, fallen: 0 }
 
 // What shows of the skirt, once it has stopped dripping.
 fn skirt(tab: BrowserTab) -> List<TestColor> {
@@ -42,8 +39,7 @@ test "a kept dress comes back as it was, whatever has happened on the hanger sin
   tab.click("Redo")
   expect counts(tab) == frost
 
-  tab.reload()
-  wait(1s)
+  reload(tab)
   expect counts(tab) == all_dissolved
   expect is_wax(color(tab, 146, 162)) and is_thread(color(tab, 146, 172))
   open_wardrobe(tab)
@@ -94,7 +90,7 @@ test "loose thread and thread behind salt are kept, and the tools treat the salt
 
   // Either end would be gray if there were a gap.
   expect is_thread(color(tab, 70, 80)) and is_thread(color(tab, 109, 80))
-  drawing = json.decode<Sketch>(tab.stored(:local, "sketch") else "").to_dress()
+  drawing = saved_dress(tab)
   for column in 70..=110 { expect drawing.cells[at(column, 80)].is_thread() }
 
   hang_up(tab, "Cross")
@@ -177,13 +173,12 @@ test "hanging up a dress takes the same care of another tab's drawing as a patte
   set_time_limit(120s)
   tab = open_page()
   stock(tab, 1, pendant_file(10, "Drop"))
-  theirs = `{"bare":[{"x":4,"y":4}],"waxed":[]}`
-  tab.store(:local, "sketch", theirs)
+  theirs = save_from_another_tab(tab)
   hang_up(tab, "Drop")
   expect tab.is_visible("That replaced a drawing from another tab. Undo brings it back.")
-  expect tab.stored(:local, "sketch") != theirs
+  expect saved_drawing(tab) != theirs
   tab.click("Undo")
-  expect tab.stored(:local, "sketch") == theirs
+  expect saved_drawing(tab) == theirs
 }
 
 fn is_on_card(tab: BrowserTab, name: Str) -> Bool {

@@ -2,7 +2,7 @@
 import test_tabs { BrowserTab, css, wait }
 import ./visitor {
   card_names, color, draw, is_thread, keep_as, open_gown_without_crescent, open_page, open_wardrobe,
-  pixel, reloads_whole_gown, start_keeping, toast,
+  pixel, reloads_whole_gown, saved_drawing, start_keeping, toast,
 }
 
 with test_tabs
@@ -49,13 +49,13 @@ test "a double click on Hang it up doesn't snip the gown, but a click a second l
   open_wardrobe(tab)
   spot = middle_of(tab, css(".kept:nth-child(2) .hang"))
   double_click_at(tab, :mouse, spot)
-  hung = tab.stored(:local, "sketch")
+  hung = saved_drawing(tab)
 
   wait(1s)
   click_at(tab, :mouse, spot)
-  expect tab.stored(:local, "sketch") != hung
+  expect saved_drawing(tab) != hung
   tab.click("Undo")
-  expect tab.stored(:local, "sketch") == hung
+  expect saved_drawing(tab) == hung
   tab.click("Undo")
   expect tab.is_disabled("Undo")
   tab.click("Redo")
@@ -72,7 +72,7 @@ test "a double click or tap on Keep it adds one card, and doesn't save a lift's 
   start_keeping(tab)
   double_click(tab, pointer, "Keep it")
   expect toast(tab) == "“Dress 1” is kept in the wardrobe."
-  expect tab.stored(:local, "sketch") is none
+  expect saved_drawing(tab) is none
 
   tab.resize(1440, 940)
   expect reloads_whole_gown(tab)
@@ -138,7 +138,7 @@ fn outcome(tab: BrowserTab) -> (Text, Text?, Bool) {
   // A mouse that's left on a control would bring up its tooltip.
   tab.hover(css(if tab.count(css(".wardrobe")) > 0 { ".wardrobe > header h2" } else { "h1" }))
   wait(1s)
-  (tab.screen(), tab.stored(:local, "sketch"), tab.is_focused(css("#scene")))
+  (tab.screen(), saved_drawing(tab), tab.is_focused(css("#scene")))
 }
 
 test "whatever closes a dialog or a message, a double click or tap does just what one does" {

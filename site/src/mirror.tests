@@ -1,11 +1,9 @@
 // Strokes with Mirror on, as someone makes them on the page.
-import json
 import test_tabs { BrowserTab, css }
 import ./cell { Cell }
 import ./dress { Dress }
 import ./samples { at }
-import ./sketch { Sketch }
-import ./visitor { draw, open_bare_hanger }
+import ./visitor { draw, is_thread, open_bare_hanger, saved_dress }
 
 with test_tabs
 
@@ -20,10 +18,6 @@ fn drag_between_pixels(tab: BrowserTab, from: (F64, F64), to: (F64, F64)) {
   tab.pointer_down()
   tab.point_at(css("canvas"), to.0, to.1)
   tab.pointer_up()
-}
-
-fn saved_dress(tab: BrowserTab) -> Dress {
-  json.decode<Sketch>(tab.stored(:local, "sketch") else "").to_dress()
 }
 
 fn rows_where(dress: Dress, column: Int, is_chosen: fn(Cell) -> Bool) -> List<Int> {

@@ -1,20 +1,15 @@
-import test_tabs { BrowserTab, TestColor, becomes_true, wait }
+import test_tabs { BrowserTab, TestColor, becomes_true }
 import ./grid { column_of, neighbors, places_where, row_of }
 import ./hanger
 import ./png { Picture }
 import ./visitor {
-  advice, draw, is_doomed_salt, is_salt, is_thread, is_water, is_wax, is_wood, open_bare_hanger,
-  open_page,
+  advice, download, draw, is_doomed_salt, is_salt, is_thread, is_water, is_wax, is_wood,
+  open_bare_hanger, open_page,
 }
 
 with test_tabs
 
-fn download(tab: BrowserTab) -> Picture {
-  tab.click("Picture")
-  wait(500ms)
-  [file] = tab.downloads() else panic("there should be one download")
-  png.decode(file.body)
-}
+fn take_picture(tab: BrowserTab) -> Picture { png.decode(download(tab, "Picture").body) }
 
 // In the picture a cell is eight pixels wide, and the frame's corner is at (80, 50).
 fn color(picture: Picture, column: Int, row: Int) -> TestColor {
@@ -23,7 +18,7 @@ fn color(picture: Picture, column: Int, row: Int) -> TestColor {
 
 test "the picture shows the gown in its own colors, on its hanger and above the water" {
   set_time_limit(120s)
-  picture = download(open_page())
+  picture = take_picture(open_page())
   expect is_wood(color(picture, 80, 11)) and is_wood(color(picture, 108, 20))
   for column in [13, 146] {
     expect is_wax(color(picture, column, 162)) and is_thread(color(picture, column, 172))
@@ -44,7 +39,7 @@ fn shows_hanger(picture: Picture, column: Int, row: Int) -> Bool {
 
 test "the hanger that's painted is the one that holds threads, to within a cell" {
   set_time_limit(120s)
-  picture = download(open_bare_hanger())
+  picture = take_picture(open_bare_hanger())
   painted = places_where(at => shows_hanger(picture, column_of(at), row_of(at)))
   holding = places_where(hanger.covers)
   expect painted.filter(at => not neighbors(at).any(other => holding.has(other))) == []
@@ -61,7 +56,7 @@ test "the picture shows the salt and the depth, and no warning of what would fal
   tab.click("Lower it in")
   expect becomes_true(30s, () => advice(tab).starts_with("The orange part"))
 
-  picture = download(tab)
+  picture = take_picture(tab)
   expect is_water(color(picture, 5, 107)) and not is_water(color(picture, 5, 94))
   expect is_thread(color(picture, 90, 60))
   beside_the_thread = List.filled_by(80, i => color(picture, 91, 110 + i))

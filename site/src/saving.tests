@@ -1,7 +1,8 @@
 // All of a browser's tabs share one saved drawing.
 import test_tabs { BrowserTab, css, wait }
 import ./visitor {
-  color, draw, is_thread, open_bare_hanger, open_page, start_stroke, wait_for_paint,
+  color, draw, is_thread, open_bare_hanger, open_page, reload, save_from_another_tab, saved_drawing,
+  start_stroke, wait_for_paint,
 }
 
 with test_tabs
@@ -22,8 +23,7 @@ test "undoing a dip in an old tab doesn't erase what's since been drawn in anoth
   tab.click("Lift it out")
   wait_for_paint()
   tab.click("Undo")
-  tab.reload()
-  wait(1s)
+  reload(tab)
   expect is_thread(color(tab, 130, 19))
 }
 
@@ -58,8 +58,7 @@ test "a save that fails is reported, isn't taken for another tab's, and is made 
 
   tab.set_storage_full(false)
   tab.press("ctrl+z")
-  tab.reload()
-  wait(1s)
+  reload(tab)
   expect is_thread(color(tab, 90, 40)) and not is_thread(color(tab, 95, 40))
 }
 
@@ -86,22 +85,20 @@ test "whatever is done before and after another tab saves, its drawing is at mos
   set_time_limit(300s)
   tab = open_bare_hanger()
 
-  // A tab that's frozen isn't told of a save.
   is_heard = each(true, false)
   var turn = 0
   for earlier in Deed.all {
     for later in Deed.all {
       turn += 2
       act(tab, earlier, turn)
-      theirs = `{"bare":[{"x":4,"y":` + "{turn}" + `}],"waxed":[]}`
-      tab.store(:local, "sketch", theirs, is_heard: is_heard)
+      theirs = save_from_another_tab(tab, turn: turn, is_heard: is_heard)
       act(tab, later, turn + 1)
       if later is :stroke | :pattern {
-        expect tab.stored(:local, "sketch") != theirs
+        expect saved_drawing(tab) != theirs
         tab.press("ctrl+z")
       }
 
-      expect tab.stored(:local, "sketch") == theirs
+      expect saved_drawing(tab) == theirs
     }
   }
 }

@@ -1,20 +1,12 @@
 // Sending a dress to a friend, as a file.
-import test_tabs { BrowserTab, css, in_row, wait }
+import test_tabs { BrowserTab, css, in_row }
 import ./sample_files { fullest_file, pendant_file, unsound_files }
 import ./visitor {
-  Counts, advice, color, counts, dip_until, draw, hang_up, is_wax, keep_as, open_page,
-  open_wardrobe, shows_cards, toast,
+  Counts, advice, color, counts, dip_until, download, draw, hang_up, is_wax, keep_as, open_page,
+  open_wardrobe, save_first_card, saved_drawing, shows_cards, toast,
 }
 
 with test_tabs
-
-fn save_file(tab: BrowserTab, name: Str) -> List<u8> {
-  tab.click(in_row(name, "Save as a file"))
-  wait(500ms)
-  file = tab.downloads().last() else panic("there should be a download")
-  expect file.name == "{name}.dress"
-  file.body
-}
 
 // Returns what the page says.
 fn add_file(tab: BrowserTab, contents: [u8]) -> Text {
@@ -34,7 +26,7 @@ test "a dress that's sent to another browser hangs up there, cell for cell" {
   expect frost.attached > 0 and frost.fallen > 0
   keep_as(tab, "Frost")
   open_wardrobe(tab)
-  sent = save_file(tab, "Frost")
+  sent = save_first_card(tab, "Frost")
   tab.close()
 
   friend = open_page(browser: "friend")
@@ -51,18 +43,15 @@ test "a dress that's sent to another browser hangs up there, cell for cell" {
   keep_as(friend, "Frost")
   open_wardrobe(friend)
   expect shows_cards(friend, ["Frost", "Frost"])
-  friend.click(css(".kept:first-child button", text: "Save as a file"))
-  wait(500ms)
-  expect friend.downloads().map(file => file.body) == [sent]
+  expect save_first_card(friend, "Frost") == sent
 }
 
 test "a file that's refused gets a sentence saying why, and changes nothing" {
   set_time_limit(180s)
   tab = open_page()
-  tab.click("Picture")
-  wait(500ms)
+  picture = download(tab, "Picture")
   open_wardrobe(tab)
-  for contents in [[], tab.downloads()[0].body] {
+  for contents in [[], picture.body] {
     expect add_file(tab, contents)
       == "That file wasn't added, because it isn't a dress that was saved from this page."
   }
@@ -76,7 +65,7 @@ test "a file that's refused gets a sentence saying why, and changes nothing" {
   expect add_file(tab, fullest_file().bytes).starts_with("“Drop” wasn't kept.")
   tab.set_storage_full(false)
 
-  expect counts(tab).dissolved == 10_000 and tab.stored(:local, "sketch") is none
+  expect counts(tab).dissolved == 10_000 and saved_drawing(tab) is none
   tab.reload()
   open_wardrobe(tab)
   expect tab.has_text(css(".wardrobe"), "Nothing hangs here yet.")

@@ -4,9 +4,10 @@ import test_tabs { BrowserTab, TestColor, becomes_true, css, wait }
 import ./sample_files { dress_text, heavy_files }
 import ./samples { waxed_slab }
 import ./visitor {
-  Counts, advice, color, counts, dip_until, draw, hang_up, hint, is_salt, is_thread, is_wax,
-  keep_as, has_bare_crescent, open_gown_without_crescent, open_page, open_wardrobe, pixel, point,
-  reloads_whole_gown, start_stroke, stock, wait_for_paint,
+  Counts, advice, color, counts, dip_until, draw, hang_up, has_bare_crescent, hint, is_salt,
+  is_thread, is_wax, keep_as, open_gown_without_crescent, open_page, open_wardrobe, pixel, point,
+  reload, reloads_whole_gown, save_first_card, save_from_another_tab, saved_drawing, start_stroke,
+  stock, store_drawing, wait_for_paint,
 }
 
 with test_tabs
@@ -65,11 +66,11 @@ test "salt dissolves as the sponge passes, in one step of Undo, and the kept cop
 test "a stroke that meets no salt changes nothing, and isn't a step of Undo" {
   set_time_limit(120s)
   tab = open_slab()
-  saved = tab.stored(:local, "sketch")
+  saved = saved_drawing(tab)
   draw(tab, (65, 80), (75, 80))
   draw(tab, (80, 30), (80, 40))
   expect is_whole(tab) and is_wax(color_above_middle(tab, 80, 35))
-  expect tab.stored(:local, "sketch") == saved
+  expect saved_drawing(tab) == saved
   tab.click("Undo")
   wait_for_paint()
   expect counts(tab).dissolved == 10_000 and is_wax(color(tab, 146, 162))
@@ -213,16 +214,6 @@ test "the ring shows just where a stroke is wiping, whichever keys are pressed o
   expect has_ring(tab, 65, 80) and not has_ring(tab, 40, 40)
 }
 
-// The file of the dress that's on the hanger, which lists its every cell and its Fallen count.
-fn file_of_dress(tab: BrowserTab, name: Str) -> List<u8> {
-  keep_as(tab, name)
-  open_wardrobe(tab)
-  tab.click(css(".kept:first-child button", text: "Save as a file"))
-  wait(500ms)
-  tab.click("Close")
-  tab.downloads().last()?.body else panic("there should be a download")
-}
-
 test "one Undo brings back every cell of the heaviest dress, after a stroke that brings it down" {
   set_time_limit(180s)
   tab = open_page()
@@ -240,33 +231,34 @@ test "one Undo brings back every cell of the heaviest dress, after a stroke that
 
   tab.click("Undo")
   expect counts(tab) == Counts { dissolved: 0, attached: 10_000, fallen: 0 }
-  expect file_of_dress(tab, "Heavy") == heavy.bytes
+  keep_as(tab, "Heavy")
+  open_wardrobe(tab)
+  expect save_first_card(tab, "Heavy") == heavy.bytes
 }
 
 test "if another tab has saved a drawing, the sponge leaves it, and one Undo brings back the dress" {
   set_time_limit(120s)
   tab = open_slab()
-  theirs = `{"bare":[{"x":4,"y":4}],"waxed":[]}`
-  tab.store(:local, "sketch", theirs)
+  theirs = save_from_another_tab(tab)
   trim_hem(tab)
   expect is_trimmed(tab)
   tab.click("Undo")
-  expect is_whole(tab) and tab.stored(:local, "sketch") == theirs
+  expect is_whole(tab) and saved_drawing(tab) == theirs
 }
 
 test "thread that falls with the salt that held it stays in the saved drawing" {
   set_time_limit(120s)
   tab = open_slab()
-  without_tassel = tab.stored(:local, "sketch")
+  without_tassel = saved_drawing(tab)
   tab.click("Thread")
   draw(tab, (85, 82), (85, 95))
-  with_tassel = tab.stored(:local, "sketch")
+  with_tassel = saved_drawing(tab)
   tab.click("Sponge")
   draw(tab, (75, 70), (95, 70))
-  expect with_tassel != without_tassel and tab.stored(:local, "sketch") == with_tassel
+  expect with_tassel != without_tassel and saved_drawing(tab) == with_tassel
   expect counts(tab).fallen == 130
   tab.click("Undo")
-  expect tab.stored(:local, "sketch") == with_tassel
+  expect saved_drawing(tab) == with_tassel
 }
 
 fn open_gown_without_skirt() -> BrowserTab {
@@ -298,8 +290,7 @@ test "a thread that's drawn after the sponge saves the dress as it then is, for 
   tab = open_gown_without_skirt()
   tab.click("Thread")
   draw(tab, (108, 20), (140, 20))
-  tab.reload()
-  wait(1s)
+  reload(tab)
   expect is_thread(color(tab, 130, 20))
   expect not is_wax(color(tab, 146, 162)) and not has_bare_crescent(tab)
 }
@@ -332,20 +323,20 @@ test "whatever came before, no stroke of the sponge, Undo of it or Redo of it ch
       for _ in 0..2 { tab.press("l") }
       wait(1s)
     }
-    :other_tab => tab.store(:local, "sketch", `{"bare":[{"x":4,"y":4}],"waxed":[]}`)
-    :damage => tab.store(:local, "sketch", "nonsense")
+    :other_tab => _ = save_from_another_tab(tab)
+    :damage => store_drawing(tab, "nonsense")
   }
 
-  saved = tab.stored(:local, "sketch")
+  saved = saved_drawing(tab)
   tab.press("e")
   var rng = random.new(Int(past))
   for _ in 0..4 {
     before = counts(tab)
     draw(tab, (75, rng.between(61, 80)), (rng.between(82, 95), rng.between(61, 80)))
-    expect counts(tab) != before and tab.stored(:local, "sketch") == saved
+    expect counts(tab) != before and saved_drawing(tab) == saved
     for key in ["ctrl+z", "ctrl+shift+z", "ctrl+z"] {
       tab.press(key)
-      expect tab.stored(:local, "sketch") == saved
+      expect saved_drawing(tab) == saved
     }
   }
 }

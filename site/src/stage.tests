@@ -6,7 +6,7 @@ import ./patterns { Pattern }
 import ./sample_files { dress_text }
 import ./visitor {
   Counts, color, counts, draw, hang_up, hint, is_loose, is_thread, is_wax, open_bare_hanger,
-  open_page, pixel, point, start_stroke, stock, wait_for_paint,
+  open_page, pixel, point, reload, saved_drawing, start_stroke, stock, wait_for_paint,
 }
 
 with test_tabs
@@ -206,9 +206,7 @@ fn open_frosted_gown(row: Int) -> BrowserTab {
   tab
 }
 
-fn drawing_and_counts(tab: BrowserTab) -> (Text?, Counts) {
-  (tab.stored(:local, "sketch"), counts(tab))
-}
+fn drawing_and_counts(tab: BrowserTab) -> (Text?, Counts) { (saved_drawing(tab), counts(tab)) }
 
 test "every tool does the same by keyboard as by mouse" {
   set_time_limit(120s)
@@ -245,15 +243,14 @@ test "a stroke by keyboard is kept however it's left, unless that's by Escape" {
     else => tab.press(way)
   }
 
-  is_saved = (tab.stored(:local, "sketch") else "").contains(`{"x":724,"y":200}`)
+  is_saved = (saved_drawing(tab) else "").contains(`{"x":724,"y":200}`)
   expect is_saved == (way != "escape")
 }
 
 test "the keys show a ring, stop at the frame's edge, and aren't led off by the mouse" {
   set_time_limit(120s)
   tab = open_bare_hanger()
-  tab.reload()
-  wait(1s)
+  reload(tab)
   unmarked = color(tab, 90, 15)
   tab.press("tab")
   wait_for_paint()

@@ -1,7 +1,7 @@
 import test_tabs { BrowserTab, becomes_true, css, wait }
 import ./visitor {
-  Counts, advice, color, counts, draw, is_doomed_salt, is_loose, is_salt, is_thread, is_wax,
-  open_bare_hanger, open_page, salt_across, wait_for_paint,
+  Counts, advice, all_dissolved, color, counts, draw, is_doomed_salt, is_loose, is_salt, is_thread,
+  is_wax, open_bare_hanger, open_page, reload, salt_across, store_drawing, wait_for_paint,
 }
 
 with test_tabs
@@ -45,7 +45,7 @@ test "a piece that outgrows its waxed thread turns orange, falls when lifted, an
   expect is_wax(color(tab, 90, 50)) and salt_across(tab, 120, 88, 92) == 0
 
   tab.click("Undo")
-  expect counts(tab) == Counts { dissolved: 10_000, attached: 0, fallen: 0 }
+  expect counts(tab) == all_dissolved
 }
 
 test "crystals bridge a gray thread on, and it's still there after the lift" {
@@ -215,7 +215,7 @@ test "rinsing dissolves all the salt, and keeps the threads and wax" {
   expect counts(tab).attached > 0
   tab.click("Rinse")
   wait(4s)
-  expect counts(tab) == Counts { dissolved: 10_000, attached: 0, fallen: 0 }
+  expect counts(tab) == all_dissolved
   expect is_wax(color(tab, 146, 162)) and is_thread(color(tab, 146, 172))
 }
 
@@ -243,8 +243,7 @@ test "a drawing is still there after a reload" {
   draw(tab, (90, 14), (90, 100))
   tab.click("Wax")
   draw(tab, (90, 40), (90, 60))
-  tab.reload()
-  wait(1s)
+  reload(tab)
   expect is_wax(color(tab, 90, 50)) and is_thread(color(tab, 90, 80))
   expect not is_wax(color(tab, 146, 162))
 }
@@ -256,8 +255,7 @@ test "a stroke or a pattern that's undone is gone after a reload too" {
   tab.click("Ball gown")
   tab.click("Undo")
   tab.click("Undo")
-  tab.reload()
-  wait(1s)
+  reload(tab)
   expect is_thread(color(tab, 90, 80)) and not is_thread(color(tab, 100, 80))
   expect not is_wax(color(tab, 146, 162))
 }
@@ -281,8 +279,7 @@ fn has_loose_thread(tab: BrowserTab) -> Bool { is_loose(color(tab, 120, 75)) }
 test "a lift isn't saved, so a reload brings back the thread that fell" {
   set_time_limit(120s)
   tab = open_collapsed_dress()
-  tab.reload()
-  wait(1s)
+  reload(tab)
   expect is_thread(color(tab, 90, 30)) and has_loose_thread(tab)
 }
 
@@ -297,8 +294,7 @@ test "a lift isn't saved by redoing it, or by undoing a stroke that came after i
     tab.click("Undo")
   }
 
-  tab.reload()
-  wait(1s)
+  reload(tab)
   expect has_loose_thread(tab) and not is_thread(color(tab, 100, 30))
 }
 
@@ -306,8 +302,7 @@ test "a lift isn't saved by rinsing" {
   set_time_limit(120s)
   tab = open_collapsed_dress()
   tab.click("Rinse")
-  tab.reload()
-  wait(1s)
+  reload(tab)
   expect has_loose_thread(tab)
 }
 
@@ -320,8 +315,7 @@ test "a stroke after a lift saves the dress as it then is, and so does redoing t
     tab.click("Redo")
   }
 
-  tab.reload()
-  wait(1s)
+  reload(tab)
   expect is_thread(color(tab, 100, 30)) and not has_loose_thread(tab)
 }
 
@@ -331,18 +325,16 @@ test "the latest edit in any tab is the one that's kept" {
   draw(second, (100, 17), (100, 100))
   draw(first, (90, 14), (90, 100))
   expect is_thread(color(second, 100, 80))
-  second.reload()
-  wait(1s)
+  reload(second)
   expect is_thread(color(second, 90, 80)) and not is_thread(color(second, 100, 80))
 }
 
 test "a damaged save gives the gown, and saved points outside the frame are left out" {
   tab = open_page()
-  tab.store(:local, "sketch", "nonsense")
-  tab.reload()
-  wait(1s)
+  store_drawing(tab, "nonsense")
+  reload(tab)
   expect is_wax(color(tab, 146, 162))
-  tab.store(:local, "sketch", `{"bare":[{"x":-5,"y":9}],"waxed":[{"x":9,"y":9000000000000000000}]}`)
+  store_drawing(tab, `{"bare":[{"x":-5,"y":9}],"waxed":[{"x":9,"y":9000000000000000000}]}`)
   tab.reload()
   expect advice(tab).starts_with("The hanger is bare.")
 }

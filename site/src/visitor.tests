@@ -1,6 +1,9 @@
 // What page tests do and look at. They name a spot on the canvas by its column and row.
 import json
-import test_tabs { BrowserTab, TestColor, becomes_true, css, in_row, open_blank_tab, wait }
+import test_tabs {
+  BrowserTab, TestColor, TestFile, becomes_true, css, in_row, open_blank_tab, wait,
+}
+import ./dress { Dress }
 import ./patterns { Pattern }
 import ./sketch { Sketch }
 
@@ -11,6 +14,11 @@ pub fn open_page(browser: Str = "tab") -> BrowserTab {
   tab.visit("/")
   wait(500ms)
   tab
+}
+
+pub fn reload(tab: BrowserTab) {
+  tab.reload()
+  wait(1s)
 }
 
 // In that window a cell is four pixels wide, and the frame's corner is at (400, 25).
@@ -37,6 +45,8 @@ pub fn salt_across(tab: BrowserTab, row: Int, left: Int, right: Int) -> Int {
 }
 
 pub data Counts { dissolved: Int, attached: Int, fallen: Int }
+
+pub const all_dissolved = Counts { dissolved: 10_000, attached: 0, fallen: 0 }
 
 // Reads the count of specks, and checks that it adds up.
 pub fn counts(tab: BrowserTab) -> Counts {
@@ -99,6 +109,37 @@ pub fn toast(tab: BrowserTab) -> Text {
   said.strip_suffix(" ×") else panic("it should end with its button")
 }
 
+const drawing_key = "sketch"
+
+// The text that the browser has stored, if any.
+pub fn saved_drawing(tab: BrowserTab) -> Text? { tab.stored(:local, drawing_key) }
+
+pub fn saved_dress(tab: BrowserTab) -> Dress {
+  json.decode<Sketch>(saved_drawing(tab) else panic("nothing is saved")).to_dress()
+}
+
+// A tab that's frozen doesn't hear of it.
+pub fn store_drawing(tab: BrowserTab, text: Str, is_heard: Bool = true) {
+  tab.store(:local, drawing_key, text, is_heard: is_heard)
+}
+
+// Saves a drawing of one stitch, as another tab would, and returns its text. Each `turn` gives a
+// different one.
+pub fn save_from_another_tab(tab: BrowserTab, turn: Int = 4, is_heard: Bool = true) -> Text {
+  theirs = `{"bare":[{"x":4,"y":` + "{turn}" + `}],"waxed":[]}`
+  store_drawing(tab, theirs, is_heard: is_heard)
+  theirs
+}
+
+// Clicks something that gives one file.
+pub fn download(tab: BrowserTab, target: Str) -> TestFile {
+  earlier = tab.downloads().size
+  tab.click(target)
+  wait(500ms)
+  [file] = tab.downloads()[earlier..] else panic("there should be one new download")
+  file
+}
+
 pub fn start_keeping(tab: BrowserTab) {
   tab.click("Keep")
   expect becomes_true(5s, () => tab.value("Name") != "")
@@ -135,6 +176,13 @@ pub fn hang_up(tab: BrowserTab, name: Str) {
   wait_for_paint()
 }
 
+// Saves the open wardrobe's first dress as a file, which should have this name.
+pub fn save_first_card(tab: BrowserTab, name: Str) -> List<u8> {
+  file = download(tab, css(".kept:first-child button", text: "Save as a file"))
+  expect file.name == "{name}.dress"
+  file.body
+}
+
 // Soaks the dress at the depth that's chosen, and waits until it's out again.
 pub fn dip_until(tab: BrowserTab, condition: fn() -> Bool) {
   tab.click("Lower it in")
@@ -156,9 +204,8 @@ pub fn has_bare_crescent(tab: BrowserTab) -> Bool { is_thread(color(tab, 80, 192
 
 // Reloads, and says whether that brings back the gown just as its pattern gives it.
 pub fn reloads_whole_gown(tab: BrowserTab) -> Bool {
-  tab.reload()
-  wait(1s)
-  gown = Pattern.gown.sketch()
-  saved = tab.stored(:local, "sketch").map(text => json.decode<Sketch>(text)) else gown
-  saved.to_dress() == gown.to_dress() and has_bare_crescent(tab) and counts(tab).dissolved == 10_000
+  reload(tab)
+  (saved_drawing(tab) is none or saved_dress(tab) == Pattern.gown.sketch().to_dress())
+    and has_bare_crescent(tab)
+    and counts(tab) == all_dissolved
 }
