@@ -2,12 +2,18 @@
 import random
 import test_tabs { BrowserTab, becomes_true, css, wait }
 import ./sample_files { pendant_file }
-import ./visitor { advice, counts, draw, hang_up, open_bare_hanger, open_page, stock }
+import ./visitor {
+  advice, counts, draw, hang_up, lift, open_bare_hanger, open_page, soak_until, stock,
+  wait_until_out,
+}
 
 with test_tabs
 
 const all_clear = "Salt is settling. It would all hold if you lifted it now."
 const near_limit = "The threads are near their limit. Lift it out soon."
+
+// At this many frames a second, even hurried salt can't rush past the yellow notice.
+const close_watch = 8
 
 // One long thread, whose waxed top has to carry all its salt.
 fn open_waxed_thread() -> BrowserTab {
@@ -19,25 +25,12 @@ fn open_waxed_thread() -> BrowserTab {
   tab
 }
 
-// Lowers the dress, and stops at the first frame in which the condition holds.
-fn soak_until(tab: BrowserTab, condition: fn() -> Bool) {
-  tab.set_frame_rate(8)
-  tab.click("Lower it in")
-  while not condition() { wait(125ms) }
-  tab.set_frame_rate(4)
-}
-
-fn lift(tab: BrowserTab) {
-  tab.click("Lift it out")
-  wait(3s)
-}
-
 test "the page never says that it would all hold once one thread has over 400 specks" {
   set_time_limit(600s)
   tab = open_waxed_thread()
   if each(true, false) { tab.click("Hurry the salt") }
   for _ in 0..3 {
-    soak_until(tab, () => counts(tab).attached > 400)
+    soak_until(tab, () => counts(tab).attached > 400, frame_rate: close_watch)
     said = advice(tab)
     lift(tab)
     expect counts(tab).fallen > 400
@@ -49,11 +42,11 @@ test "the page never says that it would all hold once one thread has over 400 sp
 test "a dress that's lifted as soon as its threads are near their limit keeps its salt" {
   set_time_limit(180s)
   tab = open_waxed_thread()
-  soak_until(tab, () => advice(tab) != all_clear)
+  soak_until(tab, () => advice(tab) != all_clear, frame_rate: close_watch)
   expect tab.texts(css(".near-limit")) == [near_limit] and tab.count(css(".at-risk")) == 0
   tab.click("Lift it out")
   expect tab.count(css(".near-limit")) == 0
-  wait(3s)
+  wait_until_out(tab)
   expect advice(tab).starts_with("The dress is wearing")
   expect counts(tab).fallen == 0 and 301 <= counts(tab).attached <= 400
 }
@@ -65,7 +58,7 @@ test "a deeper dip takes the notice away" {
   draw(tab, (90, 14), (90, 50))
   tab.type("Depth", "94")
   tab.click("Hurry the salt")
-  soak_until(tab, () => advice(tab) != all_clear)
+  soak_until(tab, () => advice(tab) != all_clear, frame_rate: close_watch)
   expect advice(tab) == near_limit
   tab.type("Depth", "100")
   expect becomes_true(20s, () => advice(tab) == all_clear)
@@ -79,7 +72,7 @@ test "a hurried pattern gains salt in every frame but a pause's, and always has 
   tab = open_page()
   tab.click(each("Ball gown", "Flapper", "Kimono"))
   tab.click("Hurry the salt")
-  soak_until(tab, () => counts(tab).attached > 0)
+  soak_until(tab, () => counts(tab).attached > 0, frame_rate: close_watch)
   var said = Text(all_clear)
   for _ in 0..8 {
     is_pausing = advice(tab) == near_limit and said != near_limit
@@ -97,7 +90,7 @@ fn open_flapper_at_its_limit(is_hurried: Bool) -> BrowserTab {
   tab.click("Flapper")
   tab.type("Depth", "70")
   if is_hurried { tab.click("Hurry the salt") }
-  soak_until(tab, () => advice(tab) != all_clear)
+  soak_until(tab, () => advice(tab) != all_clear, frame_rate: close_watch)
   expect advice(tab) == near_limit
   tab
 }
@@ -158,7 +151,7 @@ test "however the notice comes up, no salt sticks for three seconds, and none wo
   hang_up(tab, "Drop")
   tab.type("Depth", "80")
   if is_hurried { tab.click("Hurry the salt") }
-  soak_until(tab, () => advice(tab) != all_clear)
+  soak_until(tab, () => advice(tab) != all_clear, frame_rate: close_watch)
 
   var rng = random.new(specks)
   var is_new = advice(tab) == near_limit, appearances = 0
@@ -186,9 +179,7 @@ test "a lift that's turned back doesn't bring back the notice for salt that's si
   tab = open_page()
   stock(tab, 1, pendant_file(400, "Drop"))
   hang_up(tab, "Drop")
-  tab.set_frame_rate(20)
-  tab.click("Lower it in")
-  while counts(tab).attached == 400 { wait(50ms) }
+  soak_until(tab, () => counts(tab).attached > 400, frame_rate: 20)
   expect advice(tab) == near_limit
   tab.press("l")
   always(() => advice(tab) != near_limit, () => tab.press("l"))

@@ -1,6 +1,7 @@
 import test_tabs { css, wait }
 import ./visitor {
   all_dissolved, color, counts, download, is_thread, is_water, is_wood, open_page, salt_across,
+  soak_for,
 }
 
 with test_tabs
@@ -17,8 +18,7 @@ test "no salt sticks until the dress is lowered, or once the lift has begun" {
   tab = open_page()
   wait(2s)
   expect counts(tab) == all_dissolved
-  tab.click("Lower it in")
-  wait(4s)
+  soak_for(tab, 4s)
   tab.click("Lift it out")
   lifted = counts(tab)
   expect lifted.attached > 0
@@ -30,8 +30,7 @@ test "a shallow dip salts the skirt and leaves the bodice, and can be deepened" 
   set_time_limit(120s)
   tab = open_page()
   tab.type("Depth", "50")
-  tab.click("Lower it in")
-  wait(6s)
+  soak_for(tab, 6s)
   expect is_water(color(tab, 5, 107)) and not is_water(color(tab, 5, 96))
   expect salt_across(tab, 140, 135, 155) > 0 and salt_across(tab, 55, 92, 110) == 0
   tab.type("Depth", "100")
@@ -47,8 +46,7 @@ test "a hurried second grows as much as four ordinary ones" {
 
     // Once the kimono is all under, no yellow notice comes to pause its salt.
     tab.click("Kimono")
-    tab.click("Lower it in")
-    wait(8s)
+    soak_for(tab, 8s)
     before = counts(tab).attached
     if is_hurried { tab.click("Hurry the salt") }
     wait(if is_hurried { 1s } else { 4s })

@@ -3,28 +3,23 @@ import ./handwork { Tool }
 import ./sample_files { pendant_file }
 import ./samples { at }
 import ./visitor {
-  advice, all_dissolved, card_names, color, counts, dip_until, draw, hang_up, hint, is_loose,
-  is_salt, is_thread, is_wax, keep_as, open_bare_hanger, open_page, open_wardrobe, reload,
-  salt_across, save_from_another_tab, saved_drawing, saved_dress, shows_cards, start_keeping, stock,
-  toast, wait_for_paint,
+  all_dissolved, card_names, color, counts, dip_for, draw, hang_up, hint, is_loose, is_salt,
+  is_thread, is_wax, keep_as, open_bare_hanger, open_gown_without_crescent, open_page,
+  open_wardrobe, reload, salt_across, save_from_another_tab, saved_drawing, saved_dress,
+  shows_cards, soak_for, start_keeping, stock, toast, wait_for_paint, wait_until_settled,
 }
 
 with test_tabs
 
-// What shows of the skirt, once it has stopped dripping.
 fn skirt(tab: BrowserTab) -> List<TestColor> {
-  wait(5s)
+  wait_until_settled()
   [100, 150].flat_map(row => List.filled_by(70, i => color(tab, 10 + 2 * i, row)))
 }
 
 test "a kept dress comes back as it was, whatever has happened on the hanger since" {
   set_time_limit(300s)
-  tab = open_page()
+  tab = open_gown_without_crescent()
   tab.set_reduced_motion(true)
-  tab.click("Hurry the salt")
-
-  // The first orange is the whole skirt's, before the bodice is under. This is the crescent's.
-  dip_until(tab, () => counts(tab).attached > 3000 and advice(tab).starts_with("The orange part"))
   (frost, looks) = (counts(tab), skirt(tab))
   expect frost.attached > 0 and frost.fallen > 0 and looks.any(is_salt)
   keep_as(tab, "Frost")
@@ -46,16 +41,14 @@ test "a kept dress comes back as it was, whatever has happened on the hanger sin
   expect tab.texts(css(".kept hgroup")) == ["Frost {frost.attached.with_commas()} specks"]
   tab.click("Hang it up")
 
-  tab.click("Lower it in")
-  wait(1s)
+  soak_for(tab, 1s)
   open_wardrobe(tab)
   expect tab.is_disabled("Hang it up")
   tab.press("escape")
   tab.click("Lift it out")
   open_wardrobe(tab)
   expect tab.is_disabled("Hang it up")
-  wait(3s)
-  expect tab.is_enabled("Hang it up")
+  expect becomes_true(3s, () => tab.is_enabled("Hang it up"))
   tab.press("escape")
 
   tab.click("Snip")
@@ -73,10 +66,7 @@ test "loose thread and thread behind salt are kept, and the tools treat the salt
   tab = open_bare_hanger()
   tab.click("Mirror left and right")
   draw(tab, (90, 14), (90, 120))
-  tab.click("Lower it in")
-  wait(10s)
-  tab.click("Lift it out")
-  wait(3s)
+  dip_for(tab, 10s)
   draw(tab, (70, 80), (110, 80))
   draw(tab, (30, 50), (30, 100))
   expect salt_across(tab, 80, 87, 93) > 0

@@ -1,6 +1,6 @@
 import test_tabs { css, role, wait }
 import ./visitor {
-  draw, keep_as, open_bare_hanger, open_page, start_keeping, toast, wait_for_paint,
+  draw, keep_as, open_bare_hanger, open_page, start_keeping, toast, wait_for_paint, wait_until_out,
 }
 
 with test_tabs
@@ -17,7 +17,7 @@ test "Keep is available only for a dress that's all the way out, and has somethi
   tab.click("Lift it out")
   wait_for_paint()
   expect tab.is_disabled("Keep")
-  wait(3s)
+  wait_until_out(tab)
   expect tab.is_enabled("Keep")
 }
 

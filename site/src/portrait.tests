@@ -1,10 +1,10 @@
-import test_tabs { BrowserTab, TestColor, becomes_true }
+import test_tabs { BrowserTab, TestColor }
 import ./grid { column_of, neighbors, places_where, row_of }
 import ./hanger
 import ./png { Picture }
 import ./visitor {
   advice, download, draw, is_doomed_salt, is_salt, is_thread, is_water, is_wax, is_wood,
-  open_bare_hanger, open_page,
+  open_bare_hanger, open_page, soak_until,
 }
 
 with test_tabs
@@ -53,8 +53,7 @@ test "the picture shows the salt and the depth, and no warning of what would fal
   draw(tab, (90, 14), (90, 190))
   tab.type("Depth", "50")
   tab.click("Hurry the salt")
-  tab.click("Lower it in")
-  expect becomes_true(30s, () => advice(tab).starts_with("The orange part"))
+  soak_until(tab, () => advice(tab).starts_with("The orange part"))
 
   picture = take_picture(tab)
   expect is_water(color(picture, 5, 107)) and not is_water(color(picture, 5, 94))

@@ -1,8 +1,8 @@
 // All of a browser's tabs share one saved drawing.
-import test_tabs { BrowserTab, css, wait }
+import test_tabs { BrowserTab, css }
 import ./visitor {
-  color, draw, is_thread, open_bare_hanger, open_page, reload, save_from_another_tab, saved_drawing,
-  start_stroke, wait_for_paint,
+  color, dip_for, draw, is_thread, open_bare_hanger, open_page, reload, save_from_another_tab,
+  saved_drawing, start_stroke, wait_for_paint,
 }
 
 with test_tabs
@@ -19,9 +19,7 @@ test "undoing a dip in an old tab doesn't erase what's since been drawn in anoth
   set_time_limit(120s)
   tab = open_page()
   draw_in_another_tab()
-  tab.click("Lower it in")
-  tab.click("Lift it out")
-  wait_for_paint()
+  dip_for(tab, 0s)
   tab.click("Undo")
   reload(tab)
   expect is_thread(color(tab, 130, 19))
@@ -72,10 +70,7 @@ fn act(tab: BrowserTab, deed: Deed, turn: Int) {
       tab.pointer_up()
     }
     :pattern => tab.click("Bare hanger")
-    :dip => {
-      for _ in 0..2 { tab.press("l") }
-      wait_for_paint()
-    }
+    :dip => dip_for(tab, 0s)
     :undo => tab.press("ctrl+z")
     :redo => tab.press("ctrl+shift+z")
   }

@@ -2,8 +2,9 @@
 import test_tabs { BrowserTab, css, in_row }
 import ./sample_files { fullest_file, pendant_file, unsound_files }
 import ./visitor {
-  Counts, advice, color, counts, dip_until, download, draw, hang_up, is_wax, keep_as, open_page,
-  open_wardrobe, save_first_card, saved_drawing, shows_cards, toast,
+  Counts, advice, color, counts, dip_until, download, draw, hang_up, is_wax, keep_as,
+  open_gown_without_crescent, open_page, open_wardrobe, save_first_card, saved_drawing, shows_cards,
+  toast,
 }
 
 with test_tabs
@@ -17,9 +18,7 @@ fn add_file(tab: BrowserTab, contents: [u8]) -> Text {
 
 test "a dress that's sent to another browser hangs up there, cell for cell" {
   set_time_limit(300s)
-  tab = open_page()
-  tab.click("Hurry the salt")
-  dip_until(tab, () => counts(tab).attached > 3000 and advice(tab).starts_with("The orange part"))
+  tab = open_gown_without_crescent()
   draw(tab, (5, 140), (60, 140))
   draw(tab, (10, 50), (10, 80))
   frost = counts(tab)

@@ -4,10 +4,10 @@ import test_tabs { BrowserTab, TestColor, becomes_true, css, wait }
 import ./sample_files { dress_text, heavy_files }
 import ./samples { waxed_slab }
 import ./visitor {
-  Counts, advice, color, counts, dip_until, draw, hang_up, has_bare_crescent, hint, is_salt,
-  is_thread, is_wax, keep_as, open_gown_without_crescent, open_page, open_wardrobe, pixel, point,
-  reload, reloads_whole_gown, save_first_card, save_from_another_tab, saved_drawing, start_stroke,
-  stock, store_drawing, wait_for_paint,
+  Counts, advice, color, counts, dip_for, dip_until, draw, hang_up, has_bare_crescent, hint,
+  is_salt, is_thread, is_wax, keep_as, lift, open_gown_without_crescent, open_page, open_wardrobe,
+  pixel, point, reload, reloads_whole_gown, save_first_card, save_from_another_tab, saved_drawing,
+  start_stroke, stock, store_drawing, wait_for_paint,
 }
 
 with test_tabs
@@ -157,8 +157,7 @@ test "a lake that had no salt left has some to give after a stroke of the sponge
   tab = open_slab(fallen: 9800)
   tab.click("Lower it in")
   expect advice(tab).starts_with("The lake has no salt left to give.")
-  tab.click("Lift it out")
-  expect becomes_true(5s, () => tab.is_enabled("Sponge"))
+  lift(tab)
 
   trim_hem(tab)
   expect counts(tab) == Counts { dissolved: 30, attached: 170, fallen: 9800 }
@@ -319,10 +318,7 @@ test "whatever came before, no stroke of the sponge, Undo of it or Redo of it ch
   tab.set_storage_full(false)
   match past {
     :nothing | :failed_save => {}
-    :lift => {
-      for _ in 0..2 { tab.press("l") }
-      wait(1s)
-    }
+    :lift => dip_for(tab, 0s)
     :other_tab => _ = save_from_another_tab(tab)
     :damage => store_drawing(tab, "nonsense")
   }

@@ -5,8 +5,9 @@ import ./handwork { Tool }
 import ./patterns { Pattern }
 import ./sample_files { dress_text }
 import ./visitor {
-  Counts, color, counts, draw, hang_up, hint, is_loose, is_thread, is_wax, open_bare_hanger,
-  open_page, pixel, point, reload, saved_drawing, start_stroke, stock, wait_for_paint,
+  Counts, color, counts, dip_for, draw, hang_up, hint, is_loose, is_thread, is_wax, lift,
+  open_bare_hanger, open_page, pixel, point, reload, saved_drawing, start_stroke, stock,
+  wait_for_paint,
 }
 
 with test_tabs
@@ -43,10 +44,7 @@ test "Snip and Wax say why salt is left alone, until the next stroke or change o
   tab.click("Mirror left and right")
   draw(tab, (90, 14), (90, 190))
   tab.type("Depth", "30")
-  tab.click("Lower it in")
-  wait(3s)
-  tab.click("Lift it out")
-  wait(2s)
+  dip_for(tab, 3s)
   draw(tab, (80, 150), (100, 150))
   expect hint(tab) == Tool.thread.hint
 
@@ -113,8 +111,7 @@ test "lowering the dress ends a stroke, and nothing can be drawn until it's out"
   expect not is_thread(color(tab, 90, 60)) and not is_thread(color(tab, 100, 60))
   expect tab.is_disabled("Undo") and tab.is_disabled("Kimono")
   expect tab.is_visible("Lift the dress out to work on it.")
-  tab.click("Lift it out")
-  wait(2s)
+  lift(tab)
   expect tab.is_enabled("Undo") and tab.is_enabled("Kimono")
 }
 

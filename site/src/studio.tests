@@ -1,7 +1,8 @@
 import test_tabs { BrowserTab, becomes_true, css, wait }
 import ./visitor {
-  Counts, advice, all_dissolved, color, counts, draw, is_doomed_salt, is_loose, is_salt, is_thread,
-  is_wax, open_bare_hanger, open_page, reload, salt_across, store_drawing, wait_for_paint,
+  Counts, advice, all_dissolved, color, counts, dip_for, dip_until, draw, is_doomed_salt, is_loose,
+  is_salt, is_thread, is_wax, lift, open_bare_hanger, open_page, reload, salt_across, soak_for,
+  store_drawing, wait_for_paint, wait_until_settled,
 }
 
 with test_tabs
@@ -38,8 +39,8 @@ test "a piece that outgrows its waxed thread turns orange, falls when lifted, an
   wait_for_paint()
   expect [88, 89, 90, 91, 92].any(column => is_doomed_salt(color(tab, column, 120)))
 
-  tab.click("Lift it out")
-  wait(8s)
+  lift(tab)
+  wait_until_settled()
   expect counts(tab).attached == 0 and counts(tab).fallen > 400
   expect advice(tab).starts_with("All the salt fell.")
   expect is_wax(color(tab, 90, 50)) and salt_across(tab, 120, 88, 92) == 0
@@ -59,8 +60,7 @@ test "crystals bridge a gray thread on, and it's still there after the lift" {
   expect advice(tab) == "The gray threads will fall, unless crystals bridge the gap to them."
   expect becomes_true(30s, () => advice(tab).starts_with("Salt is settling."))
 
-  tab.click("Lift it out")
-  wait(4s)
+  lift(tab)
   expect advice(tab).starts_with("The dress is wearing") and counts(tab).fallen == 0
   expect is_salt(color(tab, 96, 75))
 
@@ -75,10 +75,7 @@ test "snipping a salted thread drops its salt, and says how much" {
   tab = open_bare_hanger()
   draw(tab, (100, 17), (100, 140))
   tab.type("Depth", "50")
-  tab.click("Lower it in")
-  wait(3s)
-  tab.click("Lift it out")
-  wait(3s)
+  dip_for(tab, 3s)
   worn = counts(tab).attached
   expect advice(tab) == "The dress is wearing {worn} specks. Add to it, or dip it again."
 
@@ -121,10 +118,7 @@ test "both halves of an untied thread stay after a snip, and fall in a lift" {
   expect [60, 75, 90].map(row => is_loose(color(tab, 96, row))) == [true, false, true]
 
   tab.type("Depth", "10")
-  tab.click("Lower it in")
-  wait(1s)
-  tab.click("Lift it out")
-  wait(3s)
+  dip_for(tab, 1s)
   expect not is_loose(color(tab, 96, 60)) and not is_loose(color(tab, 96, 90))
   expect advice(tab).starts_with("The hanger is bare.")
 }
@@ -136,10 +130,7 @@ test "one Undo brings back a snipped thread, the one that then snapped, and thei
   for column in [70, 90] { draw(tab, (column, 14), (column, 190)) }
   draw(tab, (70, 190), (90, 190))
   tab.type("Depth", "50")
-  tab.click("Lower it in")
-  expect becomes_true(30s, () => counts(tab).attached >= 500)
-  tab.click("Lift it out")
-  wait(3s)
+  dip_until(tab, () => counts(tab).attached >= 500)
   worn = counts(tab)
   expect worn.attached >= 500 and worn.fallen == 0
 
@@ -163,17 +154,14 @@ test "a lift that's turned back drops nothing, and the whole dip is one step to 
   tab = open_bare_hanger()
   draw(tab, (120, 60), (120, 190))
   tab.type("Depth", "50")
-  tab.click("Lower it in")
-  wait(3s)
+  soak_for(tab, 3s)
   tab.click("Lift it out")
   wait(500ms)
   expect advice(tab) == "The water is draining off…"
-  tab.click("Lower it in")
-  wait(2s)
+  soak_for(tab, 2s)
   expect counts(tab).attached > 0 and counts(tab).fallen == 0
 
-  tab.click("Lift it out")
-  wait(3s)
+  lift(tab)
   expect counts(tab).attached == 0 and counts(tab).fallen > 0
   tab.click("Undo")
   wait_for_paint()
@@ -183,8 +171,7 @@ test "a lift that's turned back drops nothing, and the whole dip is one step to 
 test "the key for Undo does nothing while the dress is wet" {
   set_time_limit(120s)
   tab = open_page()
-  tab.click("Lower it in")
-  wait(2s)
+  soak_for(tab, 2s)
   tab.click("Lift it out")
   rising = counts(tab)
   tab.press("ctrl+z")
@@ -207,14 +194,12 @@ test "rinsing dissolves all the salt, and keeps the threads and wax" {
   tab = open_page()
   expect tab.is_disabled("Rinse")
   tab.type("Depth", "30")
-  tab.click("Lower it in")
-  wait(2s)
+  soak_for(tab, 2s)
   expect tab.is_disabled("Rinse")
-  tab.click("Lift it out")
-  wait(2s)
+  lift(tab)
   expect counts(tab).attached > 0
   tab.click("Rinse")
-  wait(4s)
+  wait_until_settled()
   expect counts(tab) == all_dissolved
   expect is_wax(color(tab, 146, 162)) and is_thread(color(tab, 146, 172))
 }
@@ -225,10 +210,7 @@ test "a thread that's drawn across salt is whole after a rinse or a reload" {
   draw(tab, (90, 14), (90, 190))
   tab.type("Depth", "30")
   tab.click("Hurry the salt")
-  tab.click("Lower it in")
-  wait(2s)
-  tab.click("Lift it out")
-  wait(2s)
+  dip_for(tab, 2s)
   expect counts(tab).attached > 200
   for row in [160, 170, 180] { draw(tab, (75, row), (130, row)) }
 
@@ -266,10 +248,7 @@ fn open_collapsed_dress() -> BrowserTab {
   draw(tab, (90, 14), (90, 190))
   draw(tab, (120, 60), (120, 90))
   tab.type("Depth", "10")
-  tab.click("Lower it in")
-  wait(2s)
-  tab.click("Lift it out")
-  wait(2s)
+  dip_for(tab, 2s)
   expect is_thread(color(tab, 90, 30)) and not has_loose_thread(tab)
   tab
 }
@@ -347,8 +326,7 @@ test "a thread is frosted up to the water that's shown, and is bare just above i
   tab.set_reduced_motion(true)
   draw(tab, (90, 14), (90, 130))
   tab.type("Depth", "50")
-  tab.click("Lower it in")
-  wait(6s)
+  soak_for(tab, 6s)
   for row in 95..=102 { expect is_thread(color(tab, 90, row)) }
   for row in 105..=112 { expect is_salt(color(tab, 90, row)) }
 }

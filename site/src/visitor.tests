@@ -7,10 +7,13 @@ import ./dress { Dress }
 import ./patterns { Pattern }
 import ./sketch { Sketch }
 
+// Every frame has to run, so tests go faster with few of them.
+const usual_frame_rate = 4
+
 pub fn open_page(browser: Str = "tab") -> BrowserTab {
   tab = open_blank_tab(browser: browser)
   tab.resize(1440, 940)
-  tab.set_frame_rate(4)
+  tab.set_frame_rate(usual_frame_rate)
   tab.visit("/")
   wait(500ms)
   tab
@@ -183,18 +186,53 @@ pub fn save_first_card(tab: BrowserTab, name: Str) -> List<u8> {
   file.body
 }
 
-// Soaks the dress at the depth that's chosen, and waits until it's out again.
-pub fn dip_until(tab: BrowserTab, condition: fn() -> Bool) {
+// Lowers the dress to the depth that's chosen, and leaves it there.
+pub fn soak_for(tab: BrowserTab, time: Duration) {
   tab.click("Lower it in")
-  expect becomes_true(60s, condition)
-  tab.click("Lift it out")
-  expect becomes_true(5s, () => tab.is_enabled("Undo"))
+  wait(time)
 }
+
+// Lowers the dress, and stops at the first frame in which the condition holds.
+pub fn soak_until(tab: BrowserTab, condition: fn() -> Bool, frame_rate: Int = usual_frame_rate) {
+  tab.set_frame_rate(frame_rate)
+  tab.click("Lower it in")
+  for _ in 0..30 * frame_rate {
+    if condition() { return tab.set_frame_rate(usual_frame_rate) }
+    wait(1s / frame_rate)
+  }
+
+  panic("30 seconds should be long enough")
+}
+
+pub fn lift(tab: BrowserTab) {
+  tab.click("Lift it out")
+  wait_until_out(tab)
+}
+
+pub fn wait_until_out(tab: BrowserTab) {
+  expect becomes_true(5s, () => tab.is_enabled("Undo"))
+  wait_for_paint()
+}
+
+pub fn dip_for(tab: BrowserTab, time: Duration) {
+  soak_for(tab, time)
+  lift(tab)
+}
+
+pub fn dip_until(tab: BrowserTab, condition: fn() -> Bool) {
+  soak_until(tab, condition)
+  lift(tab)
+}
+
+// By then a lifted dress has stopped dripping, and whatever fell has sunk from sight.
+pub fn wait_until_settled() { wait(6s) }
 
 // Lifts the gown as soon as its crescent is orange, since a longer soak may bridge that to the hem.
 pub fn open_gown_without_crescent() -> BrowserTab {
   tab = open_page()
   tab.click("Hurry the salt")
+
+  // The first orange is the whole skirt's, before the bodice is under. This is the crescent's.
   dip_until(tab, () => counts(tab).attached > 3000 and advice(tab).starts_with("The orange part"))
   expect counts(tab).attached > 0 and counts(tab).fallen > 400
   tab

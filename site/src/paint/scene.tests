@@ -1,6 +1,7 @@
 import test_tabs { BrowserTab, TestColor, css, wait }
 import ../visitor {
-  color, counts, draw, is_salt, open_bare_hanger, open_page, pixel, wait_for_paint,
+  color, counts, dip_for, draw, is_salt, lift, open_bare_hanger, open_page, pixel, soak_for,
+  wait_for_paint, wait_until_settled,
 }
 
 with test_tabs
@@ -24,18 +25,6 @@ fn is_moving(look: fn() -> List<TestColor>) -> Bool {
   false
 }
 
-fn dip(tab: BrowserTab, time: Duration) {
-  tab.click("Lower it in")
-  wait(time)
-  tab.click("Lift it out")
-  for _ in 0..20 {
-    if tab.is_enabled("Undo") { return }
-    wait(250ms)
-  }
-
-  panic("the dress should be out by now")
-}
-
 test "dry salt glitters, unless motion is reduced, and bare thread doesn't" {
   set_time_limit(180s)
   tab = open_bare_hanger()
@@ -43,10 +32,8 @@ test "dry salt glitters, unless motion is reduced, and bare thread doesn't" {
   expect not is_moving(() => colors_down(tab, 90, 110, 169))
 
   tab.click("Hurry the salt")
-  dip(tab, 4s)
-
-  // By now it has stopped dripping.
-  wait(6s)
+  dip_for(tab, 4s)
+  wait_until_settled()
   expect is_salt(color(tab, 90, 140)) and is_moving(() => colors_down(tab, 90, 110, 169))
   tab.set_reduced_motion(true)
   wait_for_paint()
@@ -65,9 +52,9 @@ test "a lifted dress drips for a while" {
 
   // This stills the sky and the glitter.
   tab.set_reduced_motion(true)
-  dip(tab, 4s)
+  dip_for(tab, 4s)
   just_out = under_the_hem(tab)
-  wait(6s)
+  wait_until_settled()
   dry = under_the_hem(tab)
   wait(500ms)
   expect just_out != dry and under_the_hem(tab) == dry
@@ -77,13 +64,11 @@ test "fallen salt lies on the lake's bed" {
   set_time_limit(180s)
   tab = open_bare_hanger()
   draw(tab, (120, 40), (120, 190))
-  tab.click("Lower it in")
-  wait(5s)
+  soak_for(tab, 5s)
   expect not colors_across(tab, 220, 70, 90).any(it => it.r > 100)
-  tab.click("Lift it out")
-  wait(4s)
+  lift(tab)
+  wait_until_settled()
   expect counts(tab).fallen > 0
-  tab.click("Lower it in")
-  wait(5s)
+  soak_for(tab, 5s)
   expect colors_across(tab, 220, 70, 90).count(it => it.r > 100) > 10
 }
