@@ -5,8 +5,8 @@ import ./samples { at }
 import ./visitor {
   all_dissolved, card_names, color, counts, dip_for, draw, hang_up, hint, is_loose, is_salt,
   is_thread, is_wax, keep_as, open_bare_hanger, open_gown_without_crescent, open_page,
-  open_wardrobe, reload, salt_across, save_from_another_tab, saved_drawing, saved_dress,
-  shows_cards, soak_for, start_keeping, stock, toast, wait_for_paint, wait_until_settled,
+  open_wardrobe, reload, salt_across, saved_dress, shows_cards, soak_for, start_keeping, stock,
+  toast, wait_for_paint, wait_until_settled,
 }
 
 with test_tabs
@@ -157,18 +157,6 @@ test "a garbled dress says so and stays, and neither it nor a full browser harms
   tab.click(in_row("This dress can't be read.", "Remove"))
   tab.click("Remove it")
   expect shows_cards(tab, ["Fourth", "Third", "First"])
-}
-
-test "hanging up a dress takes the same care of another tab's drawing as a pattern does" {
-  set_time_limit(120s)
-  tab = open_page()
-  stock(tab, 1, pendant_file(10, "Drop"))
-  theirs = save_from_another_tab(tab)
-  hang_up(tab, "Drop")
-  expect tab.is_visible("That replaced a drawing from another tab. Undo brings it back.")
-  expect saved_drawing(tab) != theirs
-  tab.click("Undo")
-  expect saved_drawing(tab) == theirs
 }
 
 fn is_on_card(tab: BrowserTab, name: Str) -> Bool {

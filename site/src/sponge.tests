@@ -1,30 +1,16 @@
 // The sponge, as someone uses it on the page.
-import random
 import test_tabs { BrowserTab, TestColor, becomes_true, css, wait }
-import ./sample_files { dress_text, heavy_files }
-import ./samples { waxed_slab }
+import ./sample_files { heavy_files }
 import ./visitor {
-  Counts, advice, color, counts, dip_for, dip_until, draw, hang_up, has_bare_crescent, hint,
-  is_salt, is_thread, is_wax, keep_as, lift, open_gown_without_crescent, open_page, open_wardrobe,
-  pixel, point, reload, reloads_whole_gown, save_first_card, save_from_another_tab, saved_drawing,
-  start_stroke, stock, store_drawing, wait_for_paint,
+  Counts, advice, color, counts, draw, hang_up, hint, is_salt, is_thread, is_wax, keep_as, lift,
+  open_page, open_slab, open_wardrobe, pixel, point, save_first_card, save_from_another_tab,
+  saved_drawing, start_stroke, stock, wait_for_paint,
 }
 
 with test_tabs
 
 const whole = Counts { dissolved: 9750, attached: 200, fallen: 50 }
 const trimmed = Counts { dissolved: 9780, attached: 170, fallen: 50 }
-
-// Its 200 specks fill columns 80 to 89 of rows 61 to 80. Mirror is off, and Sponge is picked.
-fn open_slab(fallen: Int = 50) -> BrowserTab {
-  tab = open_page()
-  tab.set_reduced_motion(true)
-  stock(tab, 1, dress_text("Slab", waxed_slab(200), fallen: fallen))
-  hang_up(tab, "Slab")
-  tab.click("Mirror left and right")
-  tab.click("Sponge")
-  tab
-}
 
 // The middle of a cell can miss a thread that runs along its side, or fall on a crystal's shaded
 // edge.
@@ -243,96 +229,4 @@ test "if another tab has saved a drawing, the sponge leaves it, and one Undo bri
   expect is_trimmed(tab)
   tab.click("Undo")
   expect is_whole(tab) and saved_drawing(tab) == theirs
-}
-
-test "thread that falls with the salt that held it stays in the saved drawing" {
-  set_time_limit(120s)
-  tab = open_slab()
-  without_tassel = saved_drawing(tab)
-  tab.click("Thread")
-  draw(tab, (85, 82), (85, 95))
-  with_tassel = saved_drawing(tab)
-  tab.click("Sponge")
-  draw(tab, (75, 70), (95, 70))
-  expect with_tassel != without_tassel and saved_drawing(tab) == with_tassel
-  expect counts(tab).fallen == 130
-  tab.click("Undo")
-  expect saved_drawing(tab) == with_tassel
-}
-
-fn open_gown_without_skirt() -> BrowserTab {
-  tab = open_page()
-  tab.click("Hurry the salt")
-
-  // With the salt's pauses, ten seconds seldom makes the skirt too heavy for its bare threads.
-  dip_until(tab, () => counts(tab).attached > 3500)
-  worn = counts(tab).attached
-  tab.click("Sponge")
-  draw(tab, (55, 59), (66, 59))
-  expect counts(tab).attached < worn / 2
-  tab
-}
-
-test "a skirt that the sponge brings down is back after a reload, even if that was redone" {
-  set_time_limit(180s)
-  tab = open_gown_without_skirt()
-  if each(false, true) {
-    tab.click("Undo")
-    tab.click("Redo")
-  }
-
-  expect reloads_whole_gown(tab)
-}
-
-test "a thread that's drawn after the sponge saves the dress as it then is, for the next reload" {
-  set_time_limit(180s)
-  tab = open_gown_without_skirt()
-  tab.click("Thread")
-  draw(tab, (108, 20), (140, 20))
-  reload(tab)
-  expect is_thread(color(tab, 130, 20))
-  expect not is_wax(color(tab, 146, 162)) and not has_bare_crescent(tab)
-}
-
-test "what a lift dropped is back after a wipe and a reload" {
-  set_time_limit(180s)
-  tab = open_gown_without_crescent()
-  before = counts(tab)
-  tab.click("Sponge")
-  draw(tab, (54, 55), (58, 62))
-  expect counts(tab).dissolved > before.dissolved
-  expect reloads_whole_gown(tab)
-}
-
-// Why the saved drawing may not be the dress that's on the hanger.
-type Past = nothing | lift | failed_save | other_tab | damage
-
-test "whatever came before, no stroke of the sponge, Undo of it or Redo of it changes what's saved" {
-  set_time_limit(300s)
-  tab = open_slab()
-  past = each(Past.nothing, :lift, :failed_save, :other_tab, :damage)
-  tab.click("Thread")
-  draw(tab, (30, 50), (30, 70))
-  tab.set_storage_full(past == :failed_save)
-  draw(tab, (85, 82), (85, 95))
-  tab.set_storage_full(false)
-  match past {
-    :nothing | :failed_save => {}
-    :lift => dip_for(tab, 0s)
-    :other_tab => _ = save_from_another_tab(tab)
-    :damage => store_drawing(tab, "nonsense")
-  }
-
-  saved = saved_drawing(tab)
-  tab.press("e")
-  var rng = random.new(Int(past))
-  for _ in 0..4 {
-    before = counts(tab)
-    draw(tab, (75, rng.between(61, 80)), (rng.between(82, 95), rng.between(61, 80)))
-    expect counts(tab) != before and saved_drawing(tab) == saved
-    for key in ["ctrl+z", "ctrl+shift+z", "ctrl+z"] {
-      tab.press(key)
-      expect saved_drawing(tab) == saved
-    }
-  }
 }

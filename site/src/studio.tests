@@ -1,8 +1,8 @@
-import test_tabs { BrowserTab, becomes_true, css, wait }
+import test_tabs { becomes_true, css, wait }
 import ./visitor {
   Counts, advice, all_dissolved, color, counts, dip_for, dip_until, draw, is_doomed_salt, is_loose,
-  is_salt, is_thread, is_wax, lift, open_bare_hanger, open_page, reload, salt_across, soak_for,
-  store_drawing, wait_for_paint, wait_until_settled,
+  is_salt, is_thread, is_wax, lift, open_bare_hanger, open_page, salt_across, soak_for,
+  wait_for_paint, wait_until_settled,
 }
 
 with test_tabs
@@ -218,104 +218,6 @@ test "a thread that's drawn across salt is whole after a rinse or a reload" {
   wait(1s)
   expect advice(tab) == "Add threads of your own, or lower it in as it is."
   for row in [160, 170, 180] { expect is_thread(color(tab, 120, row)) }
-}
-
-test "a drawing is still there after a reload" {
-  tab = open_bare_hanger()
-  draw(tab, (90, 14), (90, 100))
-  tab.click("Wax")
-  draw(tab, (90, 40), (90, 60))
-  reload(tab)
-  expect is_wax(color(tab, 90, 50)) and is_thread(color(tab, 90, 80))
-  expect not is_wax(color(tab, 146, 162))
-}
-
-test "a stroke or a pattern that's undone is gone after a reload too" {
-  tab = open_bare_hanger()
-  draw(tab, (90, 14), (90, 100))
-  draw(tab, (100, 17), (100, 100))
-  tab.click("Ball gown")
-  tab.click("Undo")
-  tab.click("Undo")
-  reload(tab)
-  expect is_thread(color(tab, 90, 80)) and not is_thread(color(tab, 100, 80))
-  expect not is_wax(color(tab, 146, 162))
-}
-
-// Draws a thread that's tied on and one that isn't, and loses the second in a lift.
-fn open_collapsed_dress() -> BrowserTab {
-  tab = open_bare_hanger()
-  draw(tab, (90, 14), (90, 190))
-  draw(tab, (120, 60), (120, 90))
-  tab.type("Depth", "10")
-  dip_for(tab, 2s)
-  expect is_thread(color(tab, 90, 30)) and not has_loose_thread(tab)
-  tab
-}
-
-fn has_loose_thread(tab: BrowserTab) -> Bool { is_loose(color(tab, 120, 75)) }
-
-test "a lift isn't saved, so a reload brings back the thread that fell" {
-  set_time_limit(120s)
-  tab = open_collapsed_dress()
-  reload(tab)
-  expect is_thread(color(tab, 90, 30)) and has_loose_thread(tab)
-}
-
-test "a lift isn't saved by redoing it, or by undoing a stroke that came after it" {
-  set_time_limit(120s)
-  tab = open_collapsed_dress()
-  if each(true, false) {
-    tab.click("Undo")
-    tab.click("Redo")
-  } else {
-    draw(tab, (100, 17), (100, 40))
-    tab.click("Undo")
-  }
-
-  reload(tab)
-  expect has_loose_thread(tab) and not is_thread(color(tab, 100, 30))
-}
-
-test "a lift isn't saved by rinsing" {
-  set_time_limit(120s)
-  tab = open_collapsed_dress()
-  tab.click("Rinse")
-  reload(tab)
-  expect has_loose_thread(tab)
-}
-
-test "a stroke after a lift saves the dress as it then is, and so does redoing that stroke" {
-  set_time_limit(120s)
-  tab = open_collapsed_dress()
-  draw(tab, (100, 17), (100, 40))
-  if each(true, false) {
-    tab.click("Undo")
-    tab.click("Redo")
-  }
-
-  reload(tab)
-  expect is_thread(color(tab, 100, 30)) and not has_loose_thread(tab)
-}
-
-test "the latest edit in any tab is the one that's kept" {
-  set_time_limit(120s)
-  (first, second) = (open_bare_hanger(), open_page())
-  draw(second, (100, 17), (100, 100))
-  draw(first, (90, 14), (90, 100))
-  expect is_thread(color(second, 100, 80))
-  reload(second)
-  expect is_thread(color(second, 90, 80)) and not is_thread(color(second, 100, 80))
-}
-
-test "a damaged save gives the gown, and saved points outside the frame are left out" {
-  tab = open_page()
-  store_drawing(tab, "nonsense")
-  reload(tab)
-  expect is_wax(color(tab, 146, 162))
-  store_drawing(tab, `{"bare":[{"x":-5,"y":9}],"waxed":[{"x":9,"y":9000000000000000000}]}`)
-  tab.reload()
-  expect advice(tab).starts_with("The hanger is bare.")
 }
 
 test "a thread is frosted up to the water that's shown, and is bare just above it" {

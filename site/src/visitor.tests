@@ -5,6 +5,8 @@ import test_tabs {
 }
 import ./dress { Dress }
 import ./patterns { Pattern }
+import ./sample_files { dress_text }
+import ./samples { waxed_slab }
 import ./sketch { Sketch }
 
 // Every frame has to run, so tests go faster with few of them.
@@ -134,6 +136,8 @@ pub fn save_from_another_tab(tab: BrowserTab, turn: Int = 4, is_heard: Bool = tr
   theirs
 }
 
+pub const other_tab_notice = "That replaced a drawing from another tab. Undo brings it back."
+
 // Clicks something that gives one file.
 pub fn download(tab: BrowserTab, target: Str) -> TestFile {
   earlier = tab.downloads().size
@@ -226,6 +230,17 @@ pub fn dip_until(tab: BrowserTab, condition: fn() -> Bool) {
 
 // By then a lifted dress has stopped dripping, and whatever fell has sunk from sight.
 pub fn wait_until_settled() { wait(6s) }
+
+// Its 200 specks fill columns 80 to 89 of rows 61 to 80. Mirror is off, and Sponge is picked.
+pub fn open_slab(fallen: Int = 50) -> BrowserTab {
+  tab = open_page()
+  tab.set_reduced_motion(true)
+  stock(tab, 1, dress_text("Slab", waxed_slab(200), fallen: fallen))
+  hang_up(tab, "Slab")
+  tab.click("Mirror left and right")
+  tab.click("Sponge")
+  tab
+}
 
 // Lifts the gown as soon as its crescent is orange, since a longer soak may bridge that to the hem.
 pub fn open_gown_without_crescent() -> BrowserTab {
