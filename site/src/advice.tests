@@ -25,6 +25,17 @@ fn open_waxed_thread() -> BrowserTab {
   tab
 }
 
+test "a dip that's too shallow says so" {
+  tab = open_bare_hanger()
+  draw(tab, (90, 14), (90, 60))
+  tab.type("Depth", "30")
+  tab.click("Lower it in")
+  expect advice(tab).starts_with("No bare thread reaches the water.")
+  tab.type("Depth", "80")
+  wait(500ms)
+  expect advice(tab).starts_with("Salt is settling.")
+}
+
 test "the page never says that it would all hold once one thread has over 400 specks" {
   set_time_limit(600s)
   tab = open_waxed_thread()

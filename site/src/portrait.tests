@@ -16,6 +16,12 @@ fn color(picture: Picture, column: Int, row: Int) -> TestColor {
   picture.color_at(84 + column * 8, 54 + row * 8)
 }
 
+test "the picture is a PNG of 1440 by 1880" {
+  file = download(open_page(), "Picture")
+  expect file.name == "salt-dress.png" and file.body[1..4] == "PNG".bytes
+  expect file.body.be32(16) == 1440 and file.body.be32(20) == 1880
+}
+
 test "the picture shows the gown in its own colors, on its hanger and above the water" {
   set_time_limit(120s)
   picture = take_picture(open_page())

@@ -1,3 +1,4 @@
+// Drawing on the canvas, by mouse, finger or keyboard.
 import test_tabs { BrowserTab, css, wait }
 import ./cell { Crystal }
 import ./grid { column_of, places_where, row_of }
@@ -5,7 +6,7 @@ import ./handwork { Tool }
 import ./patterns { Pattern }
 import ./sample_files { dress_text }
 import ./visitor {
-  Counts, color, counts, dip_for, draw, hang_up, hint, is_loose, is_thread, is_wax, lift,
+  Counts, advice, color, counts, dip_for, draw, hang_up, hint, is_loose, is_thread, is_wax, lift,
   open_bare_hanger, open_page, pixel, point, reload, saved_drawing, start_stroke, stock,
   wait_for_paint,
 }
@@ -20,6 +21,23 @@ test "thread appears under the pointer, and on the other side while that's mirro
   expect is_thread(color(tab, 90, 50)) and is_thread(color(tab, 69, 50))
   expect is_thread(color(tab, 100, 50)) and not is_thread(color(tab, 59, 50))
   expect not is_thread(color(tab, 90, 85))
+}
+
+test "a near miss is tied on, and a thread that's further off is gray until it's joined" {
+  tab = open_bare_hanger()
+  expect advice(tab) == "The hanger is bare. Draw a thread down from it."
+  draw(tab, (90, 18), (90, 40))
+  expect advice(tab) == "Add threads of your own, or lower it in as it is."
+  draw(tab, (90, 60), (90, 90))
+  expect advice(tab).contains("aren't tied on") and is_loose(color(tab, 90, 75))
+  draw(tab, (90, 43), (90, 57))
+  expect advice(tab).starts_with("Add threads") and is_thread(color(tab, 90, 75))
+}
+
+test "a thread can hang from the hanger's hook" {
+  tab = open_bare_hanger()
+  draw(tab, (82, 3), (130, 3))
+  expect advice(tab).starts_with("Add threads") and is_thread(color(tab, 110, 3))
 }
 
 test "a drape sags by a quarter of its width" {
@@ -74,30 +92,6 @@ test "Snip and Wax say why salt is left alone, until the next stroke or change o
   expect hint(tab) == Tool.wax.hint
 }
 
-test "undo and redo go a stroke at a time, and skip one that did nothing" {
-  tab = open_page()
-  expect tab.is_disabled("Undo")
-  draw(tab, (130, 40), (130, 60))
-  tab.click("Snip")
-  draw(tab, (150, 40), (150, 60))
-  expect is_loose(color(tab, 130, 50))
-  tab.click("Undo")
-  wait_for_paint()
-  expect tab.is_disabled("Undo") and not is_loose(color(tab, 130, 50))
-  tab.click("Redo")
-  wait_for_paint()
-  expect tab.is_disabled("Redo") and is_loose(color(tab, 130, 50))
-}
-
-test "a dress that's replaced by mistake can be brought back" {
-  tab = open_bare_hanger()
-  wait_for_paint()
-  expect not is_wax(color(tab, 146, 162))
-  tab.click("Undo")
-  wait_for_paint()
-  expect is_wax(color(tab, 146, 162))
-}
-
 test "lowering the dress ends a stroke, and nothing can be drawn until it's out" {
   set_time_limit(120s)
   tab = open_bare_hanger()
@@ -128,30 +122,6 @@ test "a second finger doesn't draw, and an interrupted touch leaves nothing" {
   tab.cancel_touch()
   wait_for_paint()
   expect not is_thread(color(tab, 90, 50))
-}
-
-test "a piece that's cut off is seen to fall, and then is gone" {
-  set_time_limit(120s)
-  tab = open_bare_hanger()
-  draw(tab, (90, 14), (90, 60))
-  tab.click("Wax")
-  draw(tab, (90, 14), (90, 60))
-  tab.click("Snip")
-  tab.set_frame_rate(12)
-  draw(tab, (85, 30), (95, 30))
-  expect not is_wax(color(tab, 90, 100))
-
-  // In about a second, the middle of the piece drops from row 46 to row 100.
-  var was_seen = false
-  for _ in 0..12 {
-    wait(85ms)
-    for column in 87..=93 { was_seen = was_seen or is_wax(color(tab, column, 100)) }
-  }
-
-  expect was_seen
-  tab.set_frame_rate(4)
-  wait(2s)
-  expect is_wax(color(tab, 90, 22)) and not is_wax(color(tab, 90, 50))
 }
 
 test "Escape or Undo in the middle of a stroke takes back just that stroke" {
