@@ -127,6 +127,20 @@ test "the flapper gathers salt again three seconds after the yellow notice, and 
   expect becomes_true(10s, () => advice(tab).starts_with("The orange part"))
 }
 
+test "turning Hurry on during the pause doesn't shorten it" {
+  set_time_limit(180s)
+  tab = open_waxed_thread()
+  soak_until(tab, () => advice(tab) != all_clear, frame_rate: close_watch)
+  expect advice(tab) == near_limit
+  noticed = counts(tab)
+  wait(500ms)
+  tab.click("Hurry the salt")
+  wait(2400ms)
+  expect counts(tab) == noticed
+  wait(700ms)
+  expect counts(tab).attached > noticed.attached
+}
+
 type Deed = look_on | turn_back | dip_shallow | flip_hurry
 
 // Returns true if the notice wasn't showing at some point, and is now.

@@ -1,8 +1,8 @@
 // A double click or tap on something that closes a dialog or a message.
 import test_tabs { BrowserTab, css, wait }
 import ./visitor {
-  card_names, color, draw, is_thread, keep_as, open_gown_without_crescent, open_page, open_wardrobe,
-  pixel, reloads_whole_gown, saved_drawing, start_keeping, toast,
+  card_names, color, draw, is_thread, keep_as, open_bare_hanger, open_gown_without_crescent,
+  open_page, open_wardrobe, pixel, reloads_whole_gown, saved_drawing, start_keeping, toast,
 }
 
 with test_tabs
@@ -78,6 +78,24 @@ test "a double click or tap on Keep it adds one card, and doesn't save a lift's 
   expect reloads_whole_gown(tab)
   open_wardrobe(tab)
   expect card_names(tab) == ["Dress 1"]
+}
+
+test "a second click 12 pixels from the first is dropped, and one 13 pixels away is a stroke" {
+  set_time_limit(120s)
+  tab = open_bare_hanger()
+  draw(tab, (90, 14), (90, 40))
+  one_thread = saved_drawing(tab)
+  start_keeping(tab)
+  (x, y) = middle_of(tab, "Cancel")
+  click_at(tab, :mouse, (x.round(), y))
+  wait(130ms)
+  distance = each(12.0, 13.0)
+  click_at(tab, :mouse, (x.round() + distance, y))
+  expect (saved_drawing(tab) == one_thread) == (distance == 12.0)
+
+  // Undo takes back the click if it drew anything, and otherwise the thread.
+  tab.click("Undo")
+  expect (saved_drawing(tab) == one_thread) == (distance == 13.0)
 }
 
 // Each way to close a dialog or a message by a click.

@@ -2,6 +2,7 @@
 import test_tabs { BrowserTab, css }
 import ./cell { Cell }
 import ./dress { Dress }
+import ./grid { places_where }
 import ./samples { at }
 import ./visitor { draw, is_thread, open_bare_hanger, saved_dress }
 
@@ -53,4 +54,17 @@ test "a dab of wax at the rim of its ring coats the same rows of both threads" {
   for column in [60, 99] {
     expect rows_where(saved_dress(tab), column, cell => cell.is_waxed()) == [59, 60, 61]
   }
+}
+
+test "a dab of wax where there's no thread still coats the thread opposite" {
+  set_time_limit(120s)
+  tab = open_bare_hanger()
+  tab.click("Mirror left and right")
+  draw(tab, (90, 14), (90, 100))
+  tab.click("Mirror left and right")
+  tab.click("Wax")
+  draw(tab, (69, 60), (69, 60))
+  dress = saved_dress(tab)
+  expect places_where(place => dress.cells[place].is_waxed())
+    == [58, 59, 60, 61, 62].map(row => at(90, row))
 }

@@ -2,7 +2,7 @@
 import test_tabs { wait }
 import ./visitor {
   advice, all_dissolved, color, counts, dip_for, draw, is_thread, is_wax, lift, open_bare_hanger,
-  open_page, soak_for, wait_until_settled,
+  open_gown_without_crescent, open_page, soak_for, wait_until_settled,
 }
 
 with test_tabs
@@ -20,6 +20,18 @@ test "rinsing dissolves all the salt, and keeps the threads and wax" {
   wait_until_settled()
   expect counts(tab) == all_dissolved
   expect is_wax(color(tab, 146, 162)) and is_thread(color(tab, 146, 172))
+}
+
+test "Rinse dissolves the fallen salt too, in one step of Undo" {
+  set_time_limit(180s)
+  tab = open_gown_without_crescent()
+  lifted = counts(tab)
+  tab.click("Rinse")
+  expect counts(tab) == all_dissolved
+  tab.click("Undo")
+  expect counts(tab) == lifted
+  tab.click("Redo")
+  expect counts(tab) == all_dissolved
 }
 
 test "a thread that's drawn across salt is whole after a rinse or a reload" {

@@ -31,6 +31,17 @@ test "a stroke or a pattern that's undone is gone after a reload too" {
   expect not is_wax(color(tab, 146, 162))
 }
 
+test "a reload puts the controls back as they were at first, and forgets Undo" {
+  tab = open_bare_hanger()
+  for control in ["Snip", "Mirror left and right", "Hurry the salt"] { tab.click(control) }
+  tab.type("Depth", "40")
+  expect tab.is_enabled("Undo")
+  reload(tab)
+  expect tab.attribute("Thread", "aria-pressed") == "true"
+  expect tab.is_checked("Mirror left and right") and not tab.is_checked("Hurry the salt")
+  expect tab.value("Depth") == "100" and tab.is_disabled("Undo")
+}
+
 test "a damaged save gives the gown, and saved points outside the frame are left out" {
   tab = open_page()
   store_drawing(tab, "nonsense")
