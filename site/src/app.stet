@@ -10,6 +10,7 @@ import ./lake_panel { LakePanel }
 import ./sewing_panel { SewingPanel }
 import ./stage { Stage }
 import ./studio
+import ./studio/saving
 import ./wardrobe
 
 // No handler goes around the claims of the tools or the winch.
@@ -24,8 +25,8 @@ claim never uses Lake.tick except [studio.pass_time]
 
 // Only the first two save the drawing, and each first looks for another tab's.
 claim never uses Storage.set except [
-  studio.note_edit,
-  studio.go_to,
+  saving.after_edit,
+  saving.after_undo_or_redo,
   wardrobe.store_new,
   wardrobe.store_name,
   wardrobe.erase,

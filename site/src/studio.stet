@@ -1,8 +1,6 @@
 // The page's state, and everything that a person can do to it.
 import random { Rng }
-import storage
 import extra/undo { History }
-import widgets/toasts
 import ./dress { Scrap }
 import ./grid { Point }
 import ./handwork { Gesture, Tool, hint_on_salt }
@@ -11,7 +9,7 @@ import ./name { Name }
 import ./sketch { Sketch }
 import ./lake { Depth, Lake, max_depth }
 import ./outlook { Outlook }
-import ./patterns { Pattern }
+import ./studio/saving { Edit }
 import ./winch { Phase, Winch }
 
 // The lake waits while the dress rises, or salt that stuck on the way up could bring down a piece
@@ -28,9 +26,7 @@ const time_to_act = 3s
 
 pub type Percent = Int where 10 <= it <= 100
 
-live saved = storage.slot("sketch", Pattern.gown.sketch())
-
-pub var lake = fresh_lake(@saved.value)
+pub var lake = fresh_lake(saving.drawing)
 pub var winch = Winch()
 pub var dip_percent: Percent = 100
 pub var is_hurried = false
@@ -46,10 +42,6 @@ var salt_hint: Text? = none
 pub var outlook = Outlook.of(@lake, max_depth)
 var just_fell = 0
 var unshown_scraps: List<Scrap> = []
-
-// The threads as the latest stroke or change of dress left them, which is what a reload shows. A
-// lift or the sponge doesn't change this, so that one collapse doesn't cost someone their drawing.
-var drawing = @saved.value
 
 // Each step is a whole lake, so going back can't gain or lose a speck.
 data Step { lake: Lake, drawing: Sketch }
@@ -115,8 +107,8 @@ pub fn release() {
   finished = @gesture.take() else return
   scraps = finished.finish(edit @lake)
   if @lake.dress == finished.before.dress { return }
-  record_step(finished.before)
-  if finished.tool == :sponge { note_change(scraps) } else { note_edit(scraps) }
+  record_edit(:stroke(finished.tool), finished.before)
+  show_change(scraps)
 }
 
 // A stroke that's made with the keys may still be going when the page is closed.
@@ -134,26 +126,42 @@ pub fn abandon_gesture() {
 pub fn undo() {
   claim never uses Storage.set_file
 
-  release()
-  var step = Step { lake: @lake, drawing: @drawing }
-  if @is_dry and @history.undo(edit step) { go_to(step) }
+  retrace(:back)
 }
 
 pub fn redo() {
   claim never uses Storage.set_file
 
-  release()
-  var step = Step { lake: @lake, drawing: @drawing }
-  if @is_dry and @history.redo(edit step) { go_to(step) }
+  retrace(:forward)
 }
 
-fn record_step(take before: Lake) { @history.record(Step { lake: before, drawing: @drawing }) }
+type Direction = back | forward
 
-fn go_to(step: Step) {
-  if step.drawing != @drawing and drawing_from_another_tab() is none { @saved.set(step.drawing) }
+fn retrace(direction: Direction) {
+  release()
+  if not @is_dry { return }
+  var step = Step { lake: @lake, drawing: saving.drawing }
+  has_moved = match direction {
+    :back => @history.undo(edit step)
+    :forward => @history.redo(edit step)
+  }
+
+  if not has_moved { return }
+  saving.after_undo_or_redo(step.drawing)
   @lake = step.lake
-  @drawing = step.drawing
-  note_change()
+  show_change()
+}
+
+fn record_step(take before: Lake) {
+  @history.record(Step { lake: before, drawing: saving.drawing })
+}
+
+// If saving the edit replaces another tab's drawing, that becomes a step too.
+fn record_edit(change: Edit, take before: Lake) {
+  record_step(before)
+  if saving.after_edit(change, @lake.dress) is some(theirs) {
+    @history.record(Step { lake: fresh_lake(theirs), drawing: theirs })
+  }
 }
 
 // Hangs up another dress, and dissolves all the salt again.
@@ -167,8 +175,8 @@ pub fn hang_up(kept: Keepsake) {
 fn change_dress(take next: Lake) {
   release()
   if not @is_dry { return }
-  record_step(replace(edit @lake, next))
-  note_edit()
+  record_edit(:new_dress, replace(edit @lake, next))
+  show_change()
 }
 
 // A copy of the dress as it is now, if it can be kept.
@@ -185,7 +193,7 @@ pub fn rinse() {
   if not @is_dry { return }
   rinsed = fresh_lake(Sketch.of(@lake.dress))
   record_step(replace(edit @lake, rinsed))
-  note_change()
+  show_change()
 }
 
 // A whole dip is one step to undo.
@@ -195,28 +203,7 @@ pub fn lower_or_lift() {
   @winch.reverse()
 }
 
-fn drawing_from_another_tab() -> Sketch? {
-  // A tab that was frozen may not have heard of a save.
-  @saved.read_again()
-  if @saved.found == @drawing { none } else { @saved.found }
-}
-
-fn note_edit(take fallen: List<Scrap> = []) {
-  if drawing_from_another_tab() is some(theirs) {
-    @history.record(Step { lake: fresh_lake(theirs), drawing: theirs })
-    toasts.show(
-      "That replaced a drawing from another tab. Undo brings it back.",
-      kind: :warning,
-      duration: 15s,
-    )
-  }
-
-  @drawing = Sketch.of(@lake.dress)
-  @saved.set(@drawing)
-  note_change(fallen)
-}
-
-fn note_change(take fallen: List<Scrap> = []) {
+fn show_change(take fallen: List<Scrap> = []) {
   @just_fell = fallen.count(scrap => scrap.cell.is_salt())
   @unshown_scraps.append(fallen)
   @outlook = Outlook.of(@lake, @dip_depth)
@@ -299,5 +286,5 @@ fn turn_winch(seconds: F64) {
 
   has_come_out = @winch.turn(seconds, @dip_depth)
   @lake.set_depth(@winch.depth())
-  if has_come_out { note_change(@lake.drain()) }
+  if has_come_out { show_change(@lake.drain()) }
 }
