@@ -2,6 +2,7 @@
 import widgets/shortcuts { Command }
 import ./handwork { Tool }
 import ./studio
+import ./studio/controls
 
 pub type Action = pick(Tool) | mirror | dip | hurry | undo | redo | abandon
 
@@ -21,10 +22,10 @@ pub const all: List<Command<Action>> = [
 
 pub fn run(chosen: Action) {
   match chosen {
-    :pick(tool) => studio.pick(tool)
-    :mirror => studio.toggle_mirror()
+    :pick(tool) => controls.pick(tool)
+    :mirror => controls.toggle_mirror()
     :dip => studio.lower_or_lift()
-    :hurry => studio.toggle_hurry()
+    :hurry => controls.toggle_hurry()
     :undo => studio.undo()
     :redo => studio.redo()
     :abandon => studio.abandon_gesture()

@@ -4,6 +4,7 @@ import ./cards { Wardrobe }
 import ./keeping { Keep }
 import ./portrait
 import ./studio
+import ./studio/controls
 
 pub view LakePanel() {
   <div class="panel lake">
@@ -47,22 +48,22 @@ view Dipping() {
       </p>
     </div>
     <label>
-      <span class="spread">"Depth" <span class="muted">"{studio.dip_percent}%"</span></span>
+      <span class="spread">"Depth" <span class="muted">"{controls.dip_percent}%"</span></span>
       <input
         type="range"
         aria-label="Depth"
         min="10"
         max="100"
-        value={studio.dip_percent}
-        on.input={studio.set_dip(value)}
+        value={controls.dip_percent}
+        on.input={controls.set_dip(value)}
       />
     </label>
     <label>
       <input
         type="checkbox"
         role="switch"
-        checked={studio.is_hurried}
-        on.change={studio.toggle_hurry()}
+        checked={controls.is_hurried}
+        on.change={controls.toggle_hurry()}
       />
       "Hurry the salt"
     </label>

@@ -4,6 +4,7 @@ import ./handwork { Tool }
 import ./help { Help }
 import ./patterns { Pattern }
 import ./studio
+import ./studio/controls
 
 pub view SewingPanel() {
   <div class="panel sewing">
@@ -46,9 +47,9 @@ view Tools() {
       for tool in Tool.all {
         <button
           class="tool-{tool.name}"
-          aria-pressed={studio.tool == tool}
+          aria-pressed={controls.tool == tool}
           disabled={not studio.is_dry}
-          on.click={studio.pick(tool)}
+          on.click={controls.pick(tool)}
         >
           <ToolIcon tool={tool}/>
           {tool.label}
@@ -56,14 +57,14 @@ view Tools() {
       }
     </div>
     <p class="hint">
-      if studio.is_dry { {studio.hint} } else { "Lift the dress out to work on it." }
+      if studio.is_dry { {controls.hint} } else { "Lift the dress out to work on it." }
     </p>
     <label>
       <input
         type="checkbox"
         role="switch"
-        checked={studio.is_mirrored}
-        on.change={studio.toggle_mirror()}
+        checked={controls.is_mirrored}
+        on.change={controls.toggle_mirror()}
       />
       "Mirror left and right"
     </label>

@@ -8,6 +8,7 @@ import ./handwork { Tool, brush_radius }
 import ./lake { waterline }
 import ./paint/guides
 import ./studio
+import ./studio/controls
 
 // The keys start here, unless a mouse is over the canvas.
 const on_the_hanger = Point { x: 724, y: 116 }
@@ -125,8 +126,8 @@ fn aim(pen: Pen, camera: Camera) -> Int {
 fn whole_pixels(length: F64) -> Int { length.round().to_int_clamped(1, 16_384) }
 
 fn paint_guides(pen: Pen) {
-  if studio.dip_percent < 100 {
-    guides.paint_dip_mark(pen, waterline(studio.dip_depth) * cell_size)
+  if controls.dip_percent < 100 {
+    guides.paint_dip_mark(pen, waterline(controls.dip_depth) * cell_size)
   }
 
   // A stroke keeps the tool and the mirror that it began with, and so does its ring.
@@ -134,7 +135,7 @@ fn paint_guides(pen: Pen) {
     guides.paint_preview(pen, gesture.slack_threads())
     paint_rings(pen, gesture.tool, gesture.is_mirrored, gesture.tip)
   } else if @hover is some(point) {
-    paint_rings(pen, studio.tool, studio.is_mirrored, point)
+    paint_rings(pen, controls.tool, controls.is_mirrored, point)
   }
 }
 
