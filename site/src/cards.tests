@@ -1,7 +1,7 @@
 import test_tabs { BrowserTab, TestColor, becomes_true, css, in_row, role, wait }
-import ./handwork { Tool }
 import ./sample_files { pendant_file }
 import ./samples { at }
+import ./tool { Tool }
 import ./visitor {
   all_dissolved, card_names, color, counts, dip_for, draw, hang_up, hint, is_loose, is_salt,
   is_thread, is_wax, keep_as, open_bare_hanger, open_gown_without_crescent, open_page,

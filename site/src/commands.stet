@@ -1,8 +1,8 @@
 // The keyboard's shortcuts.
 import widgets/shortcuts { Command }
-import ./handwork { Tool }
 import ./studio
 import ./studio/controls
+import ./tool { Tool }
 
 pub type Action = pick(Tool) | mirror | dip | hurry | undo | redo | abandon
 

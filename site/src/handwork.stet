@@ -10,26 +10,11 @@ import ./keepsake { holds_its_salt }
 import ./lake { Lake }
 import ./strain { strained }
 import ./stroke
+import ./tool { Brush, Tool, brush_radius }
 
 part proofs/symmetry
 
-pub table Tool | label: Str | hint: Str {
-  thread       | "Thread"   | "Draw freely. Start or end on the hanger or the dress, to tie the thread on."
-  drape        | "Drape"    | "Drag from one spot to another, and a slack thread hangs between them."
-  wax          | "Wax"      | "Brush along a thread, and that stretch stays bare in the brine."
-  snip         | "Snip"     | "Drag across a thread to cut it. Only what you cut loose falls."
-  sponge       | "Sponge"   | "Rub salt away, and it dissolves back into the lake."
-}
-
-// What to say once a stroke has passed over salt, which these two leave as it is.
-pub table hint_on_salt(tool: Tool) -> Str? {
-  :snip                        => "Scissors don't cut salt."
-  :wax                         => "Wax doesn't take on salted thread."
-  :thread or :drape or :sponge => none
-}
-
-// These are in dots. A thread's end is tied to anything within reach, so that a near miss holds.
-pub const brush_radius = 22
+// A thread's end is tied to anything within this many dots, so that a near miss holds.
 const tying_reach = 36
 
 // `before` is the lake as it was at the press.
@@ -85,13 +70,13 @@ fn Gesture.touch(self, edit lake: Lake, dot: Point) {
   claim if @tool == :sponge { wipes_around([dot], @is_mirrored, old lake, lake) }
   claim @keeps_symmetry(old lake, lake)
 
-  match @tool {
-    :thread => sew(edit lake, @stitches(dot))
-    :wax | :snip | :sponge => {
+  match @tool.work {
+    :sews_its_path => sew(edit lake, @stitches(dot))
+    :hangs_a_thread => {}
+    :brushes(brush) => {
       proof twins_are_salted_alike(lake.dress.cells)
-      brush(edit lake, @tool, @brushed(dot))
+      apply_brush(edit lake, brush, @brushed(dot))
     }
-    :drape => {}
   }
 }
 
@@ -111,18 +96,25 @@ fn sew(edit lake: Lake, dots: [Point]) {
   proof pairs_cross_twins(dots)
 }
 
-fn brush(edit lake: Lake, tool: Tool, places: [Place]) {
-  claim does_only_its_job(tool, old lake, lake)
-  claim is_brushed(tool, places, old lake.dress.cells, lake.dress.cells)
+spec fn tool_with(brush: Brush) -> Tool {
+  match brush {
+    :coat => :wax
+    :cut => :snip
+    :wipe => :sponge
+  }
+}
+
+fn apply_brush(edit lake: Lake, brush: Brush, places: [Place]) {
+  claim does_only_its_job(tool_with(brush), old lake, lake)
+  claim is_brushed(tool_with(brush), places, old lake.dress.cells, lake.dress.cells)
 
   for done, place in places {
-    invariant is_brushed(tool, places[..done], old lake.dress.cells, lake.dress.cells)
+    invariant is_brushed(tool_with(brush), places[..done], old lake.dress.cells, lake.dress.cells)
 
-    match tool {
-      :wax => lake.wax(place)
-      :snip => lake.cut(place)
-      :sponge => lake.wipe(place)
-      :thread | :drape => {}
+    match brush {
+      :coat => lake.wax(place)
+      :cut => lake.cut(place)
+      :wipe => lake.wipe(place)
     }
   }
 }
@@ -174,10 +166,12 @@ pub fn Gesture.finish(self, edit lake: Lake) -> List<Scrap> {
     if holds_its_salt(@before.dress.cells) { holds_its_salt(lake.dress.cells) }
   }
 
-  match @tool {
-    :thread | :drape => sew(edit lake, @slack_threads() + @knots(@start) + @knots(@tip))
-    :snip | :sponge => if lake.dress != @before.dress { return lake.drop_cut_pieces(@before.dress) }
-    :wax => {}
+  match @tool.work {
+    :sews_its_path | :hangs_a_thread =>
+      sew(edit lake, @slack_threads() + @knots(@start) + @knots(@tip))
+    :brushes(brush) => if brush.can_drop_pieces and lake.dress != @before.dress {
+      return lake.drop_cut_pieces(@before.dress)
+    }
   }
 
   []
@@ -187,7 +181,7 @@ pub fn Gesture.finish(self, edit lake: Lake) -> List<Scrap> {
 pub fn Gesture.slack_threads(self) -> List<Point> {
   claim if @is_mirrored { are_paired(result) }
 
-  if @tool != :drape { return [] }
+  if @tool.work != :hangs_a_thread { return [] }
   stroke.sag(@start, @tip).flat_map(dot => @stitches(dot))
 }
 

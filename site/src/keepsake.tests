@@ -1,8 +1,8 @@
 import ./grid { Point, frame_height, frame_width }
-import ./handwork { Tool }
 import ./lake { Depth, max_depth }
 import ./patterns { Pattern }
 import ./samples { after_stroke, at, plumb_line, sew_down, soak, waxed_pendant }
+import ./tool { Tool }
 
 fn keep(dress: Dress, fallen: Int = 0) -> Keepsake { Keepsake("Frost", dress, fallen) }
 

@@ -3,8 +3,9 @@ import random { Rng }
 import ./cell { Crystal }
 import ./dress { Dress }
 import ./grid { Place, Point, cell_size, place_at }
-import ./handwork { Gesture, Tool }
+import ./handwork { Gesture }
 import ./lake { Depth, Lake }
+import ./tool { Tool }
 
 pub const grain = Crystal { left: 0, top: 0, size: 1 }
 

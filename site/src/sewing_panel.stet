@@ -1,10 +1,10 @@
 // The tools for making a dress.
 import icons { Icon }
-import ./handwork { Tool }
 import ./help { Help }
 import ./patterns { Pattern }
 import ./studio
 import ./studio/controls
+import ./tool { Tool }
 
 pub view SewingPanel() {
   <div class="panel sewing">

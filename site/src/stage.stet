@@ -4,11 +4,11 @@ import ./camera { Camera }
 import ./grid { Point, cell_size, frame_height, frame_width }
 import ./paint/scene { Scene }
 import ./paint/tools { Pen }
-import ./handwork { Tool, brush_radius }
 import ./lake { waterline }
 import ./paint/guides
 import ./studio
 import ./studio/controls
+import ./tool { Tool }
 
 // The keys start here, unless a mouse is over the canvas.
 const on_the_hanger = Point { x: 724, y: 116 }
@@ -140,7 +140,7 @@ fn paint_guides(pen: Pen) {
 }
 
 fn paint_rings(pen: Pen, tool: Tool, is_mirrored: Bool, point: Point) {
-  radius = if tool is :wax | :snip | :sponge { brush_radius } else { 8 }
+  radius = tool.ring_radius()
   guides.paint_frame(pen)
   guides.paint_ring(pen, point, radius)
   if is_mirrored {

@@ -2,9 +2,9 @@
 import test_tabs { BrowserTab, css, wait }
 import ./cell { Crystal }
 import ./grid { column_of, places_where, row_of }
-import ./handwork { Tool }
 import ./patterns { Pattern }
 import ./sample_files { dress_text }
+import ./tool { Tool }
 import ./visitor {
   Counts, advice, color, counts, dip_for, draw, hang_up, hint, is_loose, is_thread, is_wax, lift,
   open_bare_hanger, open_page, pixel, point, reload, saved_drawing, start_stroke, stock,

@@ -4,7 +4,7 @@ import random { Rng }
 import extra/undo { History }
 import ./dress { Scrap }
 import ./grid { Point }
-import ./handwork { Gesture, hint_on_salt }
+import ./handwork { Gesture }
 import ./keepsake { Keepsake }
 import ./name { Name }
 import ./sketch { Sketch }
@@ -12,6 +12,7 @@ import ./lake { Lake, max_depth }
 import ./outlook { Outlook }
 import ./studio/controls
 import ./studio/saving { Edit }
+import ./tool { hint_on_salt }
 import ./winch { Phase, Winch }
 
 part studio/advice, studio/dipping, studio/strokes, studio/undo

@@ -1,6 +1,6 @@
 // What the tools, the switches and the slider are set to. None of it is saved.
-import ../handwork { Tool }
 import ../lake { Depth, max_depth }
+import ../tool { Tool }
 
 pub type Percent = Int where 10 <= it <= 100
 

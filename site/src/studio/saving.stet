@@ -6,9 +6,9 @@
 import storage
 import widgets/toasts
 import ../dress { Dress }
-import ../handwork { Tool }
 import ../patterns { Pattern }
 import ../sketch { Sketch }
+import ../tool { Tool }
 
 // What can lead to a save. A lift and Rinse can't, as the claims on each of them check.
 pub type Edit = stroke(Tool) | new_dress
