@@ -27,13 +27,6 @@ pub fn place_at(column: Int, row: Int) -> Place? {
   if 0 <= column < columns and 0 <= row < rows { row * columns + column } else { none }
 }
 
-// The same cell on the other side of the dress.
-pub fn twin(place: Place) -> Place {
-  claim row_of(result) == row_of(place) and column_of(result) == 159 - column_of(place)
-
-  row_of(place) * columns + (columns - 1 - column_of(place))
-}
-
 pub fn Point.place(self) -> Place? { place_at(@x.floor_div(cell_size), @y.floor_div(cell_size)) }
 
 pub fn center_of(place: Place) -> Point {

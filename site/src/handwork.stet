@@ -5,9 +5,10 @@ import ./dress {
   Dress, Scrap, drops_what_came_loose, only_cuts, only_sews, only_takes_away, only_waxes,
   only_wipes,
 }
-import ./grid { Place, Point, cell_count, center_of, touches, twin }
+import ./grid { Place, Point, cell_count, center_of, touches }
 import ./keepsake { holds_its_salt }
 import ./lake { Lake }
+import ./mirror { twin_cell, twin_stitch }
 import ./strain { strained }
 import ./stroke
 import ./tool { Brush, Tool, brush_radius }
@@ -34,7 +35,7 @@ spec fn does_only_its_job(tool: Tool, before: Lake, after: Lake) -> Bool {
 
 // A ring at this dot takes in the cell, or its twin if the stroke is mirrored.
 spec fn takes_in(dot: Point, is_mirrored: Bool, at: Place) -> Bool {
-  stroke.is_within(dot, 22, at) or (is_mirrored and stroke.is_within(dot, 22, twin(at)))
+  stroke.is_within(dot, 22, at) or (is_mirrored and stroke.is_within(dot, 22, twin_cell(at)))
 }
 
 // The salt is gone from every cell that a ring at one of these dots takes in, and from no other.
@@ -122,14 +123,14 @@ fn apply_brush(edit lake: Lake, brush: Brush, places: [Place]) {
 // A shape is worked out for one side and then mirrored, since it might round differently if it were
 // worked out again for the other.
 fn Gesture.stitches(self, dot: Point) -> List<Point> {
-  if @is_mirrored { [dot, stroke.mirrored(dot)] } else { [dot] }
+  if @is_mirrored { [dot, twin_stitch(dot)] } else { [dot] }
 }
 
 fn Gesture.brushed(self, dot: Point) -> List<Place> {
   claim every at: Place { result.has(at) == takes_in(dot, @is_mirrored, at) }
 
   places = stroke.disc(dot, brush_radius)
-  if @is_mirrored { places + places.map(twin) } else { places }
+  if @is_mirrored { places + places.map(twin_cell) } else { places }
 }
 
 // Whether a brush would pass over salt, on either side, if it were moved to this point.
@@ -192,9 +193,9 @@ fn Gesture.knots(self, end: Point) -> List<Point> {
   if not @is_mirrored { return knot(cells, end) }
 
   // The two sides of the dress may differ, so the other knot is found in its mirror image.
-  image: Cells = List.filled_by(cell_count, place => cells[twin(place)])
+  image: Cells = List.filled_by(cell_count, place => cells[twin_cell(place)])
   proof if @knots_alike(end) { same_knot(cells, image, end) }
-  knot(cells, end) + knot(image, end).map(stroke.mirrored)
+  knot(cells, end) + knot(image, end).map(twin_stitch)
 }
 
 // The dots from a thread's end to whatever it's tied to, or none if nothing is in reach.

@@ -41,7 +41,7 @@ test "a thread that's drawn from the hanger has no gaps" (spots: List<(Across, D
   path = [center_of(at(90, 14))] + spots.map(((x, y)) => Point { x, y })
   var dress = after_stroke(lake_around(Dress()), :thread, path).dress
   expect dress.shed().is_empty()
-  for point in path + path.map(stroke.mirrored) {
+  for point in path + path.map(twin_stitch) {
     expect point.place() is some(place) and dress.cells[place].is_solid()
   }
 }

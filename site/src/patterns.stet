@@ -1,5 +1,6 @@
 // Ready-made garments. Each lists the curves of its right half, and the left half mirrors them.
 import ./grid { Point, cell_size, frame_width }
+import ./mirror { twin_stitch }
 import ./sketch { Sketch }
 import ./stroke
 
@@ -114,7 +115,7 @@ fn right_side(curves: [Curve]) -> List<Point> {
 
 fn both_sides(curves: [Curve]) -> List<Point> {
   right = right_side(curves)
-  right + right.map(stroke.mirrored)
+  right + right.map(twin_stitch)
 }
 
 fn dot(spot: Spot) -> Point {

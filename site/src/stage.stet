@@ -5,6 +5,7 @@ import ./grid { Point, cell_size, frame_height, frame_width }
 import ./paint/scene { Scene }
 import ./paint/tools { Pen }
 import ./lake { waterline }
+import ./mirror { twin_ring }
 import ./paint/guides
 import ./studio
 import ./studio/controls
@@ -143,7 +144,5 @@ fn paint_rings(pen: Pen, tool: Tool, is_mirrored: Bool, point: Point) {
   radius = tool.ring_radius()
   guides.paint_frame(pen)
   guides.paint_ring(pen, point, radius)
-  if is_mirrored {
-    guides.paint_ring(pen, Point { ..point, x: frame_width - point.x }, radius)
-  }
+  if is_mirrored { guides.paint_ring(pen, twin_ring(point), radius) }
 }

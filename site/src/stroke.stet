@@ -1,5 +1,5 @@
 // The shapes that a pen or a brush makes.
-import ./grid { Place, Point, cell_size, center_of, column_of, frame_width, place_at, row_of }
+import ./grid { Place, Point, cell_size, center_of, column_of, place_at, row_of }
 
 // Every dot from one point to the other. No step is diagonal, so a thread that's sewn along them
 // has no gaps.
@@ -82,10 +82,6 @@ pub fn disc(center: Point, radius: Int) -> List<Place> {
 }
 
 pub fn squared_distance(a: Point, b: Point) -> Int { (a.x - b.x).pow(2) + (a.y - b.y).pow(2) }
-
-// The same dot on the other side of the dress, for a stitch. It won't do for the middle of a ring,
-// since the middles of two twin cells are one dot off being mirrored.
-pub fn mirrored(point: Point) -> Point { Point { x: frame_width - 1 - point.x, y: point.y } }
 
 test "a line joins its ends in single steps" (x: i8, y: i8) {
   (from, to) = (Point { x: 3, y: -5 }, Point { x, y })

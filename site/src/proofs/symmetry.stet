@@ -12,7 +12,7 @@ spec fn are_alike(a: Cell, b: Cell) -> Bool {
 }
 
 spec fn is_symmetric(cells: Cells) -> Bool {
-  every at: Place { are_alike(cells[at], cells[twin(at)]) }
+  every at: Place { are_alike(cells[at], cells[twin_cell(at)]) }
 }
 
 pub proof fn a_bare_hanger_is_symmetric() { claim is_symmetric(Dress().cells) }
@@ -26,6 +26,7 @@ spec fn Gesture.keeps_symmetry(self, before: Lake, after: Lake) -> Bool {
 }
 
 // The dress was symmetric at the press, and the hook's lopsided rows are out of this end's reach.
+// The lowest of those is row 6, whose middle is 52 dots down. A knot reaches 36, which makes 88.
 spec fn Gesture.knots_alike(self, end: Point) -> Bool {
   is_symmetric(@before.dress.cells) and end.y > 88
 }
@@ -44,17 +45,17 @@ spec fn is_brushed(tool: Tool, places: [Place], before: Cells, after: Cells) -> 
 
 proof fn twins_are_salted_alike(cells: Cells) {
   claim if is_symmetric(cells) {
-    every at: Place { is_salted(cells, at) == is_salted(cells, twin(at)) }
+    every at: Place { is_salted(cells, at) == is_salted(cells, twin_cell(at)) }
   }
 
   prove every a: Place {
-    every b: Place { touches(a, b) == touches(twin(a), twin(b)) }
+    every b: Place { touches(a, b) == touches(twin_cell(a), twin_cell(b)) }
   }
 }
 
 // Each dot's mirror image is there too.
 spec fn are_paired(dots: [Point]) -> Bool {
-  every dot in dots { dots.has(stroke.mirrored(dot)) }
+  every dot in dots { dots.has(twin_stitch(dot)) }
 }
 
 spec fn is_sewn_along(dots: [Point], before: Cells, after: Cells) -> Bool {
@@ -74,7 +75,7 @@ spec fn is_sewn_along(dots: [Point], before: Cells, after: Cells) -> Bool {
 proof fn pairs_cross_twins(dots: [Point]) {
   claim if are_paired(dots) {
     every at: Place {
-      dots.any(dot => dot.place() == at) == dots.any(dot => dot.place() == twin(at))
+      dots.any(dot => dot.place() == at) == dots.any(dot => dot.place() == twin_cell(at))
     }
   }
 }
