@@ -18,7 +18,7 @@ claim never uses Lake.sew except [Gesture.move_to, Gesture.finish]
 claim never uses Lake.wax except [Gesture.move_to]
 claim never uses Lake.cut except [Gesture.move_to]
 claim never uses Lake.wipe except [Gesture.move_to]
-claim never uses Lake.drop_cut_pieces except [Gesture.finish]
+claim never uses Lake.drop_loosened_pieces except [Gesture.finish]
 claim never uses Lake.drain except [studio.turn_winch]
 claim never uses Lake.set_depth except [studio.turn_winch]
 claim never uses Lake.tick except [studio.pass_time]

@@ -1,12 +1,8 @@
 // What one cell of the frame can hold.
-import ./grid { Place, Point, cell_count, column_of, neighbors, row_of, touches }
+import ./grid { Place, Point, cell_count, neighbors, touches }
 
 // The square of cells that a crystal will fill, if it gets enough salt and nothing is in its way.
 pub data Crystal { left: Int, top: Int, size: Int }
-
-pub fn Crystal.covers(self, place: Place) -> Bool {
-  0 <= column_of(place) - @left < @size and 0 <= row_of(place) - @top < @size
-}
 
 // A thread keeps the exact point that it passes through, so that it can be drawn as a smooth line.
 // One that's drawn across salt passes `behind` it, and comes to light when the salt is dissolved.

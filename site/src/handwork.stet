@@ -6,10 +6,9 @@ import ./dress {
   only_wipes,
 }
 import ./grid { Place, Point, cell_count, center_of, touches }
-import ./keepsake { holds_its_salt }
 import ./lake { Lake }
 import ./mirror { twin_cell, twin_stitch }
-import ./strain { strained }
+import ./strain { holds_its_salt, strained }
 import ./stroke
 import ./tool { Brush, Tool, brush_radius }
 
@@ -171,7 +170,7 @@ pub fn Gesture.finish(self, edit lake: Lake) -> List<Scrap> {
     :sews_its_path | :hangs_a_thread =>
       sew(edit lake, @slack_threads() + @knots(@start) + @knots(@tip))
     :brushes(brush) => if brush.can_drop_pieces and lake.dress != @before.dress {
-      return lake.drop_cut_pieces(@before.dress)
+      return lake.drop_loosened_pieces(@before.dress)
     }
   }
 

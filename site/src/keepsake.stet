@@ -1,14 +1,14 @@
 // A finished dress, as the wardrobe keeps it. There's no way to make one that couldn't be hung up.
 import random { Rng }
 import ./cell { Cells, Crystal }
-import ./chains { hangs }
+import ./chains
 import ./dress { Dress }
 import ./flaw { Flaw }
 import ./grid { Place, cell_count, column_of, row_of }
 import ./growth { largest_crystal }
 import ./lake { Lake, total_specks }
 import ./name { Name }
-import ./strain { carries_at_most, strained }
+import ./strain { holds_its_salt, strained }
 
 pub type Keepsake { pub readonly name: Name, pub readonly dress: Dress, pub readonly fallen: Int }
   claim @fallen >= 0 and @dress.salt + @fallen <= 10_000
@@ -22,16 +22,11 @@ pub spec fn has_sound_crystals(cells: Cells) -> Bool {
   }
 }
 
-// Unlike `covers`, this does no sums with a corner, which a file could put anywhere.
+// This does no sums with a corner, which a file could put anywhere.
 fn is_sound_at(crystal: Crystal, place: Place) -> Bool {
   1 <= crystal.size <= largest_crystal
     and column_of(place) - crystal.size < crystal.left <= column_of(place)
     and row_of(place) - crystal.size < crystal.top <= row_of(place)
-}
-
-// No thread would snap in a lift, and every speck is connected to the hanger.
-pub spec fn holds_its_salt(cells: Cells) -> Bool {
-  carries_at_most(cells, 400) and every at: Place { hangs(cells, at) or not cells[at].is_salt() }
 }
 
 pub fn Keepsake.new(take name: Name, take dress: Dress, fallen: Int) -> Keepsake {

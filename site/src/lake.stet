@@ -7,9 +7,10 @@ import ./dress {
 }
 import ./grid { Place, Point, Region, cell_size, row_of, rows, touches }
 import ./growth
-import ./keepsake { holds_its_salt }
 import ./speck { Speck, lake_left }
-import ./strain { carries_at_most, easy_load, is_heavy, strained, thread_strength, was_light_with }
+import ./strain {
+  carries_at_most, easy_load, holds_its_salt, is_heavy, strained, thread_strength, was_light_with,
+}
 
 pub const total_specks = 10_000
 
@@ -36,7 +37,7 @@ pub type Lake {
   claim @fallen >= 0
   claim if @load is :light(salt) { was_light_with(@dress, salt) }
   // Only soaking adds salt, and it comes off only by being wiped or by falling.
-  claim every method except [tick, wipe, drain, drop_cut_pieces] {
+  claim every method except [tick, wipe, drain, drop_loosened_pieces] {
     @fallen == old @fallen
       and identical(@dissolved, old @dissolved)
       and every at: Place { @dress.cells[at].is_salt() == old @dress.cells[at].is_salt() }
@@ -237,24 +238,27 @@ pub fn Lake.drain(edit self) -> List<Scrap> {
   scraps
 }
 
-// After a cut through thread or salt, the threads that are left take the weight. Returns what
-// falls, which is only what hung from the `uncut` dress.
-pub fn Lake.drop_cut_pieces(edit self, uncut: Dress) -> List<Scrap> {
-  claim drops_what_came_loose(uncut.cells, strained(old @dress).cells, @dress.cells)
-  claim if only_takes_away(uncut.cells, old @dress.cells) and holds_its_salt(uncut.cells) {
+// Once some thread or salt has been taken away, the threads that are left take the weight. Returns
+// what falls, which is only what hung from the hanger in the `earlier` dress.
+pub fn Lake.drop_loosened_pieces(edit self, earlier: Dress) -> List<Scrap> {
+  claim drops_what_came_loose(earlier.cells, strained(old @dress).cells, @dress.cells)
+  claim if only_takes_away(earlier.cells, old @dress.cells) and holds_its_salt(earlier.cells) {
     holds_its_salt(@dress.cells)
   }
 
-  claim if only_takes_away(uncut.cells, old @dress.cells) { tears_off_no_salt(old @dress, @dress) }
+  claim if only_takes_away(earlier.cells, old @dress.cells) {
+    tears_off_no_salt(old @dress, @dress)
+  }
+
   claim identical(@dissolved, old @dissolved) and @fallen >= old @fallen
   claim result.count(scrap => scrap.cell.is_salt()) == @fallen - old @fallen
 
   @dress = strained(@dress)
-  proof chains.solid_neighbors_hang_together(uncut.cells)
+  proof chains.solid_neighbors_hang_together(earlier.cells)
   spec weakened = @dress
-  scraps = @dress.shed_since(uncut)
+  scraps = @dress.shed_since(earlier)
   proof strain.what_hung_still_hangs(weakened.cells, @dress.cells)
-  proof if only_takes_away(uncut.cells, old @dress.cells) {
+  proof if only_takes_away(earlier.cells, old @dress.cells) {
     strain.shedding_overloads_nothing(weakened.cells, @dress.cells, 400)
   }
 

@@ -29,7 +29,8 @@ test "each speck lies in its crystal's square, and large crystals mostly fill th
   var large = Map<Crystal, Int>()
   for place, cell in lake.dress.cells {
     :salt(crystal, _) = cell else continue
-    expect crystal.covers(place)
+    expect 0 <= column_of(place) - crystal.left < crystal.size
+    expect 0 <= row_of(place) - crystal.top < crystal.size
     if crystal.size >= 3 { large.get_or_insert(crystal, 0) += 1 }
   }
 

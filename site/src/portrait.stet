@@ -4,7 +4,7 @@ import widgets/toasts
 import ./camera { Camera }
 import ./grid { cell_count, cell_size }
 import ./paint/scene { Scene }
-import ./paint/tools { new_layer }
+import ./paint/pen { new_layer }
 import ./studio
 
 // These are in cells.

@@ -3,7 +3,7 @@ import browser
 import ./camera { Camera }
 import ./grid { Point, cell_size, frame_height, frame_width }
 import ./paint/scene { Scene }
-import ./paint/tools { Pen }
+import ./paint/pen { Pen }
 import ./lake { waterline }
 import ./mirror { twin_ring }
 import ./paint/guides

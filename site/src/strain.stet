@@ -83,6 +83,11 @@ pub spec fn carries_at_most(cells: Cells, strength: Strength) -> Bool {
   }
 }
 
+// No thread would snap in a lift, and every speck is connected to the hanger.
+pub spec fn holds_its_salt(cells: Cells) -> Bool {
+  carries_at_most(cells, 400) and every at: Place { hangs(cells, at) or not cells[at].is_salt() }
+}
+
 // The same dress without the threads that would snap. Nothing has fallen from it yet.
 pub fn strained(dress: Dress) -> Dress {
   claim result.salt == dress.salt

@@ -4,7 +4,7 @@ import browser
 import ../cell { Cells, Crystal, touches_salt }
 import ../grid { Place, cell_size, column_of, row_of }
 import ../growth { largest_crystal }
-import ./tools { Pen, new_layer, was_wiped }
+import ./pen { Pen, new_layer, was_wiped }
 
 // The hue and saturation of each tint that a crystal may have.
 const tints = [(195, 55), (215, 60), (180, 35), (335, 35), (250, 50), (200, 20)]

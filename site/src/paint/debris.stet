@@ -6,7 +6,7 @@ import ../dress { Scrap }
 import ../grid { Place, cell_count, cell_size, column_of, frame_height, pieces, row_of }
 import ./crystals { Stamps }
 import ./threads { paint_threads }
-import ./tools { Pen, new_layer, scatter }
+import ./pen { Pen, new_layer, scatter }
 
 const gravity = 900.0
 const sinking_speed = 120.0

@@ -3,7 +3,7 @@ import browser
 import random { Rng }
 import ../cell { Cells }
 import ../grid { cell_size, columns, place_at, rows }
-import ./tools { Pen }
+import ./pen { Pen }
 
 const gravity = 1500.0
 const seconds_to_dry = 4.0

@@ -7,7 +7,7 @@ import ../grid {
 }
 import ./crystals { Stamps }
 import ./threads { paint_loose_threads, paint_threads }
-import ./tools { Pen, new_layer, was_wiped }
+import ./pen { Pen, new_layer, was_wiped }
 
 pub type Garment {
   pub readonly stamps: Stamps,

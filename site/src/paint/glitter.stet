@@ -3,7 +3,7 @@ import browser
 import math { pi }
 import ../cell { Cells }
 import ../grid { Place, cell_count, center_of, row_of }
-import ./tools { Pen, fill_circle, scatter }
+import ./pen { Pen, fill_circle, scatter }
 
 // Each glint flares at a random cell and then moves on. It only shows if that cell is dry salt.
 const glints = 340

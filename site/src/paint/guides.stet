@@ -2,7 +2,7 @@
 import browser
 import math { tau }
 import ../grid { Point, frame_height, frame_width }
-import ./tools { Pen }
+import ./pen { Pen }
 
 pub fn paint_ring(pen: Pen, center: Point, radius: Int) {
   pen.stroke_style = "rgb(255 255 255 / 0.7)"

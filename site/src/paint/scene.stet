@@ -11,7 +11,7 @@ import ./glitter { paint_glitter }
 import ./scenery { paint_backdrop, paint_near_water }
 import ./specks { paint_dissolved, paint_heap }
 import ./threads { paint_hanger }
-import ./tools { Pen }
+import ./pen { Pen }
 
 pub type Scene { garment: Garment, falling: List<Debris>, drops: Drops }
 

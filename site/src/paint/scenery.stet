@@ -3,7 +3,7 @@
 import browser
 import ../camera { Camera }
 import ../speck { lake_depth }
-import ./tools { Pen, fill_circle, scatter, use_gradient }
+import ./pen { Pen, fill_circle, scatter, use_gradient }
 
 // How far above the near edge of the water its far shore appears.
 const shore_height = 70.0

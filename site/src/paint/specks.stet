@@ -3,7 +3,7 @@ import browser
 import ../camera { Camera }
 import ../grid { frame_width }
 import ../speck { Speck, lake_depth, lake_left, lake_width }
-import ./tools { Pen, scatter }
+import ./pen { Pen, scatter }
 
 // Only the specks that are near the dress show. The lake's ends are joined, so it repeats to fill
 // a wide screen.

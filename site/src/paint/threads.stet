@@ -4,7 +4,7 @@ import math { pi }
 import ../cell { Cells }
 import ../grid { Place, Point, cell_size, frame_width, neighbors }
 import ../hanger
-import ./tools { Pen }
+import ./pen { Pen }
 
 pub fn paint_threads(pen: Pen, cells: Cells, places: [Place]) {
   paint_in(pen, cells, places, "#ff8fa8", "#ffc445")

@@ -1,4 +1,4 @@
-// What the painters share.
+// The pen, and the small jobs that the painters share.
 import browser
 import math { tau }
 import ../grid { cell_size }
