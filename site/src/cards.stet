@@ -162,19 +162,22 @@ view Remove(id: Text, title: Text) {
   <button class="ghost" on.click={wardrobe.remove(id, title)}>"Remove"</button>
 }
 
-// Painting takes a while, so it waits until the card is about to be seen.
+// Painting takes a while, so it waits until the card is about to be seen. Until then the canvas
+// has no width, and so takes no memory.
 view Likeness(kept: Frozen<Keepsake>) {
+  var has_come_near = false
+
   fn paint_when_near(canvas: HTMLCanvasElement) {
     IntersectionObserver(
-      entries => if entries.any(entry => entry.is_intersecting) { paint_in_turn(canvas, kept) },
+      entries => if not @has_come_near and entries.any(entry => entry.is_intersecting) {
+        @has_come_near = true
+        paint_in_turn(canvas, kept)
+      },
       scroll_margin: "300px",
     ).observe(canvas)
 
-    // A restart of the browser's graphics leaves it blank. A width of 0 marks it as unpainted.
-    canvas.on_contextrestored(_ => {
-      canvas.width = 0
-      paint_in_turn(canvas, kept)
-    })
+    // A restart of the browser's graphics leaves it blank.
+    canvas.on_contextrestored(_ => paint_in_turn(canvas, kept))
   }
 
   <canvas
@@ -190,7 +193,7 @@ view Likeness(kept: Frozen<Keepsake>) {
 action paint_in_turn(canvas: HTMLCanvasElement, kept: Frozen<Keepsake>) {
   queue if running
 
-  if canvas.width > 0 or not canvas.is_connected { return }
+  if not canvas.is_connected { return }
   paint_likeness(canvas, kept.dress)
   _ = await Window.next_frame()
 }

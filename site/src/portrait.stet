@@ -3,8 +3,8 @@ import browser
 import widgets/toasts
 import ./camera { Camera }
 import ./grid { cell_count, cell_size }
+import ./paint/layer { Layer }
 import ./paint/scene { Scene }
-import ./paint/pen { new_layer }
 import ./studio
 
 // These are in cells.
@@ -15,7 +15,7 @@ pub action save() {
   skip if running
 
   camera = Camera.fitting(F64(width * cell_size), F64(height * cell_size))
-  pen = new_layer(width, height, cell_size)
+  pen = Layer(width, height, cell_size).pen
   pen.translate(-camera.left, -camera.top)
   var scene = Scene()
   scene.show_dress(studio.lake, List.filled(cell_count, false), cell_size)

@@ -2,11 +2,11 @@
 import browser
 import ./camera { Camera }
 import ./grid { Point, cell_size, frame_height, frame_width }
-import ./paint/scene { Scene }
-import ./paint/pen { Pen }
 import ./lake { waterline }
 import ./mirror { twin_ring }
 import ./paint/guides
+import ./paint/pen { Pen }
+import ./paint/scene { Scene }
 import ./studio
 import ./studio/controls
 import ./tool { Tool }

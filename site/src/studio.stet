@@ -6,10 +6,10 @@ import ./dress { Scrap }
 import ./grid { Point }
 import ./handwork { Gesture }
 import ./keepsake { Keepsake }
-import ./name { Name }
-import ./sketch { Sketch }
 import ./lake { Lake, max_depth }
+import ./name { Name }
 import ./outlook { Outlook }
+import ./sketch { Sketch }
 import ./studio/controls
 import ./studio/saving { Edit }
 import ./tool { hint_on_salt }

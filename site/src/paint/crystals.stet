@@ -4,30 +4,31 @@ import browser
 import ../cell { Cells, Crystal, touches_salt }
 import ../grid { Place, cell_size, column_of, row_of }
 import ../growth { largest_crystal }
-import ./pen { Pen, new_layer, was_wiped }
+import ./layer { Layer }
+import ./pen { Pen }
 
 // The hue and saturation of each tint that a crystal may have.
 const tints = [(195, 55), (215, 60), (180, 35), (335, 35), (250, 50), (200, 20)]
 
 // A sheet with a crystal of each size across it, and of each tint down it.
-pub type Stamps { sheet: Pen, pub readonly detail: Int }
+pub type Stamps { sheet: Layer, pub readonly detail: Int }
 
 pub fn Stamps.new(detail: Int) -> Stamps {
-  sheet = new_layer(largest_crystal * largest_crystal, largest_crystal * tints.size, detail)
+  sheet = Layer(largest_crystal * largest_crystal, largest_crystal * tints.size, detail)
   spacing = largest_crystal * cell_size
   for row, (hue, saturation) in tints {
     for size in 1..=largest_crystal {
-      sheet.save()
-      sheet.translate((size - 1) * spacing, row * spacing)
-      paint_crystal(sheet, F64(size * cell_size), "{hue} {saturation}%")
-      sheet.restore()
+      sheet.pen.save()
+      sheet.pen.translate((size - 1) * spacing, row * spacing)
+      paint_crystal(sheet.pen, F64(size * cell_size), "{hue} {saturation}%")
+      sheet.pen.restore()
     }
   }
 
   Stamps { sheet, detail }
 }
 
-pub fn Stamps.were_wiped(self) -> Bool { was_wiped(@sheet) }
+pub fn Stamps.were_lost(self) -> Bool { @sheet.was_lost() }
 
 // Paints whatever salt shows in one cell. A thread that's beside salt shows through a frosting.
 pub fn Stamps.paint(self, pen: Pen, cells: Cells, place: Place) {
@@ -44,7 +45,7 @@ fn Stamps.paint_speck(self, pen: Pen, place: Place, crystal: Crystal) {
   x = ((crystal.size - 1) * largest_crystal + column - crystal.left) * @detail
   y = (tint * largest_crystal + row - crystal.top) * @detail
   (left, top) = (column * cell_size, row * cell_size)
-  pen.draw_image(@sheet.canvas, x, y, @detail, @detail, left, top, cell_size, cell_size)
+  pen.draw_image(@sheet.canvas(), x, y, @detail, @detail, left, top, cell_size, cell_size)
 }
 
 // Rock salt grows fastest at its edges, which leaves a square hollow in a large crystal's face.

@@ -5,16 +5,28 @@ import ../cell { Cell, Cells }
 import ../dress { Scrap }
 import ../grid { Place, cell_count, cell_size, column_of, frame_height, pieces, row_of }
 import ./crystals { Stamps }
+import ./layer { Layer }
+import ./pen { Pen, scatter }
 import ./threads { paint_threads }
-import ./pen { Pen, new_layer, scatter }
 
 const gravity = 900.0
 const sinking_speed = 120.0
 const seconds_to_fade = 3.5
 
+// What a piece's picture shows. Pieces that fell together share their `cells`, and the rest is this
+// one's places among those, and the box around them.
+data Shape {
+  cells: Frozen<Cells>,
+  places: List<Place>,
+  left: Int,
+  top: Int,
+  columns: Int,
+  rows: Int,
+}
+
 pub type Debris {
-  scraps: List<Scrap>,
-  picture: Pen,
+  shape: Shape,
+  picture: Layer,
   pub readonly width: F64,
   height: F64,
   // Its middle, across the frame and down from the surface.
@@ -30,42 +42,15 @@ pub fn from_scraps(scraps: [Scrap], stamps: Stamps) -> List<Debris> {
   var cells: Cells = List.filled(cell_count, Cell.empty)
   for scrap in scraps { cells[scrap.place] = scrap.cell }
 
-  pieces(cells.map(cell => cell.is_solid())).map(places => Debris(cells, places, stamps))
+  groups = pieces(cells.map(cell => cell.is_solid()))
+  fallen = Frozen.of(cells)
+  groups.map(places => Debris(Shape.of(fallen, places), stamps))
 }
 
-fn Debris.new(cells: Cells, places: [Place], stamps: Stamps) -> Debris {
+fn Shape.of(cells: Frozen<Cells>, places: [Place]) -> Shape {
   (left, columns) = extent(places.map(column_of))
   (top, rows) = extent(places.map(row_of))
-  (width, height) = (F64(columns * cell_size), F64(rows * cell_size))
-  Debris {
-    scraps: places.map(place => Scrap { place, cell: cells[place] }),
-    picture: picture_of(cells, places, stamps),
-    width,
-    height,
-    x: F64(left * cell_size) + width / 2.0,
-    y: F64(top * cell_size - frame_height) + height / 2.0,
-    spin: (scatter(left, top) - 0.5) * 500.0 / (200.0 + width + height),
-  }
-}
-
-fn picture_of(cells: Cells, places: [Place], stamps: Stamps) -> Pen {
-  (left, columns) = extent(places.map(column_of))
-  (top, rows) = extent(places.map(row_of))
-  picture = new_layer(columns, rows, stamps.detail)
-  picture.translate(-left * cell_size, -top * cell_size)
-  paint_threads(picture, cells, places)
-  for place in places { stamps.paint(picture, cells, place) }
-
-  picture
-}
-
-pub fn repaint(edit falling: List<Debris>, stamps: Stamps) {
-  var cells: Cells = List.filled(cell_count, Cell.empty)
-  for edit piece in falling {
-    for scrap in piece.scraps { cells[scrap.place] = scrap.cell }
-    piece.picture = picture_of(cells, piece.scraps.map(scrap => scrap.place), stamps)
-    for scrap in piece.scraps { cells[scrap.place] = :empty }
-  }
+  Shape { cells, places, left, top, columns, rows }
 }
 
 // Where some columns or rows start, and how many they span, with one to spare at each end.
@@ -73,6 +58,30 @@ fn extent(lines: [Int]) -> (Int, Int) {
   first = lines.min() else 0
   (first - 1, (lines.max() else 0) - first + 3)
 }
+
+fn Shape.picture(self, stamps: Stamps) -> Layer {
+  picture = Layer(@columns, @rows, stamps.detail)
+  picture.pen.translate(-@left * cell_size, -@top * cell_size)
+  paint_threads(picture.pen, @cells.value, @places)
+  for place in @places { stamps.paint(picture.pen, @cells.value, place) }
+
+  picture
+}
+
+fn Debris.new(take shape: Shape, stamps: Stamps) -> Debris {
+  (width, height) = (F64(shape.columns * cell_size), F64(shape.rows * cell_size))
+  Debris {
+    picture: shape.picture(stamps),
+    width,
+    height,
+    x: F64(shape.left * cell_size) + width / 2.0,
+    y: F64(shape.top * cell_size - frame_height) + height / 2.0,
+    spin: (scatter(shape.left, shape.top) - 0.5) * 500.0 / (200.0 + width + height),
+    shape,
+  }
+}
+
+pub fn Debris.repaint(edit self, stamps: Stamps) { @picture = @shape.picture(stamps) }
 
 // Returns true at the moment when it hits the water.
 pub fn Debris.fall(edit self, seconds: F64) -> Bool {
@@ -96,6 +105,6 @@ pub fn Debris.paint(self, pen: Pen, surface: F64) {
   pen.global_alpha = (seconds_to_fade - @seconds_wet).clamp(0.0, 1.0)
   pen.translate(@x, surface + @y)
   pen.rotate(@spin * @age)
-  pen.draw_image(@picture.canvas, -@width / 2.0, -@height / 2.0, @width, @height)
+  pen.draw_image(@picture.canvas(), -@width / 2.0, -@height / 2.0, @width, @height)
   pen.restore()
 }

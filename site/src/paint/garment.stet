@@ -6,13 +6,14 @@ import ../grid {
   places_where, row_of, rows,
 }
 import ./crystals { Stamps }
+import ./layer { Layer }
+import ./pen { Pen }
 import ./threads { paint_loose_threads, paint_threads }
-import ./pen { Pen, new_layer, was_wiped }
 
 pub type Garment {
   pub readonly stamps: Stamps,
-  threads: Pen,
-  salt: Pen,
+  threads: Layer,
+  salt: Layer,
   // What those two layers show.
   cells: Cells,
   doomed: List<Bool>,
@@ -21,15 +22,15 @@ pub type Garment {
 pub fn Garment.new(detail: Int) -> Garment {
   Garment {
     stamps: Stamps(detail),
-    threads: new_layer(columns, rows, detail),
-    salt: new_layer(columns, rows, detail),
+    threads: Layer(columns, rows, detail),
+    salt: Layer(columns, rows, detail),
     cells: List.filled(cell_count, Cell.empty),
     doomed: List.filled(cell_count, false),
   }
 }
 
-pub fn Garment.was_wiped(self) -> Bool {
-  was_wiped(@threads) or was_wiped(@salt) or @stamps.were_wiped()
+pub fn Garment.was_lost(self) -> Bool {
+  @threads.was_lost() or @salt.was_lost() or @stamps.were_lost()
 }
 
 pub fn Garment.update(edit self, cells: Cells, doomed: [Bool]) {
@@ -51,23 +52,23 @@ pub fn Garment.update(edit self, cells: Cells, doomed: [Bool]) {
 
 fn Garment.repaint_salt(self, place: Place) {
   (x, y) = (column_of(place) * cell_size, row_of(place) * cell_size)
-  @salt.clear_rect(x, y, cell_size, cell_size)
-  @stamps.paint(@salt, @cells, place)
+  @salt.pen.clear_rect(x, y, cell_size, cell_size)
+  @stamps.paint(@salt.pen, @cells, place)
   if @doomed[place] and @cells[place].is_salt() {
-    @salt.fill_style = "rgb(255 110 40 / 0.62)"
-    @salt.fill_rect(x, y, cell_size, cell_size)
+    @salt.pen.fill_style = "rgb(255 110 40 / 0.62)"
+    @salt.pen.fill_rect(x, y, cell_size, cell_size)
   }
 }
 
 fn Garment.repaint_threads(self) {
   threads = places_where(place => @cells[place].is_thread())
-  @threads.clear_rect(0, 0, frame_width, frame_height)
-  paint_loose_threads(@threads, @cells, threads.filter(place => @doomed[place]))
-  paint_threads(@threads, @cells, threads.filter(place => not @doomed[place]))
+  @threads.pen.clear_rect(0, 0, frame_width, frame_height)
+  paint_loose_threads(@threads.pen, @cells, threads.filter(place => @doomed[place]))
+  paint_threads(@threads.pen, @cells, threads.filter(place => not @doomed[place]))
 }
 
 pub fn Garment.paint(self, pen: Pen) {
   for layer in [@threads, @salt] {
-    pen.draw_image(layer.canvas, 0, 0, frame_width, frame_height)
+    pen.draw_image(layer.canvas(), 0, 0, frame_width, frame_height)
   }
 }

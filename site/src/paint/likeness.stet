@@ -4,15 +4,13 @@ import ../dress { Dress }
 import ../grid { cell_size, columns, places_where, rows }
 import ./crystals { Stamps }
 import ./glitter { paint_glitter }
+import ./pen { pen_for }
 import ./threads { paint_hanger, paint_threads }
 
 pub fn paint_likeness(canvas: HTMLCanvasElement, dress: Dress) {
   pixels_across = F64(canvas.client_width) * min(window.device_pixel_ratio, 2.0)
   detail = (pixels_across / F64(columns)).ceil().to_int_clamped(2, cell_size)
-  canvas.width = columns * detail
-  canvas.height = rows * detail
-  pen = canvas.get_context("2d") else return
-  pen.scale(F64(detail) / F64(cell_size), F64(detail) / F64(cell_size))
+  pen = pen_for(canvas, columns, rows, detail) else return
 
   stamps = Stamps(detail)
   places = places_where(place => dress.cells[place].is_solid())

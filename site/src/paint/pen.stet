@@ -5,21 +5,14 @@ import ../grid { cell_size }
 
 pub type Pen = CanvasRenderingContext2D
 
-// A canvas that isn't on the page. It's measured in cells, each `detail` pixels wide, and its pen
-// draws in dots.
-pub fn new_layer(columns: Int, rows: Int, detail: Int) -> Pen {
-  canvas = document.create_element("canvas")
+// Gives a canvas room for this many cells, each `detail` pixels wide, and a pen that draws in dots.
+pub fn pen_for(canvas: HTMLCanvasElement, columns: Int, rows: Int, detail: Int) -> Pen? {
   canvas.width = columns * detail
   canvas.height = rows * detail
-  pen = canvas.get_context("2d") else panic("a new canvas has no 2D context")
+  pen = try canvas.get_context("2d")
   pen.scale(F64(detail) / F64(cell_size), F64(detail) / F64(cell_size))
-  pen.text_align = :center
   pen
 }
-
-// When the browser's graphics restart, a layer comes back blank, with its pen's settings reset. No
-// layer has any text, so that setting is there just to show this.
-pub fn was_wiped(layer: Pen) -> Bool { layer.text_align != :center }
 
 // Fills with these colors, spread evenly from top to bottom.
 pub fn use_gradient(pen: Pen, top: F64, bottom: F64, colors: [Str]) {

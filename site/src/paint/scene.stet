@@ -8,10 +8,10 @@ import ./debris { Debris }
 import ./drops { Drops }
 import ./garment { Garment }
 import ./glitter { paint_glitter }
+import ./pen { Pen }
 import ./scenery { paint_backdrop, paint_near_water }
 import ./specks { paint_dissolved, paint_heap }
 import ./threads { paint_hanger }
-import ./pen { Pen }
 
 pub type Scene { garment: Garment, falling: List<Debris>, drops: Drops }
 
@@ -19,12 +19,14 @@ pub fn Scene.new() -> Scene { Scene { garment: Garment(1), falling: [], drops: D
 
 // `detail` is the number of the screen's pixels across a cell.
 pub fn Scene.show_dress(edit self, lake: Lake, doomed: [Bool], detail: Int) {
-  if detail != @garment.stamps.detail or @garment.was_wiped() {
-    @garment = Garment(detail)
-    debris.repaint(edit @falling, @garment.stamps)
-  }
-
+  if detail != @garment.stamps.detail or @garment.was_lost() { @renew_layers(detail) }
   @garment.update(lake.dress.cells, doomed)
+}
+
+// A restart of the graphics takes every layer at once, so the garment's stand for them all.
+fn Scene.renew_layers(edit self, detail: Int) {
+  @garment = Garment(detail)
+  for edit piece in @falling { piece.repaint(@garment.stamps) }
 }
 
 pub fn Scene.let_fall(edit self, scraps: [Scrap]) {
