@@ -191,8 +191,11 @@ button.primary { min-height: 2.9rem; font-size: 1rem }
 
 /* On a phone they go below it, and the main button stays within reach. */
 @media (width < 44rem) and (orientation: portrait) {
-  .toasts { --toasts-inset: auto 1rem 5.5rem auto }
-  :root:has(.wardrobe) .toasts { --toasts-inset: auto 1rem 1rem auto }
+  /* Toasts keep clear of that button's bar, unless the wardrobe covers it. */
+  :root { --toasts-bottom: 5.5rem }
+  :root:has(.wardrobe) { --toasts-bottom: 1rem }
+  .toasts { --toasts-inset: auto 1rem var(--toasts-bottom) auto }
+
   main { display: block; padding-bottom: 7rem }
   #scene { position: static; height: min(62svh, 144vw) }
 

@@ -1,6 +1,8 @@
 // The page as a whole, and how it fits each screen.
-import test_tabs { css }
-import ./visitor { color, counts, is_thread, is_water, is_wood, open_page }
+import test_tabs { css, wait }
+import ./visitor {
+  color, counts, is_thread, is_water, is_wood, open_page, open_wardrobe, start_keeping,
+}
 
 with test_tabs
 
@@ -36,6 +38,19 @@ test "on small screens nothing covers the dress, and the main button is in view"
     button = tab.bounding_box("Lower it in")
     expect button.y + button.height <= F64(height) and not button.overlaps(scene)
   }
+}
+
+test "on a phone, a toast keeps above the bottom bar, unless the wardrobe covers that" {
+  set_time_limit(120s)
+  tab = open_page()
+  tab.resize(390, 800)
+  start_keeping(tab)
+  tab.click("Keep it")
+  wait(1s)
+  box = tab.bounding_box(css(".toast"))
+  expect box.y + box.height <= tab.bounding_box(css(".winch")).y
+  open_wardrobe(tab)
+  expect (tab.bounding_box(css(".toast")).y + box.height).round() == 800.0 - 16.0
 }
 
 test "random use neither breaks the page nor loses a speck" {
