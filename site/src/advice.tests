@@ -3,8 +3,8 @@ import random
 import test_tabs { BrowserTab, becomes_true, css, wait }
 import ./sample_files { pendant_file }
 import ./visitor {
-  advice, counts, draw, hang_up, lift, open_bare_hanger, open_page, soak_until, stock,
-  wait_until_out,
+  advice, counts, draw, hang_up, lift, open_bare_hanger, open_page, open_waxed_thread, soak_until,
+  stock, wait_until_out,
 }
 
 with test_tabs
@@ -14,16 +14,6 @@ const near_limit = "The threads are near their limit. Lift it out soon."
 
 // At this many frames a second, even hurried salt can't rush past the yellow notice.
 const close_watch = 8
-
-// One long thread, whose waxed top has to carry all its salt.
-fn open_waxed_thread() -> BrowserTab {
-  tab = open_bare_hanger()
-  tab.click("Mirror left and right")
-  draw(tab, (90, 14), (90, 180))
-  tab.click("Wax")
-  draw(tab, (90, 14), (90, 70))
-  tab
-}
 
 test "a dip that's too shallow says so" {
   tab = open_bare_hanger()

@@ -2,8 +2,8 @@
 import test_tabs { becomes_true, css, wait }
 import ./visitor {
   advice, all_dissolved, color, counts, draw, is_doomed_salt, is_loose, is_salt, is_thread,
-  is_water, is_wax, lift, open_bare_hanger, open_page, salt_across, soak_for, wait_for_paint,
-  wait_until_settled,
+  is_water, is_wax, lift, open_bare_hanger, open_page, open_waxed_thread, salt_across, soak_for,
+  wait_for_paint, wait_until_settled,
 }
 
 with test_tabs
@@ -77,11 +77,7 @@ test "a hurried second grows as much as four ordinary ones" {
 
 test "a piece that outgrows its waxed thread turns orange, falls when lifted, and can be undone" {
   set_time_limit(120s)
-  tab = open_bare_hanger()
-  tab.click("Mirror left and right")
-  draw(tab, (90, 14), (90, 180))
-  tab.click("Wax")
-  draw(tab, (90, 14), (90, 70))
+  tab = open_waxed_thread()
   tab.click("Hurry the salt")
   tab.click("Lower it in")
   expect advice(tab).starts_with("Salt is settling.")

@@ -26,7 +26,9 @@ pub fn reload(tab: BrowserTab) {
   wait(1s)
 }
 
-// In that window a cell is four pixels wide, and the frame's corner is at (400, 25).
+pub fn wait_for_paint() { wait(300ms) }
+
+// In the tests' window a cell is four pixels wide, and the frame's corner is at (400, 25).
 pub fn pixel(column: Int, row: Int) -> (F64, F64) { (F64(402 + column * 4), F64(27 + row * 4)) }
 
 pub fn color(tab: BrowserTab, column: Int, row: Int) -> TestColor {
@@ -38,11 +40,17 @@ pub fn is_thread(color: TestColor) -> Bool {
   color.r > 190 and color.r - color.g > 50 and color.b > color.g
 }
 
+pub fn is_loose(color: TestColor) -> Bool { 100 < color.r < color.g < color.b < 180 }
+
+pub fn is_wax(color: TestColor) -> Bool { color.r > 190 and color.g > color.b + 70 }
+
 pub fn is_wood(color: TestColor) -> Bool { color.r > color.g > color.b }
 
 pub fn is_water(color: TestColor) -> Bool { color.g > color.r + 30 }
 
 pub fn is_salt(color: TestColor) -> Bool { color.r > 150 and color.g > 190 and color.b > 190 }
+
+pub fn is_doomed_salt(color: TestColor) -> Bool { color.r > 180 and color.r > color.g > color.b }
 
 // How many of these cells, in one row, show salt.
 pub fn salt_across(tab: BrowserTab, row: Int, left: Int, right: Int) -> Int {
@@ -70,7 +78,17 @@ fn figure(tab: BrowserTab, name: Str) -> Int {
   line.replace("{name} ", "").replace(",", "").to_int() else panic("not a number")
 }
 
-pub fn is_wax(color: TestColor) -> Bool { color.r > 190 and color.g > color.b + 70 }
+pub fn hint(tab: BrowserTab) -> Text { tab.texts(css(".hint"))[0] }
+
+pub fn advice(tab: BrowserTab) -> Text { tab.texts(css(".outlook"))[0] }
+
+// Waits for a toast, and dismisses it.
+pub fn toast(tab: BrowserTab) -> Text {
+  expect becomes_true(5s, () => tab.count(css(".toast")) > 0)
+  [said] = tab.texts(css(".toast")) else panic("there should be one toast")
+  tab.press_in("Dismiss", "enter")
+  said.strip_suffix(" ×") else panic("it should end with its button")
+}
 
 pub fn point(tab: BrowserTab, column: Int, row: Int) {
   (x, y) = pixel(column, row)
@@ -88,30 +106,6 @@ pub fn draw(tab: BrowserTab, from: (Int, Int), to: (Int, Int)) {
   start_stroke(tab, from, to)
   tab.pointer_up()
   wait_for_paint()
-}
-
-pub fn wait_for_paint() { wait(300ms) }
-
-pub fn open_bare_hanger() -> BrowserTab {
-  tab = open_page()
-  tab.click("Bare hanger")
-  tab
-}
-
-pub fn is_loose(color: TestColor) -> Bool { 100 < color.r < color.g < color.b < 180 }
-
-pub fn is_doomed_salt(color: TestColor) -> Bool { color.r > 180 and color.r > color.g > color.b }
-
-pub fn hint(tab: BrowserTab) -> Text { tab.texts(css(".hint"))[0] }
-
-pub fn advice(tab: BrowserTab) -> Text { tab.texts(css(".outlook"))[0] }
-
-// Waits for a toast, and dismisses it.
-pub fn toast(tab: BrowserTab) -> Text {
-  expect becomes_true(5s, () => tab.count(css(".toast")) > 0)
-  [said] = tab.texts(css(".toast")) else panic("there should be one toast")
-  tab.press_in("Dismiss", "enter")
-  said.strip_suffix(" ×") else panic("it should end with its button")
 }
 
 const drawing_key = "sketch"
@@ -230,6 +224,22 @@ pub fn dip_until(tab: BrowserTab, condition: fn() -> Bool) {
 
 // By then a lifted dress has stopped dripping, and whatever fell has sunk from sight.
 pub fn wait_until_settled() { wait(6s) }
+
+pub fn open_bare_hanger() -> BrowserTab {
+  tab = open_page()
+  tab.click("Bare hanger")
+  tab
+}
+
+// One long thread, whose waxed top has to carry all its salt.
+pub fn open_waxed_thread() -> BrowserTab {
+  tab = open_bare_hanger()
+  tab.click("Mirror left and right")
+  draw(tab, (90, 14), (90, 180))
+  tab.click("Wax")
+  draw(tab, (90, 14), (90, 70))
+  tab
+}
 
 // Its 200 specks fill columns 80 to 89 of rows 61 to 80. Mirror is off, and Sponge is picked.
 pub fn open_slab(fallen: Int = 50) -> BrowserTab {
