@@ -1,7 +1,8 @@
 // The page as a whole, and how it fits each screen.
 import test_tabs { css, wait }
 import ./visitor {
-  color, counts, is_thread, is_water, is_wood, open_page, open_wardrobe, start_keeping,
+  advice, color, counts, dip_until, draw, is_thread, is_water, is_wood, open_bare_hanger, open_page,
+  open_wardrobe, start_keeping,
 }
 
 with test_tabs
@@ -11,6 +12,19 @@ test "the page opens with a gown on its hanger, above the water" {
   expect is_wood(color(tab, 80, 11)) and is_wood(color(tab, 108, 20))
   expect is_thread(color(tab, 146, 172)) and not is_thread(color(tab, 80, 100))
   expect is_water(color(tab, 20, 202)) and not is_water(color(tab, 20, 185))
+}
+
+test "README.md's steps lead from a bare hanger to a dress in the wardrobe" {
+  set_time_limit(120s)
+  tab = open_bare_hanger()
+  draw(tab, (100, 17), (100, 105))
+  dip_until(tab, () => counts(tab).attached > 500)
+  worn = counts(tab).attached
+  expect advice(tab).starts_with("The dress is wearing {worn} specks.")
+  start_keeping(tab)
+  tab.click("Keep it")
+  open_wardrobe(tab)
+  expect tab.texts(css(".kept hgroup")) == ["Dress 1 {worn} specks"]
 }
 
 test "on any screen, the five tools are one even row, and each is wide enough for a finger" {
